@@ -1,0 +1,27 @@
+// What offices write and send to each other. An entry never changes once it's written.
+import ./calendar { Span }
+import ./knowledge { EntryId, Knowledge, Office }
+import ./timeline { Amount }
+
+pub type Quantity = use | factor
+
+// One daily figure, such as the use of gas or the emission factor of the grid.
+pub data Series { source: Text, quantity: Quantity }
+
+// Gives one value to every day of a span. The first figure for a day is a revision like any other.
+pub data Revision { series: Series, span: Span, value: Amount, reason: Text = "" }
+
+pub type Body = revision(Revision)
+
+// `seen` is all that the office knew when it wrote the entry.
+pub data Entry { office: Office, seen: Knowledge, body: Body }
+
+// Ledgers and messages share one copy of each entry.
+pub type SharedEntry = Frozen<Entry>
+
+pub fn Entry.id(self) -> EntryId { @seen.next_id(@office) }
+
+// No entry comes before one that it had seen.
+pub spec fn in_causal_order(entries: [SharedEntry]) -> Bool {
+  every j in 0..entries.size, i in 0..j { not entries[i].seen.has(entries[j].id()) }
+}

@@ -1,0 +1,23 @@
+// Short ways to write revisions in tests.
+import ./calendar { Day, Span }
+import ./entries { Body, Entry, Quantity, Revision, Series, SharedEntry }
+import ./knowledge { Office }
+import ./ledger { Ledger }
+import ./timeline { Amount }
+
+pub fn gas(quantity: Quantity) -> Series { Series { source: "gas", quantity } }
+
+pub fn revision_of(series: Series, first: Day, last: Day, value: Amount) -> Body {
+  :revision(Revision { series, span: Span { first, last }, value })
+}
+
+// Writes an entry in an office's own ledger.
+pub fn write(edit ledger: Ledger, office: Office, body: Body) -> ignorable SharedEntry {
+  entry = Frozen.of(Entry { office, seen: ledger.known, body })
+  expect ledger.accept(entry)
+  entry
+}
+
+pub fn merge(edit ledger: Ledger, other: Ledger) {
+  for entry in other.entries { _ = ledger.accept(entry) }
+}
