@@ -60,6 +60,15 @@ fn Timeline.cut(edit self, start: Int) -> Size {
   at + 1
 }
 
+// Joins a piece to the one before it, if the same revisions stand on both.
+fn Timeline.join(edit self, at: Size) {
+  require 0 < at < @pieces.size
+  claim @pieces.size >= old @pieces.size - 1
+  claim every day: Day { @on(day) == (old self).on(day) }
+
+  if @pieces[at].candidates == @pieces[at - 1].candidates { _ = @pieces.remove(at) }
+}
+
 // Applies a revision whose author had seen `seen`. On the days that it covers, it replaces the
 // revisions that its author had seen, and stands beside the others.
 pub fn Timeline.revise(edit self, span: Span, candidate: Candidate, seen: Knowledge) {
@@ -89,6 +98,13 @@ pub fn Timeline.revise(edit self, span: Span, candidate: Candidate, seen: Knowle
 
   prove every day: Day { @locate(day) == before.locate(day) }
   prove every day: Day { span.has(day) == (start <= before.locate(day) < end) }
+
+  spec after = self
+  for at in reverse start + 1..end {
+    invariant every day: Day { @on(day) == after.on(day) }
+
+    @join(at)
+  }
 }
 
 pub spec fn revised(rivals: [Candidate], candidate: Candidate, seen: Knowledge) -> [Candidate] {

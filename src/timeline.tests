@@ -29,3 +29,14 @@ test "a revision can cover the whole calendar" {
   expect timeline.on(each(earliest_day, 0, latest_day)) == [first_of(0, 7)]
   expect timeline.piece_end(earliest_day) == latest_day
 }
+
+test "pieces join again when one revision replaces all that set them apart" {
+  var timeline = Timeline(), seen = Knowledge()
+  for office in 0..3 {
+    timeline.revise(Span { first: office, last: office }, first_of(office, 10), Knowledge())
+    seen.add_next(office)
+  }
+
+  timeline.revise(Span { first: 0, last: 5 }, first_of(3, 20), seen)
+  expect timeline.pieces.map(piece => piece.first) == [earliest_day, 0, 6]
+}
