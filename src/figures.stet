@@ -88,6 +88,15 @@ pub fn Figures.apply(edit self, entry: SharedEntry, earlier: ProofOnly<List<Shar
 // The lowest and highest values that stand on a day.
 pub data Bounds { low: Amount, high: Amount } where low <= high
 
+pub type End = low | high
+
+pub fn Bounds.at(self, end: End) -> Amount {
+  match end {
+    :low => @low
+    :high => @high
+  }
+}
+
 pub fn Bounds.is_disputed(self) -> Bool { @low < @high }
 
 pub fn bounds_of(candidates: [Candidate]) -> Bounds? {

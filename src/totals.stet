@@ -1,0 +1,192 @@
+// Multiplies daily use by emission factors, and adds up the days.
+import big
+import ./calendar { Day, Span }
+import ./entries { Series }
+import ./figures { Bounds, End, Figures, bounds_of }
+import ./timeline { Amount, Candidate }
+
+// They're equal unless a dispute affects them. Big integers keep them exact at any size.
+pub data Totals { low: big.Integer, high: big.Integer }
+
+// Days of one source on which the same revisions stand.
+pub data Stretch { span: Span, use: List<Candidate>, factor: List<Candidate> }
+
+pub fn use_of(source: Text) -> Series { Series { source, quantity: :use } }
+
+pub fn factor_of(source: Text) -> Series { Series { source, quantity: :factor } }
+
+// The rule for totals, a day at a time. No figure is negative, so the lowest use and the lowest
+// factor give the lowest product. A day that lacks either adds nothing.
+pub spec fn day_total(figures: Figures, source: Text, day: Int, end: End) -> Int {
+  some(valid) = Day.of(day) else return 0
+  use = figures.bounds(use_of(source), valid) else return 0
+  factor = figures.bounds(factor_of(source), valid) else return 0
+  use.at(end) * factor.at(end)
+}
+
+pub spec fn source_total(figures: Figures, source: Text, period: Span, end: End) -> Int {
+  range_list(period.first, period.last + 1).sum(day => day_total(figures, source, day, end))
+}
+
+pub spec fn grand_total(figures: Figures, sources: [Text], period: Span, end: End) -> Int {
+  sources.sum(source => source_total(figures, source, period, end))
+}
+
+// Returns the stretch that starts on the first day of `within`, and ends by its last.
+pub fn first_stretch(figures: Figures, source: Text, within: Span) -> Stretch {
+  claim result.span.first == within.first and result.span.last <= within.last
+  claim every day: Day {
+    if result.span.has(day) {
+      result.use == figures.on(use_of(source), day)
+        and result.factor == figures.on(factor_of(source), day)
+    }
+  }
+
+  use = use_of(source)
+  factor = factor_of(source)
+  first = within.first
+  last = min(within.last, min(figures.piece_end(use, first), figures.piece_end(factor, first)))
+  Stretch {
+    span: Span { first, last },
+    use: figures.on(use, first),
+    factor: figures.on(factor, first),
+  }
+}
+
+spec fn Stretch.daily(self, end: End) -> Int {
+  use = bounds_of(@use) else return 0
+  factor = bounds_of(@factor) else return 0
+  use.at(end) * factor.at(end)
+}
+
+pub fn Stretch.total(self, end: End) -> big.Integer {
+  claim result.value() == @span.day_count() * @daily(end)
+
+  use = bounds_of(@use) else return big.Integer.from_int(0)
+  factor = bounds_of(@factor) else return big.Integer.from_int(0)
+  big.Integer.from_int(use.at(end)).mul_int(factor.at(end)).mul_int(@span.day_count())
+}
+
+fn add_up(figures: Figures, source: Text, period: Span, end: End) -> big.Integer {
+  claim result.value() == source_total(figures, source, period, end)
+
+  var total = big.Integer.from_int(0), next: Int = period.first
+  while next <= period.last {
+    invariant period.first <= next <= period.last + 1
+    invariant total.value()
+      == range_list(period.first, next).sum(day => day_total(figures, source, day, end))
+
+    stretch = first_stretch(figures, source, Span { first: next, last: period.last })
+    proof run_adds_up(
+      figures,
+      source,
+      end,
+      period.first,
+      next,
+      stretch.span.last + 1,
+      stretch.daily(end),
+    )
+    total = total.add(stretch.total(end))
+    next = stretch.span.last + 1
+  }
+
+  total
+}
+
+// A run of days with the same total adds that total once for each.
+proof fn run_adds_up(
+  figures: Figures,
+  source: Text,
+  end: End,
+  start: Int,
+  first: Int,
+  stop: Int,
+  daily: Int,
+) {
+  require start <= first <= stop
+  require every day in first..stop { day_total(figures, source, day, end) == daily }
+  decreases stop - first
+  claim range_list(start, stop).sum(day => day_total(figures, source, day, end))
+    == range_list(start, first).sum(day => day_total(figures, source, day, end))
+      + (stop - first) * daily
+
+  if first < stop {
+    run_adds_up(figures, source, end, start, first, stop - 1, daily)
+    prove range_list(start, stop) == range_list(start, stop - 1) + [stop - 1]
+  }
+}
+
+pub fn totals_of(figures: Figures, sources: [Text], period: Span) -> Totals {
+  claim result.low.value() == grand_total(figures, sources, period, :low)
+  claim result.high.value() == grand_total(figures, sources, period, :high)
+
+  var low = big.Integer.from_int(0), high = big.Integer.from_int(0)
+  for at, source in sources {
+    invariant low.value() == grand_total(figures, sources[..at], period, :low)
+    invariant high.value() == grand_total(figures, sources[..at], period, :high)
+
+    low = low.add(add_up(figures, source, period, :low))
+    high = high.add(add_up(figures, source, period, :high))
+  }
+
+  Totals { low, high }
+}
+
+// Every value that stands in `settled` is one of the rival values in `disputed`, and no day has
+// been left without one.
+pub spec fn settles(settled: Figures, disputed: Figures) -> Bool {
+  every series: Series, day: Day {
+    settled.on(series, day).is_empty() == disputed.on(series, day).is_empty()
+      and every choice in settled.on(series, day) {
+        any rival in disputed.on(series, day) { rival.value == choice.value }
+      }
+  }
+}
+
+// However disputes are settled among the rival values, the totals stay inside the range.
+pub proof fn range_holds(
+  settled: Figures,
+  disputed: Figures,
+  sources: [Text],
+  period: Span,
+  end: End,
+) {
+  require settles(settled, disputed)
+  claim grand_total(disputed, sources, period, :low) <= grand_total(settled, sources, period, end)
+  claim grand_total(settled, sources, period, end) <= grand_total(disputed, sources, period, :high)
+
+  prove every source: Text, day: Int {
+    day_total(disputed, source, day, :low)
+      <= day_total(settled, source, day, end)
+      <= day_total(disputed, source, day, :high)
+  } by {
+    day_range_holds(settled, disputed, source, day, end)
+  }
+
+  prove every source: Text {
+    source_total(disputed, source, period, :low)
+      <= source_total(settled, source, period, end)
+      <= source_total(disputed, source, period, :high)
+  }
+}
+
+proof fn day_range_holds(settled: Figures, disputed: Figures, source: Text, day: Int, end: End) {
+  require settles(settled, disputed)
+  claim day_total(disputed, source, day, :low)
+    <= day_total(settled, source, day, end)
+    <= day_total(disputed, source, day, :high)
+
+  if Day.of(day) is some(valid) {
+    bounds_narrow(settled, disputed, use_of(source), valid)
+    bounds_narrow(settled, disputed, factor_of(source), valid)
+  }
+}
+
+proof fn bounds_narrow(settled: Figures, disputed: Figures, series: Series, day: Day) {
+  require settles(settled, disputed)
+  claim (settled.bounds(series, day) is none) == (disputed.bounds(series, day) is none)
+  claim if settled.bounds(series, day) is some(inner)
+      and disputed.bounds(series, day) is some(outer) {
+    outer.low <= inner.low and inner.high <= outer.high
+  }
+}
