@@ -2,6 +2,7 @@
 import ./calendar { Span }
 import ./knowledge { EntryId, Knowledge, Office }
 import ./timeline { Amount }
+import ./totals { Totals }
 
 pub type Quantity = use | factor
 
@@ -11,7 +12,11 @@ pub data Series { source: Text, quantity: Quantity }
 // Gives one value to every day of a span. The first figure for a day is a revision like any other.
 pub data Revision { series: Series, span: Span, value: Amount, reason: Text = "" }
 
-pub type Body = revision(Revision)
+// A report is an entry too, so it spreads like a revision, and its entry's `seen` records the
+// knowledge that it was worked out from.
+pub data Report { name: Text, period: Span, sources: List<Text>, totals: Totals }
+
+pub type Body = revision(Revision) | report(Report)
 
 // `seen` is all that the office knew when it wrote the entry.
 pub data Entry { office: Office, seen: Knowledge, body: Body }

@@ -70,6 +70,16 @@ pub fn Figures.piece_end(self, series: Series, day: Day) -> Day {
   timeline.piece_end(day)
 }
 
+// Returns each source that has any figure, once, in alphabetical order.
+pub fn Figures.sources(self) -> List<Text> {
+  claim every series: Series, day: Day { @on(series, day).is_empty() or result.has(series.source) }
+  claim every j in 0..result.size, i in 0..j { result[i] < result[j] }
+
+  var sources = @timelines.keys().map(series => series.source).sorted()
+  sources.dedup()
+  sources
+}
+
 // Takes in an entry that none of the `earlier` ones had seen.
 pub fn Figures.apply(edit self, entry: SharedEntry, earlier: ProofOnly<List<SharedEntry>>) {
   proved require @reflects(earlier), every other in earlier { not other.seen.has(entry.id()) }
@@ -80,7 +90,7 @@ pub fn Figures.apply(edit self, entry: SharedEntry, earlier: ProofOnly<List<Shar
     covers(entry.value, series, day) or @on(series, day) == (old self).on(series, day)
   }
 
-  :revision(revision) = entry.body
+  :revision(revision) = entry.body else return
   edit timeline = @timelines.get_or_insert_by(revision.series, () => Timeline())
   timeline.revise(revision.span, Candidate { id: entry.id(), value: revision.value }, entry.seen)
 }

@@ -45,3 +45,7 @@ pub fn Ledger.as_of(self, known: Knowledge) -> Figures {
 
   Figures.of(@entries.filter(entry => known.has(entry.id())))
 }
+
+pub proof fn Ledger.knows_what_it_holds(self, id: EntryId) {
+  claim @known.has(id) == any entry in @entries { entry.id() == id }
+}

@@ -1,0 +1,155 @@
+// Works out a report, and later works it out again from what was known when it was issued.
+import ./calendar { Day, Span }
+import ./entries { Report, Series, SharedEntry }
+import ./figures { End, Figures, stands }
+import ./knowledge { EntryId, Knowledge, Office }
+import ./ledger { Ledger }
+import ./timeline { Candidate }
+import ./totals { Totals, day_total, grand_total, source_total, totals_of }
+
+// A report with the knowledge that its entry recorded.
+pub data Issued { office: Office, known: Knowledge, report: Report }
+
+pub fn draft(ledger: Ledger, name: Str, period: Span) -> Report {
+  claim result.name == name and result.period == period
+  claim result.sources == ledger.figures.sources()
+  claim result.totals == totals_of(ledger.figures, result.sources, period)
+
+  sources = ledger.figures.sources()
+  Report { name, period, sources, totals: totals_of(ledger.figures, sources, period) }
+}
+
+// Returns the reports that a ledger holds.
+pub fn issued_in(ledger: Ledger) -> List<Issued> {
+  ledger.entries.filter_map(entry => {
+    :report(report) = entry.body else return none
+    Issued { office: entry.office, known: entry.seen, report }
+  })
+}
+
+pub fn find_report(ledger: Ledger, issuer: Office, name: Str) -> Issued? {
+  for entry in ledger.entries {
+    if entry.office == issuer and entry.body is :report(report) and report.name == name {
+      return Issued { office: issuer, known: entry.seen, report }
+    }
+  }
+
+  none
+}
+
+// Works out a report's totals from the revisions, without looking at the totals that it records.
+pub fn rerun(ledger: Ledger, issued: Issued) -> Totals {
+  require ledger.known.includes(issued.known)
+
+  totals_of(ledger.as_of(issued.known), issued.report.sources, issued.report.period)
+}
+
+// No id stands for one entry in one ledger, and for a different entry in the other.
+pub spec fn agree(one: Ledger, other: Ledger) -> Bool {
+  every ours in one.entries, theirs in other.entries { ours.id() != theirs.id() or ours == theirs }
+}
+
+// A report that was drafted from `issuer` reruns to the same totals in any ledger that has caught
+// up with it, whatever else that ledger holds, and in whatever order.
+pub proof fn rerun_is_exact(issuer: Ledger, later: Ledger, issued: Issued) {
+  require issued.report == draft(issuer, issued.report.name, issued.report.period)
+  require issued.known == issuer.known
+  require agree(issuer, later), later.known.includes(issuer.known)
+  claim rerun(later, issued) == issued.report.totals
+
+  spec recorded = later.entries.filter(entry => issued.known.has(entry.id()))
+  entries_reach(issuer, later)
+  prove every entry: SharedEntry { issuer.entries.has(entry) == recorded.has(entry) }
+  same_figures(issuer.figures, issuer.entries, later.as_of(issued.known), recorded)
+  same_totals(
+    issuer.figures,
+    later.as_of(issued.known),
+    issued.report.sources,
+    issued.report.period,
+  )
+}
+
+// Offices that know the same entries have the same revisions standing, and the same totals.
+pub proof fn order_is_ignored(one: Ledger, other: Ledger, sources: [Text], period: Span) {
+  require agree(one, other), one.known.includes(other.known), other.known.includes(one.known)
+  claim match_up(one.figures, other.figures)
+  claim totals_of(one.figures, sources, period) == totals_of(other.figures, sources, period)
+
+  entries_reach(one, other)
+  entries_reach(other, one)
+  same_figures(one.figures, one.entries, other.figures, other.entries)
+  same_totals(one.figures, other.figures, sources, period)
+}
+
+pub spec fn match_up(one: Figures, other: Figures) -> Bool {
+  every series: Series, day: Day, candidate: Candidate {
+    one.on(series, day).has(candidate) == other.on(series, day).has(candidate)
+  }
+}
+
+proof fn entries_reach(earlier: Ledger, later: Ledger) {
+  require agree(earlier, later), later.known.includes(earlier.known)
+  claim every entry in earlier.entries {
+    later.entries.has(entry) and earlier.known.has(entry.id())
+  }
+
+  claim every entry in later.entries {
+    not earlier.known.has(entry.id()) or earlier.entries.has(entry)
+  }
+
+  prove every entry in earlier.entries {
+    later.entries.has(entry) and earlier.known.has(entry.id())
+  } by {
+    earlier.knows_what_it_holds(entry.id())
+    later.knows_what_it_holds(entry.id())
+  }
+
+  prove every entry in later.entries {
+    not earlier.known.has(entry.id()) or earlier.entries.has(entry)
+  } by {
+    earlier.knows_what_it_holds(entry.id())
+  }
+}
+
+proof fn same_figures(one: Figures, ours: [SharedEntry], other: Figures, theirs: [SharedEntry]) {
+  require one.reflects(ours), other.reflects(theirs)
+  require every entry in ours { theirs.has(entry) }
+  require every entry in theirs { ours.has(entry) }
+  claim match_up(one, other)
+
+  prove every series: Series, day: Day, candidate: Candidate {
+    stands(ours, series, day, candidate) == stands(theirs, series, day, candidate)
+  }
+}
+
+proof fn same_bounds(one: Figures, other: Figures, series: Series, day: Day) {
+  require match_up(one, other)
+  claim one.bounds(series, day) == other.bounds(series, day)
+
+  prove every candidate in one.on(series, day) { other.on(series, day).has(candidate) }
+  prove every candidate in other.on(series, day) { one.on(series, day).has(candidate) }
+}
+
+proof fn same_totals(one: Figures, other: Figures, sources: [Text], period: Span) {
+  require match_up(one, other)
+  claim totals_of(one, sources, period) == totals_of(other, sources, period)
+
+  prove every series: Series, day: Day { one.bounds(series, day) == other.bounds(series, day) } by {
+    same_bounds(one, other, series, day)
+  }
+
+  prove every source: Text, day: Day, end: End {
+    day_total(one, source, day, end) == day_total(other, source, day, end)
+  }
+
+  prove every source: Text, end: End {
+    source_total(one, source, period, end) == source_total(other, source, period, end)
+  }
+
+  prove every end: End {
+    grand_total(one, sources, period, end) == grand_total(other, sources, period, end)
+  }
+
+  totals_of(one, sources, period).low.equals_by_value(totals_of(other, sources, period).low)
+  totals_of(one, sources, period).high.equals_by_value(totals_of(other, sources, period).high)
+}
