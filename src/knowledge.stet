@@ -36,6 +36,13 @@ pub fn Knowledge.includes(self, other: Knowledge) -> Bool {
   true
 }
 
+// Returns how many entries are known here and not to `other`.
+pub fn Knowledge.lead_over(self, other: Knowledge) -> Int {
+  var lead = 0
+  for office, count in @counts { lead += max(count - other.count(office), 0) }
+  lead
+}
+
 // Returns the id of the first of an office's entries that isn't known.
 pub fn Knowledge.next_id(self, office: Office) -> EntryId {
   EntryId { office, number: @count(office) + 1 }

@@ -39,6 +39,21 @@ pub fn Ledger.accept(edit self, entry: SharedEntry) -> Bool {
   true
 }
 
+// Returns the entries that `known` lacks, in an order in which they can be accepted. It searches
+// from the end, since a peer usually lacks only the latest few.
+pub fn Ledger.unknown_to(self, known: Knowledge) -> List<SharedEntry> {
+  tested claim result == @entries.filter(entry => not known.has(entry.id()))
+
+  wanted = @known.lead_over(known)
+  var found = List<SharedEntry>()
+  for entry in reverse @entries {
+    if found.size == wanted { break }
+    if not known.has(entry.id()) { found.push(entry) }
+  }
+
+  found.reversed()
+}
+
 // Works out the figures again from only the entries that `known` has.
 pub fn Ledger.as_of(self, known: Knowledge) -> Figures {
   claim result.reflects(@entries.filter(entry => known.has(entry.id())))

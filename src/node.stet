@@ -1,0 +1,107 @@
+// The rules that each office follows. A node uses no clock and no network: it's handed messages,
+// and returns those that it wants sent.
+import ./calendar { Span }
+import ./entries { Body, Entry, Revision, SharedEntry }
+import ./knowledge { Knowledge, Office }
+import ./ledger { Ledger }
+import ./reports { draft, find_report }
+
+// Any message may be lost, repeated or late. Nodes keep sending summaries, so nothing needs an
+// acknowledgment, and an entry that comes too early is dropped and sent again later.
+pub type Message =
+  | summary(Knowledge)  // what the sender knows, which asks for the rest
+  | entries(List<SharedEntry>)
+
+// Each entry is appended to the office's disk as it's accepted, but only the first `synced` are
+// sure to survive a crash.
+pub type Node {
+  pub readonly office: Office,
+  pub readonly ledger: Ledger,
+  pub readonly synced: Size,
+}
+  claim @synced <= @ledger.entries.size
+
+  // An office never forgets an entry of its own, so it never gives two entries the same id.
+  claim every i in @synced..@ledger.entries.size { @ledger.entries[i].office != @office }
+
+pub data NameInUse {}
+
+// Starts a node from what its disk holds, which is nothing the first time.
+pub fn Node.start(office: Office, disk: [SharedEntry]) -> Node {
+  claim result.office == office and result.ledger.entries == disk
+
+  var ledger = Ledger()
+  for at, entry in disk {
+    invariant ledger.entries == disk[..at]
+
+    if not ledger.accept(entry) {
+      panic("a disk holds entries in the order they were accepted")
+    }
+  }
+
+  Node { office, ledger, synced: disk.size }
+}
+
+pub fn Node.unsynced_count(self) -> Size { @ledger.entries.size - @synced }
+
+// Returns what's on the disk after a crash that loses the last `lost` entries.
+pub fn Node.crash(self, lost: Size) -> List<SharedEntry> {
+  require lost <= @unsynced_count()
+  claim result.is_prefix_of(@ledger.entries)
+  claim every entry in @ledger.entries { entry.office != @office or result.has(entry) }
+
+  copy @ledger.entries[..@ledger.entries.size - lost]
+}
+
+pub fn Node.sync(edit self) { @synced = @ledger.entries.size }
+
+// The entry is synced, with all that it had seen, before anyone hears of it.
+fn Node.write(edit self, take body: Body) -> SharedEntry {
+  claim result.office == @office and result.seen == old @ledger.known and result.body == old body
+  claim @ledger.entries == old @ledger.entries + [result]
+  claim @unsynced_count() == 0
+
+  entry = Frozen.of(Entry { office: @office, seen: @ledger.known, body })
+  is_accepted = @ledger.accept(entry)
+  prove is_accepted
+  @synced = @ledger.entries.size
+  entry
+}
+
+pub fn Node.revise(edit self, take revision: Revision) -> SharedEntry {
+  @write(:revision(revision))
+}
+
+// Names only have to be unique within an office, since no office can check with the others.
+pub fn Node.issue(edit self, name: Str, period: Span) -> SharedEntry {
+  // This is what `rerun_is_exact` asks of a report.
+  claim if succeeds {
+    result.seen == old @ledger.known
+      and result.body is :report(report)
+      and report == draft(old @ledger, name, period)
+  }
+
+  if find_report(@ledger, @office, name) is not none { fail NameInUse {} }
+  @write(:report(draft(@ledger, name, period)))
+}
+
+pub fn Node.summary(self) -> Message { :summary(@ledger.known) }
+
+// Returns the reply, if there is one.
+pub fn Node.receive(edit self, message: Message) -> Message? {
+  claim (old @ledger.entries).is_prefix_of(@ledger.entries)
+
+  match message {
+    :summary(known) => {
+      news = @ledger.unknown_to(known)
+      if news.is_empty() { none } else { :entries(news) }
+    }
+    :entries(news) => {
+      for entry in news {
+        if entry.office != @office { _ = @ledger.accept(entry) }
+      }
+
+      none
+    }
+  }
+}
