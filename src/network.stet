@@ -1,0 +1,75 @@
+// A simulated network that loses, repeats, delays and reorders messages, and can be split.
+import random
+import ./knowledge { Office }
+import ./node { Message }
+
+// Some messages have to get through, and soon enough to wait for. A split stops them all.
+pub type LossPercent = Int where 0 <= it <= 99
+pub type RepeatPercent = Int where 0 <= it <= 100
+pub type Delay = Int where 1 <= it <= 1000
+
+// Each copy of a message takes from 1 to `delay` ticks.
+pub data Faults { loss: LossPercent = 0, repeat: RepeatPercent = 0, delay: Delay = 1 }
+
+pub data Packet { from: Office, to: Office, message: Message }
+
+pub data Traffic { sent: Size = 0, lost: Size = 0, repeated: Size = 0, blocked: Size = 0 }
+
+pub type Network {
+  pub faults: Faults = Faults {},
+  pub readonly now: Size = 0,
+  pub readonly traffic: Traffic = Traffic {},
+  sides: List<Size>,                          // which side of a split each office is on
+  arrivals: Map<Size, List<Packet>> = Map(),  // by the tick at which they're due
+  rng: random.Rng,
+}
+
+pub fn Network.new(office_count: Size, rng: random.Rng) -> Network {
+  Network { sides: List.filled(office_count, 0), rng }
+}
+
+pub fn Network.side_of(self, office: Office) -> Size { @sides[office] }
+
+// Cuts each group off from the others. Offices that are in no group stay together.
+pub fn Network.split(edit self, groups: [List<Office>]) {
+  @heal()
+  for at, group in groups {
+    for office in group { @sides[office] = at + 1 }
+  }
+}
+
+pub fn Network.heal(edit self) {
+  for edit side in @sides { side = 0 }
+}
+
+pub fn Network.send(edit self, packet: Packet) {
+  @traffic.sent += 1
+  if @is_blocked(packet) {
+    @traffic.blocked += 1
+  } else if @rng.below(100) < @faults.loss {
+    @traffic.lost += 1
+  } else {
+    @schedule(packet)
+    if @rng.below(100) < @faults.repeat {
+      @traffic.repeated += 1
+      @schedule(packet)
+    }
+  }
+}
+
+// Moves on by one tick, and returns the packets that arrive. A split also stops those that were
+// already on their way.
+pub fn Network.advance(edit self) -> List<Packet> {
+  @now += 1
+  var due = @arrivals.swap_remove(@now) else []
+  @traffic.blocked += due.count(packet => @is_blocked(packet))
+  due.retain(packet => not @is_blocked(packet))
+  due
+}
+
+fn Network.is_blocked(self, packet: Packet) -> Bool { @sides[packet.from] != @sides[packet.to] }
+
+fn Network.schedule(edit self, packet: Packet) {
+  due = @now + 1 + @rng.below(@faults.delay)
+  @arrivals.get_or_insert(due, []).push(packet)
+}
