@@ -1,0 +1,59 @@
+import ./helpers { gas }
+import ./network { Faults }
+
+fn Cluster.set_factor(edit self, office: Office) {
+  _ = @revise(office, Revision { series: gas(:factor), span: Span { first: 1, last: 9 }, value: 5 })
+}
+
+fn Cluster.entry_counts(self) -> List<Size> {
+  List.filled_by(@machines.size, office => @ledger(office).entries.size)
+}
+
+test "each side of a split settles by itself, and the sides merge when it heals" (seed: Int) {
+  var cluster = Cluster(4, seed)
+  cluster.network.faults = Faults { loss: 60, repeat: 20, delay: 8 }
+  cluster.network.split([[0, 1]])
+  for office in [0, 0, 3] { cluster.set_factor(office) }
+  _ = cluster.settle()
+  expect cluster.entry_counts() == [2, 2, 1, 1]
+
+  cluster.network.heal()
+  _ = cluster.settle()
+  expect cluster.entry_counts() == [3, 3, 3, 3]
+}
+
+test "an entry is passed on by others while its author is down" {
+  var cluster = Cluster(3, 1)
+  cluster.network.split([[2]])
+  cluster.set_factor(0)
+  _ = cluster.settle()
+  expect cluster.crash(0) == 0
+  expect cluster.set_factor(0) fails OfficeDown { office: 0 }
+
+  cluster.network.heal()
+  _ = cluster.settle()
+  expect cluster.ledger(2).entries == cluster.confirmed
+}
+
+test "a crash loses some received entries, and they come back" {
+  var losses = Set<Size>()
+  for seed in 0..30 {
+    var cluster = Cluster(2, seed)
+    for _ in 0..2 { cluster.set_factor(0) }
+    _ = cluster.settle()
+    losses.add(cluster.crash(1))
+    cluster.restart(1)
+    _ = cluster.settle()
+    expect cluster.entry_counts() == [2, 2]
+  }
+
+  expect losses == Set.of([0, 1, 2])
+}
+
+test "a single office has nobody to talk to" {
+  var cluster = Cluster(1, 1)
+  cluster.set_factor(0)
+  cluster.tick()
+  expect cluster.settle() == 0 and cluster.network.traffic.sent == 0
+  expect cluster.restart(0) fails OfficeUp { office: 0 }
+}
