@@ -53,7 +53,7 @@ pub fn first_stretch(figures: Figures, source: Text, within: Span) -> Stretch {
   }
 }
 
-spec fn Stretch.daily(self, end: End) -> Int {
+pub spec fn Stretch.daily(self, end: End) -> Int {
   use = bounds_of(@use) else return 0
   factor = bounds_of(@factor) else return 0
   use.at(end) * factor.at(end)
@@ -94,7 +94,7 @@ fn add_up(figures: Figures, source: Text, period: Span, end: End) -> big.Integer
 }
 
 // A run of days with the same total adds that total once for each.
-proof fn run_adds_up(
+pub proof fn run_adds_up(
   figures: Figures,
   source: Text,
   end: End,

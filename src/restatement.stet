@@ -1,0 +1,97 @@
+// Explains how today's figures differ from those that a report was issued with.
+import big
+import ./calendar { Span }
+import ./figures { End, Figures, bounds_of }
+import ./ledger { Ledger }
+import ./reports { Issued }
+import ./totals {
+  Stretch, Totals, day_total, first_stretch, grand_total, run_adds_up, source_total, totals_of,
+}
+
+// The same days of one source, as they were and as they are.
+pub data Change { source: Text, was: Stretch, now: Stretch }
+
+pub data Restatement { changes: List<Change>, totals: Totals }
+
+pub spec fn Change.exact_effect(self, end: End) -> Int {
+  @now.span.day_count() * @now.daily(end) - @was.span.day_count() * @was.daily(end)
+}
+
+// Returns what the change adds to the low or the high total.
+pub fn Change.effect(self, end: End) -> big.Integer {
+  claim result.value() == @exact_effect(end)
+
+  @now.total(end).sub(@was.total(end))
+}
+
+// A revision that only repeats the old value restates nothing.
+fn has_new_values(was: Stretch, now: Stretch) -> Bool {
+  bounds_of(was.use) != bounds_of(now.use) or bounds_of(was.factor) != bounds_of(now.factor)
+}
+
+fn source_changes(then: Figures, today: Figures, source: Text, period: Span) -> List<Change> {
+  claim every end: End {
+    result.sum(change => change.exact_effect(end))
+      == source_total(today, source, period, end) - source_total(then, source, period, end)
+  }
+
+  var changes = List<Change>(), next: Int = period.first
+  while next <= period.last {
+    invariant period.first <= next <= period.last + 1
+    invariant every end: End {
+      changes.sum(change => change.exact_effect(end))
+        == range_list(period.first, next).sum(day => day_total(today, source, day, end))
+          - range_list(period.first, next).sum(day => day_total(then, source, day, end))
+    }
+
+    earlier = first_stretch(then, source, Span { first: next, last: period.last })
+    now = first_stretch(today, source, earlier.span)
+    was = Stretch { ..earlier, span: now.span }
+    stop = now.span.last + 1
+    proof run_adds_up(then, source, :low, period.first, next, stop, was.daily(:low))
+    proof run_adds_up(then, source, :high, period.first, next, stop, was.daily(:high))
+    proof run_adds_up(today, source, :low, period.first, next, stop, now.daily(:low))
+    proof run_adds_up(today, source, :high, period.first, next, stop, now.daily(:high))
+    if has_new_values(was, now) { changes.push(Change { source, was, now }) }
+    next = stop
+  }
+
+  changes
+}
+
+pub fn changes_between(
+  then: Figures,
+  today: Figures,
+  sources: [Text],
+  period: Span,
+) -> List<Change> {
+  claim every end: End {
+    result.sum(change => change.exact_effect(end))
+      == grand_total(today, sources, period, end) - grand_total(then, sources, period, end)
+  }
+
+  var changes = List<Change>()
+  for at, source in sources {
+    invariant every end: End {
+      changes.sum(change => change.exact_effect(end))
+        == grand_total(today, sources[..at], period, end)
+          - grand_total(then, sources[..at], period, end)
+    }
+
+    changes.append(source_changes(then, today, source, period))
+  }
+
+  changes
+}
+
+// Covers every source that's known today, including any that the report had never heard of.
+pub fn restate(ledger: Ledger, issued: Issued) -> Restatement {
+  require ledger.known.includes(issued.known)
+
+  sources = ledger.figures.sources()
+  period = issued.report.period
+  Restatement {
+    changes: changes_between(ledger.as_of(issued.known), ledger.figures, sources, period),
+    totals: totals_of(ledger.figures, sources, period),
+  }
+}
