@@ -1,0 +1,196 @@
+// Compares a whole cluster, under every kind of fault, with a slow model that was written from the
+// spec. The model goes a day at a time, and has no pieces and no version vectors: each revision
+// lists the ones that its office held when it was written.
+import random
+import ./calendar { Span }
+import ./cluster { Cluster }
+import ./entries { Quantity, Revision, Series }
+import ./ledger { Ledger }
+import ./network { Faults }
+import ./reports { draft, issued_in, rerun }
+import ./restatement { restate }
+import ./totals { Totals }
+
+const office_count = 3
+const whole = Span { first: 0, last: 5 }
+
+// The ranges are small, so that revisions often overlap and often agree.
+type SmallOffice = Int where 0 <= it < office_count
+type SmallDay = Int where 0 <= it <= 5
+type SmallValue = Int where 0 <= it <= 3
+type Source = gas | grid
+
+data Correction {
+  source: Source,
+  quantity: Quantity,
+  one_end: SmallDay,
+  other_end: SmallDay,
+  value: SmallValue,
+}
+
+type Step =
+  | revise(SmallOffice, Correction)
+  | issue(SmallOffice, SmallDay)
+  | crash_or_restart(SmallOffice)
+  | isolate(SmallOffice)
+  | heal
+  | tick
+  | settle
+
+data Written { correction: Correction, had_seen: List<Int> }
+
+// A revision's reason and a report's name are its position in these lists.
+type Model { revisions: List<Written> = [], reports: List<(Int, Int)> = [] }
+
+fn Correction.covers(self, source: Source, quantity: Quantity, day: Int) -> Bool {
+  @source == source
+    and @quantity == quantity
+    and min(@one_end, @other_end) <= day <= max(@one_end, @other_end)
+}
+
+fn Model.values(self, held: [Int], source: Source, quantity: Quantity, day: Int) -> List<Int> {
+  covering = held.filter(at => @revisions[at].correction.covers(source, quantity, day))
+  standing = covering.filter(at => not covering.any(other => @revisions[other].had_seen.has(at)))
+  standing.map(at => Int(@revisions[at].correction.value)).sorted()
+}
+
+// Tries every pairing of a use with a factor.
+fn Model.totals(self, held: [Int], last_day: Int) -> (Int, Int) {
+  var low = 0, high = 0
+  for source in Source.all {
+    for day in 0..=last_day {
+      factors = @values(held, source, :factor, day)
+      products = @values(held, source, :use, day).flat_map(use => factors.map(f => use * f))
+      low += products.min() else 0
+      high += products.max() else 0
+    }
+  }
+
+  (low, high)
+}
+
+fn position(text: Str) -> Int { text.to_int() else panic("the test wrote a number here") }
+
+fn held_by(ledger: Ledger) -> List<Int> {
+  ledger.entries.filter_map(entry => {
+    :revision(revision) = entry.body else return none
+    position(revision.reason)
+  })
+}
+
+fn pair(totals: Totals) -> (Int, Int) { (position("{totals.low}"), position("{totals.high}")) }
+
+fn take_step(edit cluster: Cluster, edit model: Model, step: Step) {
+  match step {
+    :revise(office, correction) => {
+      had_seen = held_by(cluster.ledger(office)) catch _ { return }
+      Correction { source, quantity, one_end, other_end, value } = correction
+      _ = cluster.revise(office, Revision {
+        series: Series { source: source.name, quantity },
+        span: Span { first: min(one_end, other_end), last: max(one_end, other_end) },
+        value,
+        reason: "{model.revisions.size}",
+      })
+
+      model.revisions.push(Written { correction, had_seen })
+    }
+    :issue(office, last) => {
+      held = held_by(cluster.ledger(office)) catch _ { return }
+      _ = cluster.issue(office, "{model.reports.size}", Span { first: 0, last })
+      model.reports.push(model.totals(held, last))
+    }
+    :crash_or_restart(office) => if cluster.machines[office] is :up(_) {
+      _ = cluster.crash(office)
+    } else {
+      cluster.restart(office)
+    }
+    :isolate(office) => cluster.network.split([[office]])
+    :heal => cluster.network.heal()
+    :tick => cluster.tick()
+    :settle => _ = cluster.settle()
+  }
+}
+
+fn expect_match(ledger: Ledger, model: Model) {
+  held = held_by(ledger)
+  for source in Source.all {
+    for quantity in Quantity.all {
+      for day in -1..=6 {
+        standing = ledger.figures.on(Series { source: source.name, quantity }, day)
+        expect standing.map(candidate => Int(candidate.value)).sorted()
+          == model.values(held, source, quantity, day)
+      }
+    }
+  }
+
+  expect pair(draft(ledger, "today", whole).totals) == model.totals(held, whole.last)
+  for issued in issued_in(ledger) {
+    (low, high) = model.reports[position(issued.report.name)]
+    expect pair(issued.report.totals) == (low, high)
+    expect pair(rerun(ledger, issued)) == (low, high)
+
+    restated = restate(ledger, issued)
+    expect pair(restated.totals) == model.totals(held, issued.report.period.last)
+    expect pair(restated.totals)
+      == (
+        low + restated.changes.sum(change => position("{change.effect(:low)}")),
+        high + restated.changes.sum(change => position("{change.effect(:high)}")),
+      )
+  }
+}
+
+fn expect_run_to_match(seed: Int, steps: [Step]) {
+  var cluster = Cluster(office_count, seed), model = Model {}
+  cluster.network.faults = Faults { loss: 30, repeat: 30, delay: 4 }
+  for step in steps {
+    take_step(edit cluster, edit model, step)
+    if step is :issue(office, _) | :crash_or_restart(office)
+        and cluster.machines[office] is :up(node) {
+      expect_match(node.ledger, model)
+    }
+  }
+
+  // Once the faults end, every office has everything that was confirmed.
+  cluster.network.heal()
+  for office in 0..office_count {
+    if cluster.machines[office] is :down(_) { cluster.restart(office) }
+  }
+
+  _ = cluster.settle()
+  for office in 0..office_count {
+    ledger = cluster.ledger(office)
+    expect held_by(ledger).sorted() == List.filled_by(model.revisions.size, at => at)
+    expect issued_in(ledger).size == model.reports.size
+    expect_match(ledger, model)
+  }
+}
+
+test "a faulty cluster matches the model" (seed: Int, steps: List<Step>) {
+  expect_run_to_match(seed, steps)
+}
+
+// Generated runs are short and have few revisions, so these are long and have many.
+test "long runs match the model" {
+  set_time_limit(120s)
+  seed = each(0..10)
+  var rng = random.new(seed)
+  steps = List.filled_by(150, _ => {
+    office = rng.below(office_count)
+    match rng.below(20) {
+      0 => Step.issue(office, rng.below(6))
+      1 | 2 => :crash_or_restart(office)
+      3 => :isolate(office)
+      4 => :heal
+      5..=11 => :tick
+      else => :revise(office, Correction {
+        source: Source.all[rng.below(2)],
+        quantity: Quantity.all[rng.below(2)],
+        one_end: rng.below(6),
+        other_end: rng.below(6),
+        value: rng.below(4),
+      })
+    }
+  })
+
+  expect_run_to_match(seed, steps)
+}
