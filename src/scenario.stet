@@ -1,0 +1,167 @@
+// Reads a scenario, which names the offices and then has one action on each line.
+import ./calendar { Span }
+import ./entries { Quantity, Revision, Series }
+import ./knowledge { Office }
+import ./network { Delay, Faults, LossPercent, RepeatPercent }
+import ./timeline { Amount }
+
+pub data Scenario { offices: List<Text>, actions: List<Action> }
+
+pub type Action =
+  | network(Faults)
+  | split(groups: List<List<Office>>)
+  | heal
+  | wait(ticks: Size)
+  | settle
+  | crash(Office)
+  | restart(Office)
+  | ask(Office, Request)
+
+// What someone at an office can ask of its node.
+pub type Request = revise(Revision)
+
+pub data Mistake { line_number: Int, message: Text }
+
+data BadLine { message: Text }
+
+pub fn parse(text: Str) -> Scenario {
+  var offices = List<Text>(), actions = List<Action>()
+  lines = text.trim_prefix("\u{feff}").lines()
+  for index, line in lines {
+    if line.is_blank() or line.trim().starts_with("#") { continue }
+    {
+      words = words_of(line)
+      if offices.is_empty() {
+        offices = parse_offices(words)
+      } else {
+        actions.push(parse_action(words, offices))
+      }
+    } catch e {
+      fail Mistake { line_number: index + 1, message: e.message }
+    }
+  }
+
+  if offices.is_empty() { fail Mistake { line_number: 1, message: missing_offices } }
+  Scenario { offices, actions }
+}
+
+const missing_offices = "a scenario has to begin with: offices NAME..."
+
+// Names and reasons are printed later, so they mustn't be able to control a terminal.
+fn words_of(line: Str) -> List<Str> {
+  for c in line.chars {
+    if c != '\t' and c.is_unsafe_to_print() {
+      fail BadLine { message: "the line has a control character" }
+    }
+  }
+
+  line.words().list()
+}
+
+fn parse_offices(words: [Str]) -> List<Text> {
+  ["offices", _, ..] = words else fail BadLine { message: missing_offices }
+  var offices = List<Text>()
+  for word in words[1..] {
+    if offices.has(word) { fail named_twice(word) }
+    offices.push(parse_name(word))
+  }
+
+  offices
+}
+
+fn parse_action(words: [Str], offices: [Text]) -> Action {
+  if words.first()?.strip_suffix(":") is some(name) {
+    return :ask(parse_office(name, offices), parse_request(words[1..]))
+  }
+
+  match words {
+    ["network", ..] => :network(parse_faults(words[1..]))
+    ["split", _, ..] => :split(parse_groups(words[1..], offices))
+    ["heal"] => :heal
+    ["wait", ticks] =>
+      :wait(Size.of(parse_number(ticks)) else fail BadLine { message: "that's too many ticks" })
+    ["settle"] => :settle
+    ["crash", name] => :crash(parse_office(name, offices))
+    ["restart", name] => :restart(parse_office(name, offices))
+    else => fail BadLine {
+      message: "expected network, split GROUPS, heal, wait TICKS, settle, crash OFFICE, restart OFFICE or OFFICE: REQUEST",
+    }
+  }
+}
+
+fn parse_request(words: [Str]) -> Request {
+  match words {
+    [word, source, days, value, ..] if Quantity.from_name(word) is some(quantity) => :revise(
+      Revision {
+        series: Series { source: parse_name(source), quantity },
+        span: parse_days(days),
+        value: parse_number(value),
+        reason: words[4..].join(" "),
+      }
+    )
+    else => fail BadLine { message: "expected use SOURCE DAYS VALUE or factor SOURCE DAYS VALUE" }
+  }
+}
+
+// A fault that isn't named is turned off.
+fn parse_faults(words: [Str]) -> Faults {
+  var faults = Faults {}
+  for setting in words.chunks(2) {
+    match setting {
+      ["loss", n] => faults.loss = LossPercent.of(parse_number(n))
+        else fail BadLine { message: "loss is a percentage from 0 to 99" }
+      ["repeat", n] => faults.repeat = RepeatPercent.of(parse_number(n))
+        else fail BadLine { message: "repeat is a percentage from 0 to 100" }
+      ["delay", n] => faults.delay = Delay.of(parse_number(n))
+        else fail BadLine { message: "delay is from 1 to 1000 ticks" }
+      else => fail BadLine { message: "expected loss PERCENT, repeat PERCENT or delay TICKS" }
+    }
+  }
+
+  faults
+}
+
+fn parse_groups(words: [Str], offices: [Text]) -> List<List<Office>> {
+  var groups = List<List<Office>>(), named = Set<Office>()
+  for part in words.join(" ").split('/') {
+    if part.is_blank() {
+      fail BadLine { message: "a side of the split has no offices" }
+    }
+
+    var group = List<Office>()
+    for name in part.words() {
+      office = parse_office(name, offices)
+      if not named.add(office) { fail named_twice(name) }
+      group.push(office)
+    }
+
+    groups.push(group)
+  }
+
+  groups
+}
+
+fn named_twice(name: Str) -> BadLine { BadLine { message: "{name} is named twice" } }
+
+fn parse_office(name: Str, offices: [Text]) -> Office {
+  offices.find(name) else fail BadLine { message: "no office is named {name}" }
+}
+
+fn parse_name(word: Str) -> Text {
+  if word.is_empty() or word.has('/') or word.has(':') or word.has('#') {
+    fail BadLine { message: "a name can't be empty, or have a slash, a colon or a #" }
+  }
+
+  word
+}
+
+fn parse_days(word: Str) -> Span {
+  Span.parse(word) else fail BadLine {
+    message: "{word} isn't a date, or a rising range such as 2026-01-01..2026-03-31",
+  }
+}
+
+fn parse_number(word: Str) -> Amount {
+  if word.parse_digits(10) is some(number) and Amount.of(number) is some(amount) { return amount }
+  fail BadLine { message: "{word} isn't a whole number from 0 to {Int.max_value()}" }
+}
