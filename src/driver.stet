@@ -1,7 +1,10 @@
 // Carries out a scenario's actions on a cluster, and says what happened.
+import ./calendar { Span }
 import ./cluster { Cluster, OfficeDown, OfficeUp }
+import ./display { Labels, id_text, statement_text }
 import ./knowledge { Office }
 import ./scenario { Action, Request }
+import ./totals { totals_of }
 
 pub type Driver { offices: List<Text>, cluster: Cluster }
 
@@ -75,9 +78,18 @@ fn Driver.settle(edit self) -> Text {
 fn Driver.answer(edit self, office: Office, request: Request) -> Text {
   match request {
     :revise(revision) => {
-      number = @cluster.revise(office, revision).id().number
+      id = id_text(@offices, @cluster.revise(office, revision).id())
       series = revision.series
-      "{@offices[office]}#{number} sets {series.source} {series.quantity.name} to {revision.value.with_commas()} on {revision.span}"
+      "{id} sets {series.source} {series.quantity.name} to {revision.value.with_commas()} on {revision.span}"
     }
+    :show(period) => @show(office, period)
   }
+}
+
+fn Driver.show(self, office: Office, period: Span) -> Text {
+  ledger = @cluster.ledger(office)
+  sources = ledger.figures.sources()
+  totals = totals_of(ledger.figures, sources, period)
+  "{@offices[office]} shows {period}\n"
+    + statement_text(Labels(@offices, ledger), ledger.figures, sources, period, totals)
 }

@@ -59,3 +59,37 @@ test "nothing runs if the scenario can't be read" with scenarios {
       == CommandResult { exit_code: 2, stderr: "backdated: the scenario isn't UTF-8\n" }
   })
 }
+
+test "show isolates the disputed days, and says what it left out" with scenarios {
+  script = """
+    offices north south
+    north: use gas 2026-01-01..2026-01-12 1000
+    north: factor gas 2026-01-01..2026-01-06 20 old meter
+    south: factor gas 2026-01-03..2026-01-04 20
+    south: factor gas 2026-01-05..2026-01-10 30
+    south: factor coal 2026-01-01 900
+    settle
+    south: show 2025-12-01..2026-01-31
+    """
+  expect_output(script, """
+    north#1 sets gas use to 1,000 on 2026-01-01..2026-01-12
+    north#2 sets gas factor to 20 on 2026-01-01..2026-01-06
+    south#1 sets gas factor to 20 on 2026-01-03..2026-01-04
+    south#2 sets gas factor to 30 on 2026-01-05..2026-01-10
+    south#3 sets coal factor to 900 on 2026-01-01
+    settled in 1 tick: 2 sent, 0 lost, 0 repeated, 0 blocked
+    south shows 2025-12-01..2026-01-31
+      source  days                    daily use    factor      low     high
+      coal    2026-01-01                   none       900        0        0
+      gas     2026-01-01..2026-01-02      1,000        20   40,000   40,000
+      gas     2026-01-03..2026-01-04      1,000        20   40,000   40,000
+      gas     2026-01-05..2026-01-06      1,000  20 to 30   40,000   60,000  disputed
+      gas     2026-01-07..2026-01-10      1,000        30  120,000  120,000
+      gas     2026-01-11..2026-01-12      1,000      none        0        0  left out
+      total                                                240,000  260,000
+      disputed: gas factor on 2026-01-05..2026-01-06 (2 days)
+        north#2 says 20: old meter
+        south#2 says 30
+      incomplete: gas has use but no factor on 2 days
+    """)
+}

@@ -18,7 +18,7 @@ pub type Action =
   | ask(Office, Request)
 
 // What someone at an office can ask of its node.
-pub type Request = revise(Revision)
+pub type Request = revise(Revision) | show(period: Span)
 
 pub data Mistake { line_number: Int, message: Text }
 
@@ -99,7 +99,10 @@ fn parse_request(words: [Str]) -> Request {
         reason: words[4..].join(" "),
       }
     )
-    else => fail BadLine { message: "expected use SOURCE DAYS VALUE or factor SOURCE DAYS VALUE" }
+    ["show", days] => :show(parse_days(days))
+    else => fail BadLine {
+      message: "expected use SOURCE DAYS VALUE, factor SOURCE DAYS VALUE or show DAYS",
+    }
   }
 }
 

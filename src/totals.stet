@@ -11,6 +11,8 @@ pub data Totals { low: big.Integer, high: big.Integer }
 // Days of one source on which the same revisions stand.
 pub data Stretch { span: Span, use: List<Candidate>, factor: List<Candidate> }
 
+pub fn Stretch.lacks_factor(self) -> Bool { @factor.is_empty() and not @use.is_empty() }
+
 pub fn use_of(source: Text) -> Series { Series { source, quantity: :use } }
 
 pub fn factor_of(source: Text) -> Series { Series { source, quantity: :factor } }
