@@ -4,7 +4,7 @@ import unicode { Align }
 import ./calendar { Span }
 import ./entries { Quantity, Series }
 import ./figures { Figures, bounds_of }
-import ./knowledge { EntryId }
+import ./knowledge { EntryId, Knowledge }
 import ./ledger { Ledger }
 import ./statement { are_disputed, disputes_of, stretches_of }
 import ./timeline { Candidate }
@@ -23,6 +23,17 @@ pub fn Labels.new(offices: [Text], ledger: Ledger) -> Labels {
 }
 
 pub fn id_text(offices: [Text], id: EntryId) -> Text { "{offices[id.office]}#{id.number}" }
+
+// Names the last entry that's known from each office.
+pub fn knowledge_text(offices: [Text], known: Knowledge) -> Text {
+  var latest = List<Text>()
+  for office in 0..offices.size {
+    number = known.count(office)
+    if number > 0 { latest.push(id_text(offices, EntryId { office, number })) }
+  }
+
+  if latest.is_empty() { "nothing" } else { "up to {latest.join(", ")}" }
+}
 
 // The order doesn't depend on how the revisions arrived, so every office prints the same.
 fn Labels.describe(self, candidates: [Candidate]) -> List<Text> {

@@ -1,12 +1,20 @@
 // Carries out a scenario's actions on a cluster, and says what happened.
 import ./calendar { Span }
 import ./cluster { Cluster, OfficeDown, OfficeUp }
-import ./display { Labels, id_text, statement_text }
+import ./display { Labels, id_text, knowledge_text, statement_text }
 import ./knowledge { Office }
-import ./scenario { Action, Request }
+import ./node { NameInUse }
+import ./reports { Issued, find_report, rerun }
+import ./scenario { Action, ReportName, Request }
 import ./totals { totals_of }
 
-pub type Driver { offices: List<Text>, cluster: Cluster }
+pub type Driver {
+  offices: List<Text>,
+  cluster: Cluster,
+  pub readonly has_broken_rule: Bool = false,
+}
+
+data UnknownReport { office: Office, report: ReportName }
 
 pub fn Driver.new(take offices: List<Text>, seed: Int) -> Driver {
   Driver { cluster: Cluster(offices.size, seed), offices }
@@ -19,6 +27,8 @@ pub fn Driver.perform(edit self, action: Action) -> Text {
     reason = match failure {
       OfficeDown(down) => "{@offices[down.office]} is down"
       OfficeUp(up) => "{@offices[up.office]} is already up"
+      NameInUse(used) => "{@offices[used.office]} has already issued a report named {used.name}"
+      UnknownReport(unknown) => "{@offices[unknown.office]} has no report {@title(unknown.report)}"
     }
 
     "refused: {reason}"
@@ -83,6 +93,8 @@ fn Driver.answer(edit self, office: Office, request: Request) -> Text {
       "{id} sets {series.source} {series.quantity.name} to {revision.value.with_commas()} on {revision.span}"
     }
     :show(period) => @show(office, period)
+    :issue(name, period) => @issue(office, name, period)
+    :rerun(report) => @rerun(office, report)
   }
 }
 
@@ -92,4 +104,49 @@ fn Driver.show(self, office: Office, period: Span) -> Text {
   totals = totals_of(ledger.figures, sources, period)
   "{@offices[office]} shows {period}\n"
     + statement_text(Labels(@offices, ledger), ledger.figures, sources, period, totals)
+}
+
+fn Driver.title(self, report: ReportName) -> Text { "{@offices[report.issuer]}/{report.name}" }
+
+fn Driver.find(self, office: Office, report: ReportName) -> Issued {
+  find_report(@cluster.ledger(office), report.issuer, report.name)
+    else fail UnknownReport { office, report }
+}
+
+fn Driver.issue(edit self, office: Office, name: Text, period: Span) -> Text {
+  entry = @cluster.issue(office, name, period)
+  :report(report) = entry.body else panic("an issued entry holds a report")
+  ledger = @cluster.ledger(office)
+  "{id_text(@offices, entry.id())} issues {@title(ReportName { issuer: office, name })} "
+    + "for {period}, knowing {knowledge_text(@offices, entry.seen)}\n"
+    + statement_text(
+      Labels(@offices, ledger),
+      ledger.figures,
+      report.sources,
+      period,
+      report.totals,
+    )
+}
+
+fn Driver.rerun(edit self, office: Office, name: ReportName) -> Text {
+  issued = @find(office, name)
+  report = issued.report
+  ledger = @cluster.ledger(office)
+  totals = rerun(ledger, issued)
+  statement = statement_text(
+    Labels(@offices, ledger),
+    ledger.as_of(issued.known),
+    report.sources,
+    report.period,
+    totals,
+  )
+  is_same = totals == report.totals
+  if not is_same { @has_broken_rule = true }
+  "{@offices[office]} reruns {@title(name)} for {report.period}, "
+    + "knowing {knowledge_text(@offices, issued.known)}\n{statement}\n"
+    + if is_same {
+      "  same totals as issued"
+    } else {
+      "  BROKEN: these aren't the totals that were issued"
+    }
 }

@@ -35,7 +35,7 @@ fn run(options: Run) -> u8 {
 
   var driver = Driver(script.offices, options.seed)
   for action in script.actions { Console.print(driver.perform(action)) }
-  0
+  if driver.has_broken_rule { 1 } else { 0 }
 }
 
 fn main() -> u8 {

@@ -93,3 +93,46 @@ test "show isolates the disputed days, and says what it left out" with scenarios
       incomplete: gas has use but no factor on 2 days
     """)
 }
+
+test "a rerun prints the report as it was issued, even its dispute" with scenarios {
+  script = """
+    offices north south
+    north: use gas 2026-01-01..2026-01-02 1000
+    north: factor gas 2026-01-01..2026-01-02 20
+    south: factor gas 2026-01-02 30
+    settle
+    north: issue jan 2026-01-01..2026-01-31
+    north: issue jan 2026-01-01
+    south: rerun north/jan
+    south: factor gas 2026-01-01..2026-01-02 25
+    settle
+    south: rerun north/jan
+    """
+  expect_output(script, """
+    north#1 sets gas use to 1,000 on 2026-01-01..2026-01-02
+    north#2 sets gas factor to 20 on 2026-01-01..2026-01-02
+    south#1 sets gas factor to 30 on 2026-01-02
+    settled in 1 tick: 2 sent, 0 lost, 0 repeated, 0 blocked
+    north#3 issues north/jan for 2026-01-01..2026-01-31, knowing up to north#2, south#1
+      source  days        daily use    factor     low    high
+      gas     2026-01-01      1,000        20  20,000  20,000
+      gas     2026-01-02      1,000  20 to 30  20,000  30,000  disputed
+      total                                    40,000  50,000
+      disputed: gas factor on 2026-01-02 (1 day)
+        north#2 says 20
+        south#1 says 30
+    refused: north has already issued a report named jan
+    refused: south has no report north/jan
+    south#2 sets gas factor to 25 on 2026-01-01..2026-01-02
+    settled in 1 tick: 4 sent, 0 lost, 0 repeated, 0 blocked
+    south reruns north/jan for 2026-01-01..2026-01-31, knowing up to north#2, south#1
+      source  days        daily use    factor     low    high
+      gas     2026-01-01      1,000        20  20,000  20,000
+      gas     2026-01-02      1,000  20 to 30  20,000  30,000  disputed
+      total                                    40,000  50,000
+      disputed: gas factor on 2026-01-02 (1 day)
+        north#2 says 20
+        south#1 says 30
+      same totals as issued
+    """)
+}

@@ -24,7 +24,7 @@ pub type Node {
   // An office never forgets an entry of its own, so it never gives two entries the same id.
   claim every i in @synced..@ledger.entries.size { @ledger.entries[i].office != @office }
 
-pub data NameInUse {}
+pub data NameInUse { office: Office, name: Text }
 
 // Starts a node from what its disk holds, which is nothing the first time.
 pub fn Node.start(office: Office, disk: [SharedEntry]) -> Node {
@@ -81,7 +81,7 @@ pub fn Node.issue(edit self, name: Str, period: Span) -> SharedEntry {
       and report == draft(old @ledger, name, period)
   }
 
-  if find_report(@ledger, @office, name) is not none { fail NameInUse {} }
+  if find_report(@ledger, @office, name) is not none { fail NameInUse { office: @office, name } }
   @write(:report(draft(@ledger, name, period)))
 }
 

@@ -51,7 +51,7 @@ test "a crash can lose only what arrived after the office last wrote or synced" 
 test "an office can't use a report's name twice, but another office can" {
   var north = Node.start(0, []), south = Node.start(1, [])
   _ = north.issue("Q1", first_days)
-  expect north.issue("Q1", first_days) fails NameInUse {}
+  expect north.issue("Q1", first_days) fails NameInUse { office: 0, name: "Q1" }
   south.catch_up(edit north)
   expect south.issue("Q1", first_days).office == 1
 }

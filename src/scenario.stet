@@ -18,7 +18,14 @@ pub type Action =
   | ask(Office, Request)
 
 // What someone at an office can ask of its node.
-pub type Request = revise(Revision) | show(period: Span)
+pub type Request =
+  | revise(Revision)
+  | show(period: Span)
+  | issue(name: Text, period: Span)
+  | rerun(ReportName)
+
+// It's written as hq/Q1.
+pub data ReportName { issuer: Office, name: Text }
 
 pub data Mistake { line_number: Int, message: Text }
 
@@ -71,7 +78,7 @@ fn parse_offices(words: [Str]) -> List<Text> {
 
 fn parse_action(words: [Str], offices: [Text]) -> Action {
   if words.first()?.strip_suffix(":") is some(name) {
-    return :ask(parse_office(name, offices), parse_request(words[1..]))
+    return :ask(parse_office(name, offices), parse_request(words[1..], offices))
   }
 
   match words {
@@ -89,7 +96,7 @@ fn parse_action(words: [Str], offices: [Text]) -> Action {
   }
 }
 
-fn parse_request(words: [Str]) -> Request {
+fn parse_request(words: [Str], offices: [Text]) -> Request {
   match words {
     [word, source, days, value, ..] if Quantity.from_name(word) is some(quantity) => :revise(
       Revision {
@@ -100,8 +107,11 @@ fn parse_request(words: [Str]) -> Request {
       }
     )
     ["show", days] => :show(parse_days(days))
+    ["issue", name, days] => :issue(parse_name(name), parse_days(days))
+    ["rerun", report] => :rerun(parse_report_name(report, offices))
     else => fail BadLine {
-      message: "expected use SOURCE DAYS VALUE, factor SOURCE DAYS VALUE or show DAYS",
+      message: "expected use SOURCE DAYS VALUE, factor SOURCE DAYS VALUE, show DAYS, "
+        + "issue NAME DAYS or rerun OFFICE/NAME",
     }
   }
 }
@@ -148,6 +158,12 @@ fn named_twice(name: Str) -> BadLine { BadLine { message: "{name} is named twice
 
 fn parse_office(name: Str, offices: [Text]) -> Office {
   offices.find(name) else fail BadLine { message: "no office is named {name}" }
+}
+
+fn parse_report_name(word: Str, offices: [Text]) -> ReportName {
+  (issuer, some(name)) = word.cut('/')
+    else fail BadLine { message: "a report is named with its office, as in hq/Q1" }
+  ReportName { issuer: parse_office(issuer, offices), name: parse_name(name) }
 }
 
 fn parse_name(word: Str) -> Text {
