@@ -2,10 +2,11 @@
 import big
 import unicode { Align }
 import ./calendar { Span }
-import ./entries { Quantity, Series }
+import ./entries { Quantity, Report, Series }
 import ./figures { Figures, bounds_of }
 import ./knowledge { EntryId, Knowledge }
 import ./ledger { Ledger }
+import ./restatement { Restatement }
 import ./statement { are_disputed, disputes_of, stretches_of }
 import ./timeline { Candidate }
 import ./totals { Stretch, Totals }
@@ -36,10 +37,12 @@ pub fn knowledge_text(offices: [Text], known: Knowledge) -> Text {
 }
 
 // The order doesn't depend on how the revisions arrived, so every office prints the same.
+fn in_order(candidates: [Candidate]) -> List<Candidate> {
+  candidates.sorted_by(candidate => (candidate.id.office, candidate.id.number))
+}
+
 fn Labels.describe(self, candidates: [Candidate]) -> List<Text> {
-  ordered =
-    candidates.sorted_by(candidate => (candidate.value, candidate.id.office, candidate.id.number))
-  ordered.map(candidate => {
+  in_order(candidates).map(candidate => {
     reason = @reasons.get(candidate.id) else panic("a revision that stands is in the ledger")
     says = "    {id_text(@offices, candidate.id)} says {candidate.value.with_commas()}"
     if reason.is_empty() { says } else { "{says}: {reason}" }
@@ -66,8 +69,22 @@ fn remark(stretch: Stretch) -> Str {
   }
 }
 
-fn indented_table(rows: [List<Text>], alignments: [Align]) -> List<Text> {
+fn totals_row(title: Str, totals: Totals) -> List<Text> {
+  [title, "", "", "", number_text(totals.low), number_text(totals.high)]
+}
+
+fn table_lines(rows: [List<Text>]) -> List<Text> {
+  alignments: List<Align> = [:left, :left, :right, :right, :right, :right]
   unicode.format_table(rows, alignments).lines().map(line => "  {line.trim_end()}")
+}
+
+fn gap_notes(figures: Figures, sources: [Text], period: Span) -> List<Text> {
+  sources.filter_map(source => {
+    gaps = stretches_of(figures, source, period).filter(stretch => stretch.lacks_factor())
+    if gaps.is_empty() { return none }
+    days = gaps.sum(gap => Int(gap.span.day_count()))
+    "  incomplete: {source} has use but no factor on {days.with_noun("day", "days")}"
+  })
 }
 
 // Returns a table of the period's stretches and totals, followed by each dispute and its sides.
@@ -81,7 +98,6 @@ pub fn statement_text(
   var rows: List<List<Text>> = [["source", "days", "daily use", "factor", "low", "high"]]
   var notes = List<Text>()
   for source in sources {
-    var days_left_out = 0
     for stretch in stretches_of(figures, source, period) {
       rows.push([
         source,
@@ -92,7 +108,6 @@ pub fn statement_text(
         number_text(stretch.total(:high)),
         remark(stretch),
       ])
-      if stretch.lacks_factor() { days_left_out += stretch.span.day_count() }
     }
 
     for quantity in Quantity.all {
@@ -101,14 +116,51 @@ pub fn statement_text(
         notes.append(labels.describe(dispute.rivals))
       }
     }
-
-    if days_left_out > 0 {
-      notes.push(
-        "  incomplete: {source} has use but no factor on {days_left_out.with_noun("day", "days")}"
-      )
-    }
   }
 
-  rows.push(["total", "", "", "", number_text(totals.low), number_text(totals.high)])
-  (indented_table(rows, [:left, :left, :right, :right, :right, :right]) + notes).join("\n")
+  rows.push(totals_row("total", totals))
+  (table_lines(rows) + notes + gap_notes(figures, sources, period)).join("\n")
+}
+
+fn signed_text(number: big.Integer) -> Text {
+  if number.sign() > 0 { "+{number_text(number)}" } else { number_text(number) }
+}
+
+fn movement_text(was: [Candidate], now: [Candidate]) -> Text {
+  if bounds_of(was) == bounds_of(now) {
+    figure_text(now)
+  } else {
+    "{figure_text(was)} -> {figure_text(now)}"
+  }
+}
+
+// Returns a table that leads from the issued totals to today's, followed by the revisions it names.
+pub fn restatement_text(
+  labels: Labels,
+  today: Figures,
+  report: Report,
+  restatement: Restatement,
+) -> Text {
+  var rows: List<List<Text>> = [
+    ["source", "days", "daily use", "factor", "low", "high", "because of"],
+    totals_row("issued", report.totals),
+  ]
+  var causes = Set<Candidate>()
+  for change in restatement.changes {
+    causes.extend(change.causes())
+    rows.push([
+      change.source,
+      "{change.now.span}",
+      movement_text(change.was.use, change.now.use),
+      movement_text(change.was.factor, change.now.factor),
+      signed_text(change.effect(:low)),
+      signed_text(change.effect(:high)),
+      in_order(change.causes()).map(cause => id_text(labels.offices, cause.id)).join(", "),
+    ])
+  }
+
+  rows.push(totals_row("today", restatement.totals))
+  heading = if causes.is_empty() { "  nothing is restated" } else { "  restated by:" }
+  gaps = gap_notes(today, today.sources(), report.period)
+  (table_lines(rows) + [heading] + labels.describe(causes.keys()) + gaps).join("\n")
 }

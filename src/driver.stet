@@ -1,10 +1,11 @@
 // Carries out a scenario's actions on a cluster, and says what happened.
 import ./calendar { Span }
 import ./cluster { Cluster, OfficeDown, OfficeUp }
-import ./display { Labels, id_text, knowledge_text, statement_text }
+import ./display { Labels, id_text, knowledge_text, restatement_text, statement_text }
 import ./knowledge { Office }
 import ./node { NameInUse }
 import ./reports { Issued, find_report, rerun }
+import ./restatement { restate }
 import ./scenario { Action, ReportName, Request }
 import ./totals { totals_of }
 
@@ -95,6 +96,7 @@ fn Driver.answer(edit self, office: Office, request: Request) -> Text {
     :show(period) => @show(office, period)
     :issue(name, period) => @issue(office, name, period)
     :rerun(report) => @rerun(office, report)
+    :explain(report) => @explain(office, report)
   }
 }
 
@@ -149,4 +151,15 @@ fn Driver.rerun(edit self, office: Office, name: ReportName) -> Text {
     } else {
       "  BROKEN: these aren't the totals that were issued"
     }
+}
+
+fn Driver.explain(self, office: Office, name: ReportName) -> Text {
+  issued = @find(office, name)
+  ledger = @cluster.ledger(office)
+  "{@offices[office]} explains {@title(name)} for {issued.report.period}\n" + restatement_text(
+    Labels(@offices, ledger),
+    ledger.figures,
+    issued.report,
+    restate(ledger, issued),
+  )
 }

@@ -136,3 +136,44 @@ test "a rerun prints the report as it was issued, even its dispute" with scenari
       same totals as issued
     """)
 }
+
+test "explain leads from the issued totals to today's, and names the causes" with scenarios {
+  script = """
+    offices north south
+    north: use gas 2026-01-01..2026-01-04 100
+    north: factor gas 2026-01-01..2026-01-04 20
+    north: issue jan 2026-01-01..2026-01-31
+    north: explain north/jan
+    north: use gas 2026-01-04..2026-01-05 50 late reading
+    south: factor gas 2026-01-02 30 new supplier
+    settle
+    south: explain north/jan
+    """
+  expect_output(script, """
+    north#1 sets gas use to 100 on 2026-01-01..2026-01-04
+    north#2 sets gas factor to 20 on 2026-01-01..2026-01-04
+    north#3 issues north/jan for 2026-01-01..2026-01-31, knowing up to north#2
+      source  days                    daily use  factor    low   high
+      gas     2026-01-01..2026-01-04        100      20  8,000  8,000
+      total                                              8,000  8,000
+    north explains north/jan for 2026-01-01..2026-01-31
+      source  days  daily use  factor    low   high  because of
+      issued                           8,000  8,000
+      today                            8,000  8,000
+      nothing is restated
+    north#4 sets gas use to 50 on 2026-01-04..2026-01-05
+    south#1 sets gas factor to 30 on 2026-01-02
+    settled in 1 tick: 2 sent, 0 lost, 0 repeated, 0 blocked
+    south explains north/jan for 2026-01-01..2026-01-31
+      source  days         daily use          factor     low    high  because of
+      issued                                           8,000   8,000
+      gas     2026-01-02         100  20 -> 20 to 30       0  +1,000  south#1
+      gas     2026-01-04   100 -> 50              20  -1,000  -1,000  north#4
+      gas     2026-01-05  none -> 50            none       0       0  north#4
+      today                                            7,000   8,000
+      restated by:
+        north#4 says 50: late reading
+        south#1 says 30: new supplier
+      incomplete: gas has use but no factor on 1 day
+    """)
+}

@@ -130,6 +130,11 @@ fn expect_match(ledger: Ledger, model: Model) {
     expect pair(rerun(ledger, issued)) == (low, high)
 
     restated = restate(ledger, issued)
+    for change in restated.changes {
+      expect not change.causes().is_empty()
+      expect change.causes().all(cause => not issued.known.has(cause.id))
+    }
+
     expect pair(restated.totals) == model.totals(held, issued.report.period.last)
     expect pair(restated.totals)
       == (

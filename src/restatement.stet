@@ -4,6 +4,7 @@ import ./calendar { Span }
 import ./figures { End, Figures, bounds_of }
 import ./ledger { Ledger }
 import ./reports { Issued }
+import ./timeline { Candidate }
 import ./totals {
   Stretch, Totals, day_total, first_stretch, grand_total, run_adds_up, source_total, totals_of,
 }
@@ -22,6 +23,19 @@ pub fn Change.effect(self, end: End) -> big.Integer {
   claim result.value() == @exact_effect(end)
 
   @now.total(end).sub(@was.total(end))
+}
+
+// Returns the revisions that the report didn't know of, and that now stand where a figure changed.
+pub fn Change.causes(self) -> List<Candidate> {
+  newcomers(@was.use, @now.use) + newcomers(@was.factor, @now.factor)
+}
+
+fn newcomers(was: [Candidate], now: [Candidate]) -> List<Candidate> {
+  if bounds_of(was) == bounds_of(now) {
+    []
+  } else {
+    now.filter(candidate => not was.has(candidate))
+  }
 }
 
 // A revision that only repeats the old value restates nothing.

@@ -23,6 +23,7 @@ pub type Request =
   | show(period: Span)
   | issue(name: Text, period: Span)
   | rerun(ReportName)
+  | explain(ReportName)
 
 // It's written as hq/Q1.
 pub data ReportName { issuer: Office, name: Text }
@@ -109,9 +110,10 @@ fn parse_request(words: [Str], offices: [Text]) -> Request {
     ["show", days] => :show(parse_days(days))
     ["issue", name, days] => :issue(parse_name(name), parse_days(days))
     ["rerun", report] => :rerun(parse_report_name(report, offices))
+    ["explain", report] => :explain(parse_report_name(report, offices))
     else => fail BadLine {
       message: "expected use SOURCE DAYS VALUE, factor SOURCE DAYS VALUE, show DAYS, "
-        + "issue NAME DAYS or rerun OFFICE/NAME",
+        + "issue NAME DAYS, rerun OFFICE/NAME or explain OFFICE/NAME",
     }
   }
 }
