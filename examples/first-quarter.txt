@@ -24,3 +24,4 @@ hq: factor grid 2026-02-15..2026-02-20 390 audited
 settle
 north: explain hq/Q1
 south: rerun hq/Q1
+audit

@@ -99,9 +99,7 @@ pub fn Cluster.is_settled(self) -> Bool {
   for office, machine in @machines {
     :up(node) = machine else continue
     known = known_by_side.get_or_insert(@network.side_of(office), node.ledger.known)
-    if not (known.includes(node.ledger.known) and node.ledger.known.includes(known)) {
-      return false
-    }
+    if not known.is_same_as(node.ledger.known) { return false }
   }
 
   true

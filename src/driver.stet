@@ -1,4 +1,5 @@
 // Carries out a scenario's actions on a cluster, and says what happened.
+import ./audit { Finding, audit }
 import ./calendar { Span }
 import ./cluster { Cluster, OfficeDown, OfficeUp }
 import ./display { Labels, id_text, knowledge_text, restatement_text, statement_text }
@@ -55,6 +56,7 @@ fn Driver.attempt(edit self, action: Action) -> Text {
       "waited {ticks.with_noun("tick", "ticks")}"
     }
     :settle => @settle()
+    :audit => @audit()
     :crash(office) => {
       lost = @cluster.crash(office)
       "{@offices[office]} crashes, and loses {lost.with_noun("unsynced entry", "unsynced entries")}"
@@ -84,6 +86,27 @@ fn Driver.settle(edit self) -> Text {
   "settled in {ticks.with_noun("tick", "ticks")}: {after.sent - before.sent} sent, "
     + "{after.lost - before.lost} lost, {after.repeated - before.repeated} repeated, "
     + "{after.blocked - before.blocked} blocked"
+}
+
+fn Driver.audit(edit self) -> Text {
+  findings = audit(@cluster.machines, @cluster.confirmed)
+  if findings.is_empty() {
+    return "audit passed, over {@cluster.confirmed.size.with_noun("entry", "entries")}"
+  }
+
+  @has_broken_rule = true
+  findings.map(finding => "BROKEN: {@describe(finding)}").join("\n")
+}
+
+fn Driver.describe(self, finding: Finding) -> Text {
+  match finding {
+    :lost(id) => "{id_text(@offices, id)} was lost"
+    :altered(holder, id) => "{@offices[holder]} holds a different {id_text(@offices, id)}"
+    :rerun_differs(holder, issuer, name) =>
+      "{@offices[holder]} reruns {@title(ReportName { issuer, name })} to different totals"
+    :totals_differ(one, other) =>
+      "{@offices[one]} and {@offices[other]} know the same, but their totals differ"
+  }
 }
 
 fn Driver.answer(edit self, office: Office, request: Request) -> Text {

@@ -36,6 +36,10 @@ pub fn Knowledge.includes(self, other: Knowledge) -> Bool {
   true
 }
 
+pub fn Knowledge.is_same_as(self, other: Knowledge) -> Bool {
+  @includes(other) and other.includes(self)
+}
+
 // Returns how many entries are known here and not to `other`.
 pub fn Knowledge.lead_over(self, other: Knowledge) -> Int {
   var lead = 0

@@ -23,6 +23,7 @@ test "each action says what it did, and a refusal doesn't end the run" with scen
     north: factor gas 2026-01-05 200
     heal
     network loss 20 delay 3
+    audit
     """
   expect_output(script, """
     split: hq north / south
@@ -36,6 +37,7 @@ test "each action says what it did, and a refusal doesn't end the run" with scen
     north#1 sets gas factor to 200 on 2026-01-05
     healed
     network: 20% lost, 0% repeated, delays of up to 3 ticks
+    audit passed, over 2 entries
     """)
 }
 

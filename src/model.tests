@@ -2,6 +2,7 @@
 // spec. The model goes a day at a time, and has no pieces and no version vectors: each revision
 // lists the ones that its office held when it was written.
 import random
+import ./audit { audit }
 import ./calendar { Span }
 import ./cluster { Cluster }
 import ./entries { Quantity, Revision, Series }
@@ -154,6 +155,8 @@ fn expect_run_to_match(seed: Int, steps: [Step]) {
       expect_match(node.ledger, model)
     }
   }
+
+  expect audit(cluster.machines, cluster.confirmed).is_empty()
 
   // Once the faults end, every office has everything that was confirmed.
   cluster.network.heal()

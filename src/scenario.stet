@@ -13,6 +13,7 @@ pub type Action =
   | heal
   | wait(ticks: Size)
   | settle
+  | audit
   | crash(Office)
   | restart(Office)
   | ask(Office, Request)
@@ -89,10 +90,12 @@ fn parse_action(words: [Str], offices: [Text]) -> Action {
     ["wait", ticks] =>
       :wait(Size.of(parse_number(ticks)) else fail BadLine { message: "that's too many ticks" })
     ["settle"] => :settle
+    ["audit"] => :audit
     ["crash", name] => :crash(parse_office(name, offices))
     ["restart", name] => :restart(parse_office(name, offices))
     else => fail BadLine {
-      message: "expected network, split GROUPS, heal, wait TICKS, settle, crash OFFICE, restart OFFICE or OFFICE: REQUEST",
+      message: "expected network, split GROUPS, heal, wait TICKS, settle, audit, "
+        + "crash OFFICE, restart OFFICE or OFFICE: REQUEST",
     }
   }
 }
