@@ -3,17 +3,25 @@ import cli
 import io
 import system
 import ./driver { Driver }
+import ./generator { OfficeCount, generate }
 import ./scenario
 
 // Merges backdated figures from many offices, on a simulated network.
 data Options { command: Command }
 
 type Command =
-  | run(Run)  // play a scenario, from FILE or from standard input
+  | run(Run)            // play a scenario, from FILE or from standard input
+  | generate(Generate)  // print a random scenario, with splits and crashes
 
 data Run {
   file: cli.File?,
   seed: Int = 1,  // decides which messages are lost and what a crash loses
+}
+
+data Generate {
+  offices: OfficeCount = 4,  // how many offices take part
+  steps: Size = 100,         // how many revisions, faults and waits there are
+  seed: Int = 1,             // decides what they are
 }
 
 Options is cli.Cli { command as "COMMAND" }
@@ -42,5 +50,9 @@ fn main() -> u8 {
   options = cli.read<Options>("backdated") catch e { return cli.report(e) }
   match options.command {
     :run(run_options) => run(run_options)
+    :generate(wanted) => {
+      generate(wanted.offices, wanted.steps, wanted.seed, line => Console.print(line))
+      0
+    }
   }
 }

@@ -179,3 +179,19 @@ test "explain leads from the issued totals to today's, and names the causes" wit
       incomplete: gas has use but no factor on 1 day
     """)
 }
+
+test "a generated scenario runs with no refusals, and passes its audits" with scenarios {
+  offices = each(1, 2, 5)
+  steps = each(0, 60)
+  seed = each(1, 2)
+  with_tool(() => {
+    script = run_command("generate --offices {offices} --steps {steps} --seed {seed}").stdout
+    result = run_command("run --seed {seed}", input: script)
+    expect result.exit_code == 0 and result.stdout.count("audit passed") == 2
+    expect not result.stdout.contains("refused")
+  })
+}
+
+test "a scenario can't be generated for no offices" with scenarios {
+  with_tool(() => { expect run_command("generate --offices 0").exit_code == 2 })
+}
