@@ -1,7 +1,9 @@
 // One office's copy of the entries, with the figures that follow from them.
-import ./entries { SharedEntry, in_causal_order }
-import ./figures { Figures }
+import ./calendar { Day }
+import ./entries { Series, SharedEntry, in_causal_order }
+import ./figures { Figures, covers, stands }
 import ./knowledge { EntryId, Knowledge }
+import ./timeline { Candidate }
 
 pub type Ledger {
   pub readonly entries: List<SharedEntry>,  // in the order that they were accepted
@@ -63,4 +65,23 @@ pub fn Ledger.as_of(self, known: Knowledge) -> Figures {
 
 pub proof fn Ledger.knows_what_it_holds(self, id: EntryId) {
   claim @known.has(id) == any entry in @entries { entry.id() == id }
+}
+
+// Revisions never cancel each other out: a day that any of them covers is left with a value.
+pub proof fn Ledger.keeps_a_value(self, series: Series, day: Day) {
+  require any entry in @entries { covers(entry.value, series, day) }
+  claim not @figures.on(series, day).is_empty()
+
+  // Nothing has replaced the last to arrive.
+  if @entries.find_last_where(entry => covers(entry.value, series, day)) is some(at)
+      and @entries[at].body is :revision(revision) {
+    spec last = Candidate { id: @entries[at].id(), value: revision.value }
+    prove every i in 0..at { not @entries[i].seen.has(last.id) }
+    prove every i in 0..@entries.size {
+      not (covers(@entries[i].value, series, day) and @entries[i].seen.has(last.id))
+    }
+
+    prove stands(@entries, series, day, last)
+    prove @figures.on(series, day).has(last)
+  }
 }

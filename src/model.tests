@@ -10,6 +10,7 @@ import ./ledger { Ledger }
 import ./network { Faults }
 import ./reports { draft, issued_in, rerun }
 import ./restatement { restate }
+import ./statement { disputes_of, stretches_of }
 import ./totals { Totals }
 
 const office_count = 3
@@ -116,8 +117,12 @@ fn expect_match(ledger: Ledger, model: Model) {
   held = held_by(ledger)
   for source in Source.all {
     for quantity in Quantity.all {
+      series = Series { source: source.name, quantity }
+      disputes = disputes_of(ledger.figures, series, whole)
       for day in -1..=6 {
-        standing = ledger.figures.on(Series { source: source.name, quantity }, day)
+        standing = ledger.figures.on(series, day)
+        expect disputes.any(dispute => dispute.span.has(day))
+          == (Set.of(model.values(held, source, quantity, day)).size > 1)
         expect standing.map(candidate => Int(candidate.value)).sorted()
           == model.values(held, source, quantity, day)
       }
@@ -125,6 +130,14 @@ fn expect_match(ledger: Ledger, model: Model) {
   }
 
   expect pair(draft(ledger, "today", whole).totals) == model.totals(held, whole.last)
+
+  rows = Source.all.flat_map(source => stretches_of(ledger.figures, source.name, whole))
+  expect model.totals(held, whole.last)
+    == (
+      rows.sum(row => position("{row.total(:low)}")),
+      rows.sum(row => position("{row.total(:high)}")),
+    )
+
   for issued in issued_in(ledger) {
     (low, high) = model.reports[position(issued.report.name)]
     expect pair(issued.report.totals) == (low, high)
