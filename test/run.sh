@@ -22,6 +22,10 @@ printf 'offices hq\nhq: use gas 2026-01-01 5\n' > in
 expect_exit 0 "$PROGRAM" run in
 expect_text out 'hq#1 sets gas use to 5 on 2026-01-01'
 
+here=$(dirname "$0")
+expect_exit 0 "$PROGRAM" run "$here/../examples/first-quarter.txt"
+diff "$here/first-quarter.out" out
+
 expect_exit 2 "$PROGRAM" run missing
 expect_text err 'no such file or folder'
 

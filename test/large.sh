@@ -1,0 +1,35 @@
+#!/bin/sh
+# Runs large scenarios through the built program. A failed audit or rerun exits with 1.
+set -eu
+
+"$PROGRAM" generate --offices 8 --steps 10000 --seed 3 > random
+"$PROGRAM" run random --seed 3 > out
+[ "$(grep -c '^audit passed' out)" = 2 ]
+
+# Ten years of daily readings for 20 sources, priced differently by two offices that are cut off.
+awk 'BEGIN {
+  print "offices hq north south"
+  print "network loss 50 repeat 20 delay 20"
+  print "split north / south"
+  for (source = 1; source <= 20; source++) {
+    for (year = 2017; year <= 2026; year++)
+      for (month = 1; month <= 12; month++)
+        for (day = 1; day <= 28; day++)
+          printf "hq: use s%d %d-%02d-%02d %d\n", source, year, month, day, day
+    printf "hq: factor s%d 2017-01-01..2026-12-31 4\n", source
+  }
+  print "hq: issue decade 2017-01-01..2026-12-31"
+  print "heal\nsettle\nsplit north / south"
+  for (source = 1; source <= 20; source++) {
+    printf "north: factor s%d 2017-01-01..2022-12-31 3\n", source
+    printf "south: factor s%d 2021-01-01..2026-12-31 5\n", source
+  }
+  print "heal\nsettle\nnorth: rerun hq/decade\nsouth: explain hq/decade\naudit"
+}' > decade
+"$PROGRAM" run decade > out
+
+# A year uses 20 * 12 * (1 + ... + 28) = 97,440. The ten factors add up to 40 when it's issued, and
+# then to between 38 and 42, since two of the years are disputed.
+grep -q '^  same totals as issued$' out
+grep -Eq '^  issued +3,897,600 +3,897,600$' out
+grep -Eq '^  today +3,702,720 +4,092,480$' out
