@@ -43,12 +43,7 @@ pub fn Figures.of(entries: [SharedEntry]) -> Figures {
   claim result.reflects(entries)
 
   var figures = Figures()
-  for at, entry in entries {
-    invariant figures.reflects(entries[..at])
-
-    figures.apply(entry, proof_only(entries[..at]))
-    prove entries[..at] + [entry] == entries[..at + 1]
-  }
+  for at, entry in entries { figures.apply(entry, proof_only(entries[..at])) }
 
   figures
 }

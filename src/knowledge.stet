@@ -27,10 +27,7 @@ pub fn Knowledge.includes(self, other: Knowledge) -> Bool {
   claim result == every office: Office { other.count(office) <= @count(office) }
 
   for office, count in other.counts {
-    if count > @count(office) {
-      prove other.count(office) == count
-      return false
-    }
+    if count > @count(office) { return false }
   }
 
   true

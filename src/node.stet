@@ -31,9 +31,7 @@ pub fn Node.start(office: Office, disk: [SharedEntry]) -> Node {
   claim result.office == office and result.ledger.entries == disk
 
   var ledger = Ledger()
-  for at, entry in disk {
-    invariant ledger.entries == disk[..at]
-
+  for entry in disk {
     if not ledger.accept(entry) {
       panic("a disk holds entries in the order they were accepted")
     }

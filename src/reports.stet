@@ -59,7 +59,6 @@ pub proof fn rerun_is_exact(issuer: Ledger, later: Ledger, issued: Issued) {
 
   spec recorded = later.entries.filter(entry => issued.known.has(entry.id()))
   entries_reach(issuer, later)
-  prove every entry: SharedEntry { issuer.entries.has(entry) == recorded.has(entry) }
   same_figures(issuer.figures, issuer.entries, later.as_of(issued.known), recorded)
   same_totals(
     issuer.figures,
@@ -77,6 +76,8 @@ pub proof fn order_is_ignored(one: Ledger, other: Ledger, sources: [Text], perio
 
   entries_reach(one, other)
   entries_reach(other, one)
+
+  // Both hold the same entries, and which revisions stand doesn't depend on their order.
   same_figures(one.figures, one.entries, other.figures, other.entries)
   same_totals(one.figures, other.figures, sources, period)
 }
@@ -116,27 +117,13 @@ proof fn same_figures(one: Figures, ours: [SharedEntry], other: Figures, theirs:
   require every entry in ours { theirs.has(entry) }
   require every entry in theirs { ours.has(entry) }
   claim match_up(one, other)
-
-  prove every series: Series, day: Day, candidate: Candidate {
-    stands(ours, series, day, candidate) == stands(theirs, series, day, candidate)
-  }
-}
-
-proof fn same_bounds(one: Figures, other: Figures, series: Series, day: Day) {
-  require match_up(one, other)
-  claim one.bounds(series, day) == other.bounds(series, day)
-
-  prove every candidate in one.on(series, day) { other.on(series, day).has(candidate) }
-  prove every candidate in other.on(series, day) { one.on(series, day).has(candidate) }
 }
 
 proof fn same_totals(one: Figures, other: Figures, sources: [Text], period: Span) {
   require match_up(one, other)
   claim totals_of(one, sources, period) == totals_of(other, sources, period)
 
-  prove every series: Series, day: Day { one.bounds(series, day) == other.bounds(series, day) } by {
-    same_bounds(one, other, series, day)
-  }
+  prove every series: Series, day: Day { one.bounds(series, day) == other.bounds(series, day) }
 
   prove every source: Text, day: Day, end: End {
     day_total(one, source, day, end) == day_total(other, source, day, end)
@@ -144,10 +131,6 @@ proof fn same_totals(one: Figures, other: Figures, sources: [Text], period: Span
 
   prove every source: Text, end: End {
     source_total(one, source, period, end) == source_total(other, source, period, end)
-  }
-
-  prove every end: End {
-    grand_total(one, sources, period, end) == grand_total(other, sources, period, end)
   }
 
   totals_of(one, sources, period).low.equals_by_value(totals_of(other, sources, period).low)

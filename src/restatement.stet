@@ -51,7 +51,6 @@ fn source_changes(then: Figures, today: Figures, source: Text, period: Span) -> 
 
   var changes = List<Change>(), next: Int = period.first
   while next <= period.last {
-    invariant period.first <= next <= period.last + 1
     invariant every end: End {
       changes.sum(change => change.exact_effect(end))
         == range_list(period.first, next).sum(day => day_total(today, source, day, end))
@@ -85,15 +84,7 @@ pub fn changes_between(
   }
 
   var changes = List<Change>()
-  for at, source in sources {
-    invariant every end: End {
-      changes.sum(change => change.exact_effect(end))
-        == grand_total(today, sources[..at], period, end)
-          - grand_total(then, sources[..at], period, end)
-    }
-
-    changes.append(source_changes(then, today, source, period))
-  }
+  for source in sources { changes.append(source_changes(then, today, source, period)) }
 
   changes
 }

@@ -36,16 +36,6 @@ pub fn disputes_of(figures: Figures, series: Series, period: Span) -> List<Dispu
 
   var disputes = List<Dispute>(), next: Int = period.first
   while next <= period.last {
-    invariant period.first <= next <= period.last + 1
-    invariant every day: Day {
-      (any dispute in disputes { dispute.span.has(day) })
-        == (period.first <= day < next and are_disputed(figures.on(series, day)))
-    }
-
-    invariant every dispute in disputes, day: Day {
-      if dispute.span.has(day) { dispute.rivals == figures.on(series, day) }
-    }
-
     span = Span { first: next, last: min(period.last, figures.piece_end(series, next)) }
     rivals = figures.on(series, next)
     if are_disputed(rivals) { disputes.push(Dispute { span, rivals }) }

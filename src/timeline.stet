@@ -81,8 +81,6 @@ pub fn Timeline.revise(edit self, span: Span, candidate: Candidate, seen: Knowle
   end = @cut(span.last + 1)
   spec before = self
   for at in start..end {
-    invariant @pieces.size == before.pieces.size
-    invariant every i in 0..@pieces.size { @pieces[i].first == before.pieces[i].first }
     invariant every i in 0..@pieces.size {
       @pieces[i].candidates
         == if start <= i < at {
@@ -96,17 +94,10 @@ pub fn Timeline.revise(edit self, span: Span, candidate: Candidate, seen: Knowle
     @pieces[at].candidates.push(candidate)
   }
 
-  prove every day: Day { @locate(day) == before.locate(day) }
-  prove every day: Day { span.has(day) == (start <= before.locate(day) < end) }
-
-  spec after = self
-  for at in reverse start + 1..end {
-    invariant every day: Day { @on(day) == after.on(day) }
-
-    @join(at)
-  }
+  for at in reverse start + 1..end { @join(at) }
 }
 
+// What stands on a day after a revision that covers it.
 pub spec fn revised(rivals: [Candidate], candidate: Candidate, seen: Knowledge) -> [Candidate] {
   rivals.filter(rival => not seen.has(rival.id)) + [candidate]
 }

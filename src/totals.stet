@@ -74,7 +74,6 @@ fn add_up(figures: Figures, source: Text, period: Span, end: End) -> big.Integer
 
   var total = big.Integer.from_int(0), next: Int = period.first
   while next <= period.last {
-    invariant period.first <= next <= period.last + 1
     invariant total.value()
       == range_list(period.first, next).sum(day => day_total(figures, source, day, end))
 
@@ -114,7 +113,6 @@ pub proof fn run_adds_up(
 
   if first < stop {
     run_adds_up(figures, source, end, start, first, stop - 1, daily)
-    prove range_list(start, stop) == range_list(start, stop - 1) + [stop - 1]
   }
 }
 
@@ -123,10 +121,7 @@ pub fn totals_of(figures: Figures, sources: [Text], period: Span) -> Totals {
   claim result.high.value() == grand_total(figures, sources, period, :high)
 
   var low = big.Integer.from_int(0), high = big.Integer.from_int(0)
-  for at, source in sources {
-    invariant low.value() == grand_total(figures, sources[..at], period, :low)
-    invariant high.value() == grand_total(figures, sources[..at], period, :high)
-
+  for source in sources {
     low = low.add(add_up(figures, source, period, :low))
     high = high.add(add_up(figures, source, period, :high))
   }
@@ -163,12 +158,6 @@ pub proof fn range_holds(
       <= day_total(disputed, source, day, :high)
   } by {
     day_range_holds(settled, disputed, source, day, end)
-  }
-
-  prove every source: Text {
-    source_total(disputed, source, period, :low)
-      <= source_total(settled, source, period, end)
-      <= source_total(disputed, source, period, :high)
   }
 }
 
