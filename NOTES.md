@@ -14,3 +14,16 @@
 5. Offices that know the same revisions show the same figures, in whatever order those arrived.
 6. A revision or report that an office has confirmed survives every crash, and reaches every office once the network lets it.
 7. The changes listed for a restatement add up to the difference between the issued totals and today's.
+
+## Other rules
+- An action that can't be done prints `refused:` and why. The run goes on, and the exit code stays 0. That covers an office that's down or already up, a report that hasn't arrived, and a report name that its office has used. A refused revision isn't tried again.
+- A scenario with a mistake in any line doesn't run at all.
+- Time passes only in `wait` and `settle`, so revisions at different offices with neither between them are concurrent.
+- Concurrent revisions that agree both stand. Replacing one without having seen the other starts a dispute.
+- An office syncs when it writes, and every 20 ticks. If a crash makes it forget a revision that it had received, its next revision counts as not having seen that one.
+- A report may be issued while days are disputed or incomplete. It covers every source that its office knows.
+- A day with a factor and no use adds nothing, and isn't called incomplete.
+- A day whose figure is disputed is listed as disputed even if its low and high totals are equal, as when the use is 0.
+- `explain` lists the days on which a figure's low or high value has changed. A revision that repeats the old value isn't listed.
+- `network` turns off any fault that it doesn't name. `split` replaces the previous split, keeps the offices that it doesn't name together, and stops messages that are already on their way.
+- A value can be up to 2^63 - 1, and totals have no limit. Names are case-sensitive, and have no space, `/`, `:` or `#`.
