@@ -1,7 +1,7 @@
 // Runs several nodes on the simulated network. The same seed and the same calls give the same run.
 import random
 import ./calendar { Span }
-import ./entries { Revision, SharedEntry }
+import ./entries { Revision, SharedEntry, is_history }
 import ./knowledge { Knowledge, Office }
 import ./ledger { Ledger }
 import ./network { Network, Packet }
@@ -10,6 +10,14 @@ import ./node { Node }
 const ticks_between_syncs = 20
 
 pub type Machine = up(Node) | down(disk: List<SharedEntry>)
+
+// The machine runs this office's node, or has a disk that the node can start from.
+spec fn Machine.belongs_to(self, office: Int) -> Bool {
+  match self {
+    :up(node) => node.office == office
+    :down(disk) => is_history(disk)
+  }
+}
 
 pub data OfficeDown { office: Office }
 pub data OfficeUp { office: Office }
@@ -22,6 +30,7 @@ pub type Cluster {
   pub readonly confirmed: List<SharedEntry> = [],
   rng: random.Rng,
 }
+  claim every office, machine in @machines { machine.belongs_to(office) }
 
 pub fn Cluster.new(office_count: Size, seed: Int) -> Cluster {
   Cluster {

@@ -30,3 +30,12 @@ pub fn Entry.id(self) -> EntryId { @seen.next_id(@office) }
 pub spec fn in_causal_order(entries: [SharedEntry]) -> Bool {
   every j in 0..entries.size, i in 0..j { not entries[i].seen.has(entries[j].id()) }
 }
+
+// No id is used twice, and each entry comes after all that it had seen. A new ledger accepts every
+// entry of such a list.
+pub spec fn is_history(entries: [SharedEntry]) -> Bool {
+  (every j in 0..entries.size, i in 0..j { entries[i].id() != entries[j].id() })
+    and every j in 0..entries.size, id: EntryId {
+      not entries[j].seen.has(id) or any i in 0..j { entries[i].id() == id }
+    }
+}

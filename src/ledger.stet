@@ -1,8 +1,8 @@
 // One office's copy of the entries, with the figures that follow from them.
 import ./calendar { Day }
-import ./entries { Series, SharedEntry, in_causal_order }
+import ./entries { Series, SharedEntry, in_causal_order, is_history }
 import ./figures { Figures, covers, stands }
-import ./knowledge { EntryId, Knowledge }
+import ./knowledge { EntryId, Knowledge, Office }
 import ./timeline { Candidate }
 
 pub type Ledger {
@@ -15,6 +15,7 @@ pub type Ledger {
   }
   claim every entry in @entries { @known.includes(entry.seen) }
   claim in_causal_order(@entries)
+  claim is_history(@entries)
   claim @figures.reflects(@entries)
 
 pub fn Ledger.new() -> Ledger {
@@ -65,6 +66,19 @@ pub fn Ledger.as_of(self, known: Knowledge) -> Figures {
 
 pub proof fn Ledger.knows_what_it_holds(self, id: EntryId) {
   claim @known.has(id) == any entry in @entries { entry.id() == id }
+}
+
+// A ledger is ready for an entry that's new to it, if it has all that the entry had seen.
+pub proof fn Ledger.is_ready_once_caught_up(self, entry: SharedEntry) {
+  require not @known.has(entry.id())
+  require every id: EntryId { not entry.seen.has(id) or @known.has(id) }
+  claim @is_ready_for(entry)
+
+  prove every office: Office { entry.seen.count(office) <= @known.count(office) } by {
+    if entry.seen.count(office) > 0 {
+      prove @known.has(EntryId { office, number: entry.seen.count(office) })
+    }
+  }
 }
 
 // Revisions never cancel each other out: a day that any of them covers is left with a value.

@@ -1,7 +1,7 @@
 // The rules that each office follows. A node uses no clock and no network: it's handed messages,
 // and returns those that it wants sent.
 import ./calendar { Span }
-import ./entries { Body, Entry, Revision, SharedEntry }
+import ./entries { Body, Entry, Revision, SharedEntry, is_history }
 import ./knowledge { Knowledge, Office }
 import ./ledger { Ledger }
 import ./reports { draft, find_report }
@@ -28,13 +28,15 @@ pub data NameInUse { office: Office, name: Text }
 
 // Starts a node from what its disk holds, which is nothing the first time.
 pub fn Node.start(office: Office, disk: [SharedEntry]) -> Node {
+  proved require is_history(disk)
   claim result.office == office and result.ledger.entries == disk
 
   var ledger = Ledger()
-  for entry in disk {
-    if not ledger.accept(entry) {
-      panic("a disk holds entries in the order they were accepted")
-    }
+  for at, entry in disk {
+    invariant ledger.entries == disk[..at]
+
+    proof ledger.is_ready_once_caught_up(entry)
+    _ = ledger.accept(entry)
   }
 
   Node { office, ledger, synced: disk.size }
@@ -45,7 +47,7 @@ pub fn Node.unsynced_count(self) -> Size { @ledger.entries.size - @synced }
 // Returns what's on the disk after a crash that loses the last `lost` entries.
 pub fn Node.crash(self, lost: Size) -> List<SharedEntry> {
   require lost <= @unsynced_count()
-  claim result.is_prefix_of(@ledger.entries)
+  claim result.is_prefix_of(@ledger.entries) and is_history(result)
   claim every entry in @ledger.entries { entry.office != @office or result.has(entry) }
 
   copy @ledger.entries[..@ledger.entries.size - lost]
