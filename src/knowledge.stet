@@ -12,6 +12,7 @@ pub type Knowledge { counts: List<Size> = [] }
 
 pub fn Knowledge.new() -> Knowledge {
   claim every office: Office { result.count(office) == 0 }
+  claim every other: Knowledge { result.exact_lead_over(other) == 0 }
 
   Knowledge {}
 }
@@ -39,9 +40,25 @@ pub fn Knowledge.is_same_as(self, other: Knowledge) -> Bool {
 
 // Returns how many entries are known here and not to `other`.
 pub fn Knowledge.lead_over(self, other: Knowledge) -> Int {
+  claim result == @exact_lead_over(other)
+
   var lead = 0
-  for office, count in @counts { lead += max(count - other.count(office), 0) }
+  for office, count in @counts {
+    invariant lead == range_list(0, office).sum(each => @lead_at(each, other))
+
+    lead += max(count - other.count(office), 0)
+  }
+
   lead
+}
+
+pub spec fn Knowledge.exact_lead_over(self, other: Knowledge) -> Int {
+  range_list(0, @counts.size).sum(office => @lead_at(office, other))
+}
+
+spec fn Knowledge.lead_at(self, office: Int, other: Knowledge) -> Int {
+  some(valid) = Office.of(office) else return 0
+  max(@count(valid) - other.count(valid), 0)
 }
 
 // Returns the id of the first of an office's entries that isn't known.
@@ -52,9 +69,34 @@ pub fn Knowledge.next_id(self, office: Office) -> EntryId {
 pub fn Knowledge.add_next(edit self, office: Office) {
   claim @count(office) == (old self).count(office) + 1
   claim every other: Office { other == office or @count(other) == (old self).count(other) }
+  claim every other: Knowledge {
+    @exact_lead_over(other)
+      == (old self).exact_lead_over(other)
+        + if other.count(office) < @count(office) { 1 } else { 0 }
+  } by {
+    lead_grows(old self, self, office, other, @counts.size)
+  }
 
   if office >= @counts.size { @counts.grow_to(office + 1, 0) }
   @counts[office] += 1
+}
+
+// One more entry adds one to the lead over anyone who lacks it, among the offices before `stop`.
+proof fn lead_grows(
+  before: Knowledge,
+  after: Knowledge,
+  office: Office,
+  other: Knowledge,
+  stop: Size,
+) {
+  require after.count(office) == before.count(office) + 1
+  require every each: Office { each == office or after.count(each) == before.count(each) }
+  decreases stop
+  claim range_list(0, stop).sum(each => after.lead_at(each, other))
+    == range_list(0, min(stop, before.counts.size)).sum(each => before.lead_at(each, other))
+      + if office < stop and other.count(office) < after.count(office) { 1 } else { 0 }
+
+  if stop > 0 { lead_grows(before, after, office, other, stop - 1) }
 }
 
 test "knowledge has the entries that were added, and no others" {

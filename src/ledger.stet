@@ -17,6 +17,9 @@ pub type Ledger {
   claim in_causal_order(@entries)
   claim is_history(@entries)
   claim @figures.reflects(@entries)
+  claim every other: Knowledge {
+    @known.exact_lead_over(other) == @entries.count(entry => not other.has(entry.id()))
+  }
 
 pub fn Ledger.new() -> Ledger {
   claim result.entries.is_empty()
@@ -45,11 +48,13 @@ pub fn Ledger.accept(edit self, entry: SharedEntry) -> Bool {
 // Returns the entries that `known` lacks, in an order in which they can be accepted. It searches
 // from the end, since a peer usually lacks only the latest few.
 pub fn Ledger.unknown_to(self, known: Knowledge) -> List<SharedEntry> {
-  tested claim result == @entries.filter(entry => not known.has(entry.id()))
+  claim result == @entries.filter(entry => not known.has(entry.id()))
 
   wanted = @known.lead_over(known)
   var found = List<SharedEntry>()
-  for entry in reverse @entries {
+  for at, entry in reverse @entries {
+    invariant found.reversed() == @entries[at..].filter(each => not known.has(each.id()))
+
     if found.size == wanted { break }
     if not known.has(entry.id()) { found.push(entry) }
   }
