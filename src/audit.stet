@@ -17,18 +17,11 @@ pub fn audit(machines: [Machine], confirmed: [SharedEntry]) -> List<Finding> {
   entry_findings(machines, confirmed) + rerun_findings(machines) + totals_findings(machines)
 }
 
-fn held_by(machine: Machine) -> [SharedEntry] {
-  match machine {
-    :up(node) => node.ledger.entries
-    :down(disk) => disk
-  }
-}
-
 fn entry_findings(machines: [Machine], confirmed: [SharedEntry]) -> List<Finding> {
   originals = Map.of(confirmed, entry => (entry.id(), entry))
   var findings = List<Finding>(), kept = Map<EntryId, SharedEntry>()
   for holder, machine in machines {
-    for entry in held_by(machine) {
+    for entry in machine.entries() {
       if originals.get(entry.id()) != entry { findings.push(:altered(holder, entry.id())) }
       if entry.office == holder { kept[entry.id()] = entry }
     }

@@ -2,10 +2,12 @@
 import random
 import ./calendar { Span }
 import ./entries { Revision, SharedEntry, is_history }
-import ./knowledge { Knowledge, Office }
+import ./knowledge { EntryId, Knowledge, Office }
 import ./ledger { Ledger }
-import ./network { Network, Packet }
+import ./network { Faults, Network, Packet }
 import ./node { Node }
+import ./reports { agree, match_up, order_is_ignored }
+import ./totals { totals_of }
 
 const ticks_between_syncs = 20
 
@@ -19,18 +21,37 @@ spec fn Machine.belongs_to(self, office: Int) -> Bool {
   }
 }
 
+pub fn Machine.entries(self) -> [SharedEntry] {
+  match self {
+    :up(node) => node.ledger.entries
+    :down(disk) => disk
+  }
+}
+
 pub data OfficeDown { office: Office }
 pub data OfficeUp { office: Office }
 
 pub type Cluster {
   pub readonly machines: List<Machine>,
-  pub network: Network,
+  pub readonly network: Network,
 
   // Every entry that an office has confirmed. Only an audit reads this, and no node can.
   pub readonly confirmed: List<SharedEntry> = [],
   rng: random.Rng,
 }
   claim every office, machine in @machines { machine.belongs_to(office) }
+
+  // No id is ever given to two entries, and no other entry is on any disk or on its way to one.
+  claim is_history(@confirmed)
+  claim every machine in @machines, entry in machine.entries() { @confirmed.has(entry) }
+  claim @network.carries_only(@confirmed)
+
+  // What an office has confirmed stays on its disk, through every crash.
+  claim every entry in @confirmed {
+    entry.office < @machines.size and @machines[entry.office].entries().has(entry)
+  }
+
+  claim every method { (old @confirmed).is_prefix_of(@confirmed) }
 
 pub fn Cluster.new(office_count: Size, seed: Int) -> Cluster {
   Cluster {
@@ -45,30 +66,64 @@ pub fn Cluster.ledger(self, office: Office) -> read Ledger {
   node.ledger
 }
 
+pub fn Cluster.set_faults(edit self, faults: Faults) { @network.faults = faults }
+
+pub fn Cluster.split(edit self, groups: [List<Office>]) { @network.split(groups) }
+
+pub fn Cluster.heal(edit self) { @network.heal() }
+
 pub fn Cluster.revise(edit self, office: Office, take revision: Revision) -> SharedEntry {
-  @write(office, node => node.revise(revision))
+  claim if succeeds { @confirmed == old @confirmed + [result] }
+
+  :up(node) = edit @machines[office] else fail OfficeDown { office }
+  spec before = node
+  entry = node.revise(revision)
+  proof extends_history(@confirmed, before, entry)
+  @confirmed.push(entry)
+  @announce(entry)
+  entry
 }
 
 pub fn Cluster.issue(edit self, office: Office, name: Str, period: Span) -> SharedEntry {
-  @write(office, node => node.issue(name, period))
+  claim if succeeds { @confirmed == old @confirmed + [result] }
+
+  :up(node) = edit @machines[office] else fail OfficeDown { office }
+  spec before = node
+  entry = node.issue(name, period)
+  proof extends_history(@confirmed, before, entry)
+  @confirmed.push(entry)
+  @announce(entry)
+  entry
+}
+
+// A node that holds all that its office has ever confirmed gives its next entry an unused id.
+proof fn extends_history(confirmed: [SharedEntry], node: Node, entry: SharedEntry) {
+  require is_history(confirmed)
+  require every held in node.ledger.entries { confirmed.has(held) }
+  require every own in confirmed { own.office != node.office or node.ledger.entries.has(own) }
+  require entry.office == node.office and entry.seen == node.ledger.known
+  claim is_history(confirmed + [entry])
+
+  prove every other in confirmed { other.id() != entry.id() } by {
+    node.ledger.knows_what_it_holds(entry.id())
+  }
+
+  prove every id: EntryId {
+    not entry.seen.has(id) or any other in confirmed { other.id() == id }
+  } by {
+    node.ledger.knows_what_it_holds(id)
+  }
 }
 
 // A new entry is sent to every other office at once. Summaries repair whatever that misses.
-fn Cluster.write<E>(
-  edit self,
-  office: Office,
-  action: fn(edit Node) -> SharedEntry fails E,
-) -> SharedEntry {
-  :up(node) = edit @machines[office] else fail OfficeDown { office }
-  entry = action(edit node)
-  @confirmed.push(entry)
+fn Cluster.announce(edit self, entry: SharedEntry) {
+  proved require @confirmed.has(entry)
+
   for to in 0..@machines.size {
-    if to != office {
-      @network.send(Packet { from: office, to, message: :entries([entry]) })
+    if to != entry.office {
+      @network.send(Packet { from: entry.office, to, message: :entries([entry]) })
     }
   }
-
-  entry
 }
 
 // Loses the office's memory and any amount of what it hadn't synced. Returns how many entries went.
@@ -86,20 +141,25 @@ pub fn Cluster.restart(edit self, office: Office) {
 
 // Delivers the packets that are due, and then has each office send its summary to one other.
 pub fn Cluster.tick(edit self) {
-  for packet in @network.advance() {
-    :up(node) = edit @machines[packet.to] else continue
-    reply = node.receive(packet.message) else continue
-    @network.send(Packet { from: packet.to, to: packet.from, message: reply })
-  }
+  for packet in @network.advance() { @deliver(packet) }
+  for office in 0..@machines.size { @gossip(office) }
+}
 
+fn Cluster.deliver(edit self, packet: Packet) {
+  proved require packet.message.carries_only(@confirmed)
+
+  :up(node) = edit @machines[packet.to] else return
+  reply = node.receive(packet.message) else return
+  @network.send(Packet { from: packet.to, to: packet.from, message: reply })
+}
+
+fn Cluster.gossip(edit self, office: Office) {
   count = @machines.size
-  for office in 0..count {
-    :up(node) = edit @machines[office] else continue
-    if @network.now % ticks_between_syncs == 0 { node.sync() }
-    if count == 1 { continue }
-    to = (office + 1 + @rng.below(count - 1)) % count
-    @network.send(Packet { from: office, to, message: node.summary() })
-  }
+  :up(node) = edit @machines[office] else return
+  if @network.now % ticks_between_syncs == 0 { node.sync() }
+  if count == 1 { return }
+  to = (office + 1 + @rng.below(count - 1)) % count
+  @network.send(Packet { from: office, to, message: node.summary() })
 }
 
 // Returns true if offices that are up and can reach each other all know the same entries.
@@ -119,4 +179,17 @@ pub fn Cluster.settle(edit self) -> Size {
   start = @network.now
   while not @is_settled() { @tick() }
   @network.now - start
+}
+
+// Offices that know the same entries have the same revisions standing, and the same totals.
+pub proof fn Cluster.offices_match(self, one: Node, other: Node, sources: [Text], period: Span) {
+  require @machines.has(:up(one)), @machines.has(:up(other))
+  require one.ledger.known.is_same_as(other.ledger.known)
+  claim match_up(one.ledger.figures, other.ledger.figures)
+  claim totals_of(one.ledger.figures, sources, period)
+    == totals_of(other.ledger.figures, sources, period)
+
+  prove agree(one.ledger, other.ledger)
+
+  order_is_ignored(one.ledger, other.ledger, sources, period)
 }

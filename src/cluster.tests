@@ -11,26 +11,26 @@ fn Cluster.entry_counts(self) -> List<Size> {
 
 test "each side of a split settles by itself, and the sides merge when it heals" (seed: Int) {
   var cluster = Cluster(4, seed)
-  cluster.network.faults = Faults { loss: 60, repeat: 20, delay: 8 }
-  cluster.network.split([[0, 1]])
+  cluster.set_faults(Faults { loss: 60, repeat: 20, delay: 8 })
+  cluster.split([[0, 1]])
   for office in [0, 0, 3] { cluster.set_factor(office) }
   _ = cluster.settle()
   expect cluster.entry_counts() == [2, 2, 1, 1]
 
-  cluster.network.heal()
+  cluster.heal()
   _ = cluster.settle()
   expect cluster.entry_counts() == [3, 3, 3, 3]
 }
 
 test "an entry is passed on by others while its author is down" {
   var cluster = Cluster(3, 1)
-  cluster.network.split([[2]])
+  cluster.split([[2]])
   cluster.set_factor(0)
   _ = cluster.settle()
   expect cluster.crash(0) == 0
   expect cluster.set_factor(0) fails OfficeDown { office: 0 }
 
-  cluster.network.heal()
+  cluster.heal()
   _ = cluster.settle()
   expect cluster.ledger(2).entries == cluster.confirmed
 }

@@ -40,15 +40,15 @@ pub fn Driver.perform(edit self, action: Action) -> Text {
 fn Driver.attempt(edit self, action: Action) -> Text {
   match action {
     :network(faults) => {
-      @cluster.network.faults = faults
+      @cluster.set_faults(faults)
       "network: {faults.loss}% lost, {faults.repeat}% repeated, delays of up to {faults.delay.with_noun("tick", "ticks")}"
     }
     :split(groups) => {
-      @cluster.network.split(groups)
+      @cluster.split(groups)
       "split: {@sides()}"
     }
     :heal => {
-      @cluster.network.heal()
+      @cluster.heal()
       "healed"
     }
     :wait(ticks) => {

@@ -106,8 +106,8 @@ fn take_step(edit cluster: Cluster, edit model: Model, step: Step) {
     } else {
       cluster.restart(office)
     }
-    :isolate(office) => cluster.network.split([[office]])
-    :heal => cluster.network.heal()
+    :isolate(office) => cluster.split([[office]])
+    :heal => cluster.heal()
     :tick => cluster.tick()
     :settle => _ = cluster.settle()
   }
@@ -160,7 +160,7 @@ fn expect_match(ledger: Ledger, model: Model) {
 
 fn expect_run_to_match(seed: Int, steps: [Step]) {
   var cluster = Cluster(office_count, seed), model = Model {}
-  cluster.network.faults = Faults { loss: 30, repeat: 30, delay: 4 }
+  cluster.set_faults(Faults { loss: 30, repeat: 30, delay: 4 })
   for step in steps {
     take_step(edit cluster, edit model, step)
     if step is :issue(office, _) | :crash_or_restart(office)
@@ -172,7 +172,7 @@ fn expect_run_to_match(seed: Int, steps: [Step]) {
   expect audit(cluster.machines, cluster.confirmed).is_empty()
 
   // Once the faults end, every office has everything that was confirmed.
-  cluster.network.heal()
+  cluster.heal()
   for office in 0..office_count {
     if cluster.machines[office] is :down(_) { cluster.restart(office) }
   }

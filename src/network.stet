@@ -1,5 +1,6 @@
 // A simulated network that loses, repeats, delays and reorders messages, and can be split.
 import random
+import ./entries { SharedEntry }
 import ./knowledge { Office }
 import ./node { Message }
 
@@ -24,7 +25,19 @@ pub type Network {
   rng: random.Rng,
 }
 
+pub spec fn Network.is_carrying(self, packet: Packet) -> Bool {
+  any _, due in @arrivals { due.has(packet) }
+}
+
+pub spec fn Network.carries_only(self, allowed: [SharedEntry]) -> Bool {
+  every packet: Packet {
+    not @is_carrying(packet) or packet.message.carries_only(allowed)
+  }
+}
+
 pub fn Network.new(office_count: Size, rng: random.Rng) -> Network {
+  claim every packet: Packet { not result.is_carrying(packet) }
+
   Network { sides: List.filled(office_count, 0), rng }
 }
 
@@ -43,6 +56,10 @@ pub fn Network.heal(edit self) {
 }
 
 pub fn Network.send(edit self, packet: Packet) {
+  claim every other: Packet {
+    if @is_carrying(other) { other == packet or (old self).is_carrying(other) }
+  }
+
   @traffic.sent += 1
   if @is_blocked(packet) {
     @traffic.blocked += 1
@@ -60,6 +77,10 @@ pub fn Network.send(edit self, packet: Packet) {
 // Moves on by one tick, and returns the packets that arrive. A split also stops those that were
 // already on their way.
 pub fn Network.advance(edit self) -> List<Packet> {
+  // Whatever else the network does to packets, it never alters or forges one.
+  claim every packet in result { (old self).is_carrying(packet) }
+  claim every packet: Packet { not @is_carrying(packet) or (old self).is_carrying(packet) }
+
   @now += 1
   var due = @arrivals.swap_remove(@now) else []
   @traffic.blocked += due.count(packet => @is_blocked(packet))

@@ -12,6 +12,13 @@ pub type Message =
   | summary(Knowledge)  // what the sender knows, which asks for the rest
   | entries(List<SharedEntry>)
 
+pub spec fn Message.carries_only(self, allowed: [SharedEntry]) -> Bool {
+  match self {
+    :summary(_) => true
+    :entries(news) => every entry in news { allowed.has(entry) }
+  }
+}
+
 // Each entry is appended to the office's disk as it's accepted, but only the first `synced` are
 // sure to survive a crash.
 pub type Node {
@@ -21,8 +28,9 @@ pub type Node {
 }
   claim @synced <= @ledger.entries.size
 
-  // An office never forgets an entry of its own, so it never gives two entries the same id.
+  // An office never forgets an entry of its own, which would have it use that id again.
   claim every i in @synced..@ledger.entries.size { @ledger.entries[i].office != @office }
+  claim every method { @office == old @office }
 
 pub data NameInUse { office: Office, name: Text }
 
@@ -69,11 +77,21 @@ fn Node.write(edit self, take body: Body) -> SharedEntry {
 }
 
 pub fn Node.revise(edit self, take revision: Revision) -> SharedEntry {
+  claim result.office == @office and result.seen == old @ledger.known
+  claim result.body is :revision(written) and written == old revision
+  claim @ledger.entries == old @ledger.entries + [result]
+
   @write(:revision(revision))
 }
 
 // Names only have to be unique within an office, since no office can check with the others.
 pub fn Node.issue(edit self, name: Str, period: Span) -> SharedEntry {
+  claim if succeeds {
+    result.office == @office and @ledger.entries == old @ledger.entries + [result]
+  } else {
+    identical(self, old self)
+  }
+
   // This is what `rerun_is_exact` asks of a report.
   claim if succeeds {
     result.seen == old @ledger.known
@@ -90,6 +108,13 @@ pub fn Node.summary(self) -> Message { :summary(@ledger.known) }
 // Returns the reply, if there is one.
 pub fn Node.receive(edit self, message: Message) -> Message? {
   claim (old @ledger.entries).is_prefix_of(@ledger.entries)
+
+  // A node makes nothing up. It holds only what it was sent, and sends only what it holds.
+  claim every entry in @ledger.entries {
+    (old @ledger.entries).has(entry) or (message is :entries(news) and news.has(entry))
+  }
+
+  claim if result is some(reply) { reply.carries_only(@ledger.entries) }
 
   match message {
     :summary(known) => {
