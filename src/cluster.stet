@@ -6,7 +6,7 @@ import ./knowledge { EntryId, Knowledge, Office }
 import ./ledger { Ledger }
 import ./network { Faults, Network, Packet }
 import ./node { Node }
-import ./reports { agree, match_up, order_is_ignored }
+import ./reports { agree, find_report, match_up, order_is_ignored }
 import ./totals { totals_of }
 
 const ticks_between_syncs = 20
@@ -49,6 +49,11 @@ pub type Cluster {
   // What an office has confirmed stays on its disk, through every crash.
   claim every entry in @confirmed {
     entry.office < @machines.size and @machines[entry.office].entries().has(entry)
+  }
+
+  // An issuer and a name stand for one report.
+  claim every one in @confirmed, other in @confirmed {
+    if one.body is :report(report) and other.issues(one.office, report.name) { one == other }
   }
 
   claim every method { (old @confirmed).is_prefix_of(@confirmed) }
@@ -192,4 +197,14 @@ pub proof fn Cluster.offices_match(self, one: Node, other: Node, sources: [Text]
   prove agree(one.ledger, other.ledger)
 
   order_is_ignored(one.ledger, other.ledger, sources, period)
+}
+
+// Once a report has reached an office, looking up its name there gives that very report, with the
+// knowledge that it recorded.
+pub proof fn Cluster.finds_what_was_issued(self, node: Node, entry: SharedEntry, name: Text) {
+  require @machines.has(:up(node)), @confirmed.has(entry), entry.issues(entry.office, name)
+  require node.ledger.known.has(entry.id())
+  claim find_report(node.ledger, entry.office, name) is some(issued) and issued.comes_from(entry)
+
+  node.ledger.knows_what_it_holds(entry.id())
 }

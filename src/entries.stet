@@ -26,6 +26,10 @@ pub type SharedEntry = Frozen<Entry>
 
 pub fn Entry.id(self) -> EntryId { @seen.next_id(@office) }
 
+pub spec fn Entry.issues(self, issuer: Office, name: Str) -> Bool {
+  @office == issuer and @body is :report(report) and report.name == name
+}
+
 // No entry comes before one that it had seen.
 pub spec fn in_causal_order(entries: [SharedEntry]) -> Bool {
   every j in 0..entries.size, i in 0..j { not entries[i].seen.has(entries[j].id()) }

@@ -86,6 +86,7 @@ pub fn Node.revise(edit self, take revision: Revision) -> SharedEntry {
 
 // Names only have to be unique within an office, since no office can check with the others.
 pub fn Node.issue(edit self, name: Str, period: Span) -> SharedEntry {
+  claim fails == any entry in old @ledger.entries { entry.issues(@office, name) }
   claim if succeeds {
     result.office == @office and @ledger.entries == old @ledger.entries + [result]
   } else {

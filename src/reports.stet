@@ -10,6 +10,13 @@ import ./totals { Totals, day_total, grand_total, source_total, totals_of }
 // A report with the knowledge that its entry recorded.
 pub data Issued { office: Office, known: Knowledge, report: Report }
 
+pub spec fn Issued.comes_from(self, entry: SharedEntry) -> Bool {
+  @office == entry.office
+    and @known == entry.seen
+    and entry.body is :report(report)
+    and report == @report
+}
+
 pub fn draft(ledger: Ledger, name: Str, period: Span) -> Report {
   claim result.name == name and result.period == period
   claim result.sources == ledger.figures.sources()
@@ -28,6 +35,11 @@ pub fn issued_in(ledger: Ledger) -> List<Issued> {
 }
 
 pub fn find_report(ledger: Ledger, issuer: Office, name: Str) -> Issued? {
+  claim (result is not none) == any entry in ledger.entries { entry.issues(issuer, name) }
+  claim if result is some(issued) {
+    any entry in ledger.entries { entry.issues(issuer, name) and issued.comes_from(entry) }
+  }
+
   for entry in ledger.entries {
     if entry.office == issuer and entry.body is :report(report) and report.name == name {
       return Issued { office: issuer, known: entry.seen, report }
