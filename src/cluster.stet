@@ -6,7 +6,9 @@ import ./knowledge { EntryId, Knowledge, Office }
 import ./ledger { Ledger }
 import ./network { Faults, Network, Packet }
 import ./node { Node }
-import ./reports { agree, find_report, match_up, order_is_ignored }
+import ./reports {
+  Issued, agree, find_report, follows_from, match_up, order_is_ignored, rerun_is_exact, supports,
+}
 import ./totals { totals_of }
 
 const ticks_between_syncs = 20
@@ -56,7 +58,18 @@ pub type Cluster {
     if one.body is :report(report) and other.issues(one.office, report.name) { one == other }
   }
 
+  claim every entry in @confirmed { is_honest(entry, @confirmed) }
   claim every method { (old @confirmed).is_prefix_of(@confirmed) }
+
+// If the entry is a report, it follows from a ledger that knew just what the entry records.
+spec fn is_honest(entry: SharedEntry, confirmed: [SharedEntry]) -> Bool {
+  :report(report) = entry.body else return true
+  any issuer: Ledger {
+    issuer.known == entry.seen
+      and follows_from(report, issuer.figures)
+      and every held in issuer.entries { confirmed.has(held) }
+  }
+}
 
 pub fn Cluster.new(office_count: Size, seed: Int) -> Cluster {
   Cluster {
@@ -69,6 +82,22 @@ pub fn Cluster.new(office_count: Size, seed: Int) -> Cluster {
 pub fn Cluster.ledger(self, office: Office) -> read Ledger {
   :up(node) = @machines[office] else fail OfficeDown { office }
   node.ledger
+}
+
+// Returns a report that has reached an office, which can then always rerun it exactly.
+pub fn Cluster.report(self, office: Office, issuer: Office, name: Str) -> Issued? {
+  claim if succeeds { result == find_report(@ledger(office), issuer, name) }
+  claim if succeeds and result is some(issued) { supports(@ledger(office), issued) }
+
+  ledger = @ledger(office)
+  issued = try find_report(ledger, issuer, name)
+  prove every entry in ledger.entries {
+    if issued.comes_from(entry) { supports(ledger, issued) }
+  } by {
+    honest_report_is_supported(@confirmed, ledger, entry, issued)
+  }
+
+  issued
 }
 
 pub fn Cluster.set_faults(edit self, faults: Faults) { @network.faults = faults }
@@ -207,4 +236,25 @@ pub proof fn Cluster.finds_what_was_issued(self, node: Node, entry: SharedEntry,
   claim find_report(node.ledger, entry.office, name) is some(issued) and issued.comes_from(entry)
 
   node.ledger.knows_what_it_holds(entry.id())
+}
+
+proof fn honest_report_is_supported(
+  confirmed: [SharedEntry],
+  ledger: Ledger,
+  entry: SharedEntry,
+  issued: Issued,
+) {
+  require is_history(confirmed), every held in ledger.entries { confirmed.has(held) }
+  require ledger.entries.has(entry), is_honest(entry, confirmed), issued.comes_from(entry)
+  claim supports(ledger, issued)
+
+  prove every issuer: Ledger {
+    if issuer.known == entry.seen
+        and follows_from(issued.report, issuer.figures)
+        and every held in issuer.entries { confirmed.has(held) } {
+      supports(ledger, issued)
+    }
+  } by {
+    rerun_is_exact(issuer, ledger, issued)
+  }
 }

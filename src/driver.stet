@@ -5,7 +5,7 @@ import ./cluster { Cluster, OfficeDown, OfficeUp }
 import ./display { Labels, id_text, knowledge_text, restatement_text, statement_text }
 import ./knowledge { Office }
 import ./node { NameInUse }
-import ./reports { Issued, find_report, rerun }
+import ./reports { Issued, rerun, supports }
 import ./restatement { restate }
 import ./scenario { Action, ReportName, Request }
 import ./totals { totals_of }
@@ -134,8 +134,12 @@ fn Driver.show(self, office: Office, period: Span) -> Text {
 fn Driver.title(self, report: ReportName) -> Text { "{@offices[report.issuer]}/{report.name}" }
 
 fn Driver.find(self, office: Office, report: ReportName) -> Issued {
-  find_report(@cluster.ledger(office), report.issuer, report.name)
-    else fail UnknownReport { office, report }
+  claim if succeeds { supports(@cluster.ledger(office), result) }
+  claim if succeeds {
+    result.office == report.issuer and result.report.name == report.name
+  }
+
+  @cluster.report(office, report.issuer, report.name) else fail UnknownReport { office, report }
 }
 
 fn Driver.issue(edit self, office: Office, name: Text, period: Span) -> Text {
@@ -154,6 +158,9 @@ fn Driver.issue(edit self, office: Office, name: Text, period: Span) -> Text {
 }
 
 fn Driver.rerun(edit self, office: Office, name: ReportName) -> Text {
+  // The comparison below never finds a difference, whatever the cluster has been through.
+  claim @has_broken_rule == old @has_broken_rule
+
   issued = @find(office, name)
   report = issued.report
   ledger = @cluster.ledger(office)

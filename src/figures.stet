@@ -65,10 +65,15 @@ pub fn Figures.piece_end(self, series: Series, day: Day) -> Day {
   timeline.piece_end(day)
 }
 
+// The sources are in alphabetical order, and include each one that has any figure.
+pub spec fn Figures.are_listed_in(self, sources: [Text]) -> Bool {
+  (every series: Series, day: Day { @on(series, day).is_empty() or sources.has(series.source) })
+    and every j in 0..sources.size, i in 0..j { sources[i] < sources[j] }
+}
+
 // Returns each source that has any figure, once, in alphabetical order.
 pub fn Figures.sources(self) -> List<Text> {
-  claim every series: Series, day: Day { @on(series, day).is_empty() or result.has(series.source) }
-  claim every j in 0..result.size, i in 0..j { result[i] < result[j] }
+  claim @are_listed_in(result)
 
   var sources = @timelines.keys().map(series => series.source).sorted()
   sources.dedup()

@@ -4,7 +4,7 @@ import ./calendar { Span }
 import ./entries { Body, Entry, Revision, SharedEntry, is_history }
 import ./knowledge { Knowledge, Office }
 import ./ledger { Ledger }
-import ./reports { draft, find_report }
+import ./reports { draft, find_report, follows_from }
 
 // Any message may be lost, repeated or late. Nodes keep sending summaries, so nothing needs an
 // acknowledgment, and an entry that comes too early is dropped and sent again later.
@@ -93,11 +93,11 @@ pub fn Node.issue(edit self, name: Str, period: Span) -> SharedEntry {
     identical(self, old self)
   }
 
-  // This is what `rerun_is_exact` asks of a report.
   claim if succeeds {
     result.seen == old @ledger.known
       and result.body is :report(report)
       and report == draft(old @ledger, name, period)
+      and follows_from(report, old @ledger.figures)
   }
 
   if find_report(@ledger, @office, name) is not none { fail NameInUse { office: @office, name } }

@@ -17,10 +17,27 @@ pub spec fn Issued.comes_from(self, entry: SharedEntry) -> Bool {
     and report == @report
 }
 
+// The report has the totals of these figures, and leaves out none of their sources.
+pub spec fn follows_from(report: Report, figures: Figures) -> Bool {
+  figures.are_listed_in(report.sources)
+    and report.totals.low.value() == grand_total(figures, report.sources, report.period, :low)
+    and report.totals.high.value() == grand_total(figures, report.sources, report.period, :high)
+}
+
+// The ledger has all that the report's issuer knew, and the report follows from just that.
+pub spec fn supports(ledger: Ledger, issued: Issued) -> Bool {
+  ledger.known.includes(issued.known) and every then: Figures {
+    if then.reflects(ledger.entries.filter(entry => issued.known.has(entry.id()))) {
+      follows_from(issued.report, then)
+    }
+  }
+}
+
 pub fn draft(ledger: Ledger, name: Str, period: Span) -> Report {
   claim result.name == name and result.period == period
   claim result.sources == ledger.figures.sources()
   claim result.totals == totals_of(ledger.figures, result.sources, period)
+  claim follows_from(result, ledger.figures)
 
   sources = ledger.figures.sources()
   Report { name, period, sources, totals: totals_of(ledger.figures, sources, period) }
@@ -52,8 +69,12 @@ pub fn find_report(ledger: Ledger, issuer: Office, name: Str) -> Issued? {
 // Works out a report's totals from the revisions, without looking at the totals that it records.
 pub fn rerun(ledger: Ledger, issued: Issued) -> Totals {
   require ledger.known.includes(issued.known)
+  claim if supports(ledger, issued) { result == issued.report.totals }
 
-  totals_of(ledger.as_of(issued.known), issued.report.sources, issued.report.period)
+  totals = totals_of(ledger.as_of(issued.known), issued.report.sources, issued.report.period)
+  proof totals.low.equals_by_value(issued.report.totals.low)
+  proof totals.high.equals_by_value(issued.report.totals.high)
+  totals
 }
 
 // No id stands for one entry in one ledger, and for a different entry in the other.
@@ -64,20 +85,19 @@ pub spec fn agree(one: Ledger, other: Ledger) -> Bool {
 // A report that was drafted from `issuer` reruns to the same totals in any ledger that has caught
 // up with it, whatever else that ledger holds, and in whatever order.
 pub proof fn rerun_is_exact(issuer: Ledger, later: Ledger, issued: Issued) {
-  require issued.report == draft(issuer, issued.report.name, issued.report.period)
-  require issued.known == issuer.known
+  require follows_from(issued.report, issuer.figures), issued.known == issuer.known
   require agree(issuer, later), later.known.includes(issuer.known)
+  claim supports(later, issued)
   claim rerun(later, issued) == issued.report.totals
 
   spec recorded = later.entries.filter(entry => issued.known.has(entry.id()))
   entries_reach(issuer, later)
-  same_figures(issuer.figures, issuer.entries, later.as_of(issued.known), recorded)
-  same_totals(
-    issuer.figures,
-    later.as_of(issued.known),
-    issued.report.sources,
-    issued.report.period,
-  )
+  prove every then: Figures {
+    if then.reflects(recorded) { follows_from(issued.report, then) }
+  } by {
+    same_figures(issuer.figures, issuer.entries, then, recorded)
+    follows_from_both(issued.report, issuer.figures, then)
+  }
 }
 
 // Offices that know the same entries have the same revisions standing, and the same totals.
@@ -135,7 +155,18 @@ proof fn same_totals(one: Figures, other: Figures, sources: [Text], period: Span
   require match_up(one, other)
   claim totals_of(one, sources, period) == totals_of(other, sources, period)
 
-  prove every series: Series, day: Day { one.bounds(series, day) == other.bounds(series, day) }
+  same_grand_totals(one, other, sources, period)
+  totals_of(one, sources, period).low.equals_by_value(totals_of(other, sources, period).low)
+  totals_of(one, sources, period).high.equals_by_value(totals_of(other, sources, period).high)
+}
+
+proof fn same_grand_totals(one: Figures, other: Figures, sources: [Text], period: Span) {
+  require match_up(one, other)
+  claim every end: End {
+    grand_total(one, sources, period, end) == grand_total(other, sources, period, end)
+  }
+
+  same_bounds(one, other)
 
   prove every source: Text, day: Day, end: End {
     day_total(one, source, day, end) == day_total(other, source, day, end)
@@ -144,7 +175,22 @@ proof fn same_totals(one: Figures, other: Figures, sources: [Text], period: Span
   prove every source: Text, end: End {
     source_total(one, source, period, end) == source_total(other, source, period, end)
   }
+}
 
-  totals_of(one, sources, period).low.equals_by_value(totals_of(other, sources, period).low)
-  totals_of(one, sources, period).high.equals_by_value(totals_of(other, sources, period).high)
+proof fn same_bounds(one: Figures, other: Figures) {
+  require match_up(one, other)
+  claim every series: Series, day: Day { one.bounds(series, day) == other.bounds(series, day) }
+}
+
+proof fn follows_from_both(report: Report, one: Figures, other: Figures) {
+  require follows_from(report, one), match_up(one, other)
+  claim follows_from(report, other)
+
+  same_bounds(one, other)
+  same_grand_totals(one, other, report.sources, report.period)
+  prove every series: Series, day: Day {
+    one.on(series, day).is_empty() == other.on(series, day).is_empty()
+  } by {
+    prove one.bounds(series, day) == other.bounds(series, day)
+  }
 }
