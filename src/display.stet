@@ -141,6 +141,8 @@ pub fn restatement_text(
   report: Report,
   restatement: Restatement,
 ) -> Text {
+  proved require restatement.leads_from(report.totals)
+
   var rows: List<List<Text>> = [
     ["source", "days", "daily use", "factor", "low", "high", "because of"],
     totals_row("issued", report.totals),

@@ -73,6 +73,16 @@ pub proof fn Ledger.knows_what_it_holds(self, id: EntryId) {
   claim @known.has(id) == any entry in @entries { entry.id() == id }
 }
 
+// A day that had a value still has one, whatever has arrived since.
+pub proof fn Ledger.keeps_earlier_values(self, known: Knowledge, series: Series, day: Day) {
+  claim @as_of(known).on(series, day).is_empty() or not @figures.on(series, day).is_empty()
+
+  if @as_of(known).on(series, day).first() is some(candidate) {
+    prove @as_of(known).on(series, day).has(candidate)
+    @keeps_a_value(series, day)
+  }
+}
+
 // A ledger is ready for an entry that's new to it, if it has all that the entry had seen.
 pub proof fn Ledger.is_ready_once_caught_up(self, entry: SharedEntry) {
   require not @known.has(entry.id())

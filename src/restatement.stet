@@ -1,12 +1,14 @@
 // Explains how today's figures differ from those that a report was issued with.
 import big
-import ./calendar { Span }
+import ./calendar { Day, Span }
+import ./entries { Series }
 import ./figures { End, Figures, bounds_of }
 import ./ledger { Ledger }
-import ./reports { Issued }
+import ./reports { Issued, supports }
 import ./timeline { Candidate }
 import ./totals {
-  Stretch, Totals, day_total, first_stretch, grand_total, run_adds_up, source_total, totals_of,
+  Stretch, Totals, day_total, first_stretch, grand_total, run_adds_up, source_total,
+  spare_sources_add_nothing, totals_of,
 }
 
 // The same days of one source, as they were and as they are.
@@ -16,6 +18,13 @@ pub data Restatement { changes: List<Change>, totals: Totals }
 
 pub spec fn Change.exact_effect(self, end: End) -> Int {
   @now.span.day_count() * @now.daily(end) - @was.span.day_count() * @was.daily(end)
+}
+
+// The changes make up the whole difference between the issued totals and today's.
+pub spec fn Restatement.leads_from(self, issued: Totals) -> Bool {
+  issued.low.value() + @changes.sum(change => change.exact_effect(:low)) == @totals.low.value()
+    and issued.high.value() + @changes.sum(change => change.exact_effect(:high))
+      == @totals.high.value()
 }
 
 // Returns what the change adds to the low or the high total.
@@ -92,11 +101,29 @@ pub fn changes_between(
 // Covers every source that's known today, including any that the report had never heard of.
 pub fn restate(ledger: Ledger, issued: Issued) -> Restatement {
   require ledger.known.includes(issued.known)
+  claim result.totals == totals_of(ledger.figures, ledger.figures.sources(), issued.report.period)
+  claim if supports(ledger, issued) { result.leads_from(issued.report.totals) }
 
+  then = ledger.as_of(issued.known)
   sources = ledger.figures.sources()
   period = issued.report.period
+  prove every series: Series, day: Day {
+    then.on(series, day).is_empty() or sources.has(series.source)
+  } by {
+    ledger.keeps_earlier_values(issued.known, series, day)
+  }
+
+  prove every end: End {
+    if supports(ledger, issued) {
+      grand_total(then, sources, period, end)
+        == grand_total(then, issued.report.sources, period, end)
+    }
+  } by {
+    spare_sources_add_nothing(then, sources, issued.report.sources, period, end)
+  }
+
   Restatement {
-    changes: changes_between(ledger.as_of(issued.known), ledger.figures, sources, period),
+    changes: changes_between(then, ledger.figures, sources, period),
     totals: totals_of(ledger.figures, sources, period),
   }
 }

@@ -181,3 +181,44 @@ proof fn bounds_narrow(settled: Figures, disputed: Figures, series: Series, day:
     outer.low <= inner.low and inner.high <= outer.high
   }
 }
+
+// A source with no figures adds nothing, so any two lists of all the sources give the same total.
+pub proof fn spare_sources_add_nothing(
+  figures: Figures,
+  ours: [Text],
+  theirs: [Text],
+  period: Span,
+  end: End,
+) {
+  require figures.are_listed_in(ours), figures.are_listed_in(theirs)
+  claim grand_total(figures, ours, period, end) == grand_total(figures, theirs, period, end)
+
+  prove every source: Text {
+    (ours.has(source) and theirs.has(source)) or source_total(figures, source, period, end) == 0
+  } by {
+    if not (ours.has(source) and theirs.has(source)) {
+      prove every day: Day { figures.on(use_of(source), day).is_empty() }
+      run_adds_up(figures, source, end, period.first, period.first, period.last + 1, 0)
+    }
+  }
+
+  sorted_sums_match(ours, theirs, source => source_total(figures, source, period, end))
+}
+
+// Two sorted lists have the same sum, if whatever is in only one of them counts for nothing.
+proof fn sorted_sums_match(ours: [Text], theirs: [Text], amount: fn(Text) -> Int) {
+  require every j in 0..ours.size, i in 0..j { ours[i] < ours[j] }
+  require every j in 0..theirs.size, i in 0..j { theirs[i] < theirs[j] }
+  require every source in ours { theirs.has(source) or amount(source) == 0 }
+  require every source in theirs { ours.has(source) or amount(source) == 0 }
+  decreases ours.size + theirs.size
+  claim ours.sum(amount) == theirs.sum(amount)
+
+  if ours.size > 0 and theirs.size > 0 and ours[ours.size - 1] == theirs[theirs.size - 1] {
+    sorted_sums_match(ours[..ours.size - 1], theirs[..theirs.size - 1], amount)
+  } else if ours.size > 0 and (theirs.size == 0 or ours[ours.size - 1] > theirs[theirs.size - 1]) {
+    sorted_sums_match(ours[..ours.size - 1], theirs, amount)
+  } else if theirs.size > 0 {
+    sorted_sums_match(ours, theirs[..theirs.size - 1], amount)
+  }
+}
