@@ -7,8 +7,8 @@ import ./ledger { Ledger }
 import ./reports { Issued, supports }
 import ./timeline { Candidate }
 import ./totals {
-  Stretch, Totals, day_total, first_stretch, grand_total, run_adds_up, source_total,
-  spare_sources_add_nothing, totals_of,
+  Stretch, Totals, day_total, factor_of, first_stretch, grand_total, run_adds_up, source_total,
+  spare_sources_add_nothing, totals_of, use_of,
 }
 
 // The same days of one source, as they were and as they are.
@@ -18,6 +18,33 @@ pub data Restatement { changes: List<Change>, totals: Totals }
 
 pub spec fn Change.exact_effect(self, end: End) -> Int {
   @now.span.day_count() * @now.daily(end) - @was.span.day_count() * @was.daily(end)
+}
+
+// A figure has moved if its low or high value has changed, or if it has gained its first value.
+pub spec fn has_moved(then: Figures, today: Figures, series: Series, day: Day) -> Bool {
+  then.bounds(series, day) != today.bounds(series, day)
+}
+
+pub spec fn is_restated(then: Figures, today: Figures, source: Text, day: Day) -> Bool {
+  has_moved(then, today, use_of(source), day) or has_moved(then, today, factor_of(source), day)
+}
+
+// Both sides of the change show the revisions that stood on each of its days.
+pub spec fn Change.is_between(self, then: Figures, today: Figures) -> Bool {
+  @was.span == @now.span and @was.is_part_of(then, @source) and @now.is_part_of(today, @source)
+}
+
+pub spec fn lists_day(changes: [Change], source: Text, day: Day) -> Bool {
+  any change in changes { change.source == source and change.now.span.has(day) }
+}
+
+// The changes are in order of source and then of date, so that no day is listed twice.
+pub spec fn are_in_order(changes: [Change]) -> Bool {
+  every j in 0..changes.size, i in 0..j {
+    changes[i].source < changes[j].source
+      or (changes[i].source == changes[j].source
+        and changes[i].now.span.last < changes[j].now.span.first)
+  }
 }
 
 // The changes make up the whole difference between the issued totals and today's.
@@ -58,12 +85,28 @@ fn source_changes(then: Figures, today: Figures, source: Text, period: Span) -> 
       == source_total(today, source, period, end) - source_total(then, source, period, end)
   }
 
+  claim every change in result { change.source == source and change.is_between(then, today) }
+  claim are_in_order(result)
+  claim every day: Day {
+    lists_day(result, source, day) == (period.has(day) and is_restated(then, today, source, day))
+  }
+
   var changes = List<Change>(), next: Int = period.first
   while next <= period.last {
     invariant every end: End {
       changes.sum(change => change.exact_effect(end))
         == range_list(period.first, next).sum(day => day_total(today, source, day, end))
           - range_list(period.first, next).sum(day => day_total(then, source, day, end))
+    }
+
+    invariant every change in changes {
+      change.source == source and change.is_between(then, today) and change.now.span.last < next
+    }
+
+    invariant are_in_order(changes)
+    invariant every day: Day {
+      lists_day(changes, source, day)
+        == (period.first <= day < next and is_restated(then, today, source, day))
     }
 
     earlier = first_stretch(then, source, Span { first: next, last: period.last })
@@ -92,8 +135,27 @@ pub fn changes_between(
       == grand_total(today, sources, period, end) - grand_total(then, sources, period, end)
   }
 
+  claim every change in result { change.is_between(then, today) }
+  claim if today.are_listed_in(sources) { are_in_order(result) }
+  claim every source: Text, day: Day {
+    lists_day(result, source, day)
+      == (sources.has(source) and period.has(day) and is_restated(then, today, source, day))
+  }
+
   var changes = List<Change>()
-  for source in sources { changes.append(source_changes(then, today, source, period)) }
+  for at, source in sources {
+    invariant every change in changes {
+      change.is_between(then, today) and sources[..at].has(change.source)
+    }
+
+    invariant if today.are_listed_in(sources) { are_in_order(changes) }
+    invariant every other: Text, day: Day {
+      lists_day(changes, other, day)
+        == (sources[..at].has(other) and period.has(day) and is_restated(then, today, other, day))
+    }
+
+    changes.append(source_changes(then, today, source, period))
+  }
 
   changes
 }
@@ -103,6 +165,18 @@ pub fn restate(ledger: Ledger, issued: Issued) -> Restatement {
   require ledger.known.includes(issued.known)
   claim result.totals == totals_of(ledger.figures, ledger.figures.sources(), issued.report.period)
   claim if supports(ledger, issued) { result.leads_from(issued.report.totals) }
+
+  // Exactly the period's restated days are listed, each once, with its old and new figures.
+  claim every source: Text, day: Day {
+    lists_day(result.changes, source, day)
+      == (issued.report.period.has(day)
+        and is_restated(ledger.as_of(issued.known), ledger.figures, source, day))
+  }
+
+  claim are_in_order(result.changes)
+  claim every change in result.changes {
+    change.is_between(ledger.as_of(issued.known), ledger.figures)
+  }
 
   then = ledger.as_of(issued.known)
   sources = ledger.figures.sources()

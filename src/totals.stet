@@ -13,6 +13,14 @@ pub data Stretch { span: Span, use: List<Candidate>, factor: List<Candidate> }
 
 pub fn Stretch.lacks_factor(self) -> Bool { @factor.is_empty() and not @use.is_empty() }
 
+pub spec fn Stretch.is_part_of(self, figures: Figures, source: Text) -> Bool {
+  every day: Day {
+    if @span.has(day) {
+      @use == figures.on(use_of(source), day) and @factor == figures.on(factor_of(source), day)
+    }
+  }
+}
+
 pub fn use_of(source: Text) -> Series { Series { source, quantity: :use } }
 
 pub fn factor_of(source: Text) -> Series { Series { source, quantity: :factor } }
@@ -37,12 +45,7 @@ pub spec fn grand_total(figures: Figures, sources: [Text], period: Span, end: En
 // Returns the stretch that starts on the first day of `within`, and ends by its last.
 pub fn first_stretch(figures: Figures, source: Text, within: Span) -> Stretch {
   claim result.span.first == within.first and result.span.last <= within.last
-  claim every day: Day {
-    if result.span.has(day) {
-      result.use == figures.on(use_of(source), day)
-        and result.factor == figures.on(factor_of(source), day)
-    }
-  }
+  claim result.is_part_of(figures, source)
 
   use = use_of(source)
   factor = factor_of(source)
