@@ -35,6 +35,11 @@ pub spec fn in_causal_order(entries: [SharedEntry]) -> Bool {
   every j in 0..entries.size, i in 0..j { not entries[i].seen.has(entries[j].id()) }
 }
 
+// Whoever knows one of these entries also knows all that it had seen.
+pub spec fn is_closed(known: Knowledge, entries: [SharedEntry]) -> Bool {
+  every entry in entries { not known.has(entry.id()) or known.includes(entry.seen) }
+}
+
 // No id is used twice, and each entry comes after all that it had seen. A new ledger accepts every
 // entry of such a list.
 pub spec fn is_history(entries: [SharedEntry]) -> Bool {

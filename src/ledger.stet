@@ -1,6 +1,6 @@
 // One office's copy of the entries, with the figures that follow from them.
 import ./calendar { Day }
-import ./entries { Series, SharedEntry, in_causal_order, is_history }
+import ./entries { Series, SharedEntry, in_causal_order, is_closed, is_history }
 import ./figures { Figures, covers, stands }
 import ./knowledge { EntryId, Knowledge, Office }
 import ./timeline { Candidate }
@@ -62,9 +62,14 @@ pub fn Ledger.unknown_to(self, known: Knowledge) -> List<SharedEntry> {
   found.reversed()
 }
 
+// These are the figures that follow from only the entries that `known` has.
+pub spec fn Ledger.had(self, known: Knowledge, then: Figures) -> Bool {
+  then.reflects(@entries.filter(entry => known.has(entry.id())))
+}
+
 // Works out the figures again from only the entries that `known` has.
 pub fn Ledger.as_of(self, known: Knowledge) -> Figures {
-  claim result.reflects(@entries.filter(entry => known.has(entry.id())))
+  claim @had(known, result)
 
   Figures.of(@entries.filter(entry => known.has(entry.id())))
 }
@@ -101,9 +106,22 @@ pub proof fn Ledger.keeps_a_value(self, series: Series, day: Day) {
   require any entry in @entries { covers(entry.value, series, day) }
   claim not @figures.on(series, day).is_empty()
 
-  // Nothing has replaced the last to arrive.
-  if @entries.find_last_where(entry => covers(entry.value, series, day)) is some(at)
-      and @entries[at].body is :revision(revision) {
+  @newest_stands(Knowledge(), series, day)
+}
+
+// If `known` lacks a revision that covers a day, then it lacks one that stands there.
+proof fn Ledger.newest_stands(self, known: Knowledge, series: Series, day: Day) {
+  require is_closed(known, @entries)
+  require any entry in @entries {
+    covers(entry.value, series, day) and not known.has(entry.id())
+  }
+
+  claim any candidate in @figures.on(series, day) { not known.has(candidate.id) }
+
+  // Nothing has replaced the last of them to arrive.
+  if @entries.find_last_where(
+    entry => covers(entry.value, series, day) and not known.has(entry.id())
+  ) is some(at) and @entries[at].body is :revision(revision) {
     spec last = Candidate { id: @entries[at].id(), value: revision.value }
     prove every i in 0..at { not @entries[i].seen.has(last.id) }
     prove every i in 0..@entries.size {
@@ -112,5 +130,52 @@ pub proof fn Ledger.keeps_a_value(self, series: Series, day: Day) {
 
     prove stands(@entries, series, day, last)
     prove @figures.on(series, day).has(last)
+  }
+}
+
+// A revision that stands today also stood earlier, exactly if it was known then.
+pub proof fn Ledger.stood_if_known(
+  self,
+  known: Knowledge,
+  then: Figures,
+  series: Series,
+  day: Day,
+  candidate: Candidate,
+) {
+  require @had(known, then), @figures.on(series, day).has(candidate)
+  claim then.on(series, day).has(candidate) == known.has(candidate.id)
+
+  prove stands(@entries, series, day, candidate)
+  prove then.on(series, day).has(candidate)
+    == stands(@entries.filter(entry => known.has(entry.id())), series, day, candidate)
+}
+
+// A figure moves only where a revision that wasn't known now stands.
+pub proof fn Ledger.change_has_a_cause(
+  self,
+  known: Knowledge,
+  then: Figures,
+  series: Series,
+  day: Day,
+) {
+  require @had(known, then), is_closed(known, @entries)
+  require then.bounds(series, day) != @figures.bounds(series, day)
+  claim any candidate in @figures.on(series, day) { not known.has(candidate.id) }
+
+  if any entry in @entries {
+    covers(entry.value, series, day) and not known.has(entry.id())
+  } {
+    @newest_stands(known, series, day)
+  } else {
+    spec recorded = @entries.filter(entry => known.has(entry.id()))
+    prove every entry in @entries { not covers(entry.value, series, day) or recorded.has(entry) }
+    prove every entry in recorded { @entries.has(entry) }
+    prove every candidate: Candidate {
+      stands(recorded, series, day, candidate) == stands(@entries, series, day, candidate)
+    }
+
+    prove every candidate: Candidate {
+      then.on(series, day).has(candidate) == @figures.on(series, day).has(candidate)
+    }
   }
 }

@@ -1,6 +1,6 @@
 // Works out a report, and later works it out again from what was known when it was issued.
 import ./calendar { Day, Span }
-import ./entries { Report, Series, SharedEntry }
+import ./entries { Report, Series, SharedEntry, is_closed }
 import ./figures { End, Figures, stands }
 import ./knowledge { EntryId, Knowledge, Office }
 import ./ledger { Ledger }
@@ -26,11 +26,11 @@ pub spec fn follows_from(report: Report, figures: Figures) -> Bool {
 
 // The ledger has all that the report's issuer knew, and the report follows from just that.
 pub spec fn supports(ledger: Ledger, issued: Issued) -> Bool {
-  ledger.known.includes(issued.known) and every then: Figures {
-    if then.reflects(ledger.entries.filter(entry => issued.known.has(entry.id()))) {
-      follows_from(issued.report, then)
+  ledger.known.includes(issued.known)
+    and is_closed(issued.known, ledger.entries)
+    and every then: Figures {
+      if ledger.had(issued.known, then) { follows_from(issued.report, then) }
     }
-  }
 }
 
 pub fn draft(ledger: Ledger, name: Str, period: Span) -> Report {

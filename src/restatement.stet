@@ -1,8 +1,9 @@
 // Explains how today's figures differ from those that a report was issued with.
 import big
 import ./calendar { Day, Span }
-import ./entries { Series }
-import ./figures { End, Figures, bounds_of }
+import ./entries { Series, is_closed }
+import ./figures { End, Figures, bounds_of, stands }
+import ./knowledge { Knowledge }
 import ./ledger { Ledger }
 import ./reports { Issued, supports }
 import ./timeline { Candidate }
@@ -67,6 +68,11 @@ pub fn Change.causes(self) -> List<Candidate> {
 }
 
 fn newcomers(was: [Candidate], now: [Candidate]) -> List<Candidate> {
+  claim every candidate: Candidate {
+    result.has(candidate)
+      == (bounds_of(was) != bounds_of(now) and now.has(candidate) and not was.has(candidate))
+  }
+
   if bounds_of(was) == bounds_of(now) {
     []
   } else {
@@ -199,5 +205,64 @@ pub fn restate(ledger: Ledger, issued: Issued) -> Restatement {
   Restatement {
     changes: changes_between(then, ledger.figures, sources, period),
     totals: totals_of(ledger.figures, sources, period),
+  }
+}
+
+// The revision wasn't known then, and stands today on a day whose figure has moved.
+pub spec fn is_cause(
+  ledger: Ledger,
+  known: Knowledge,
+  then: Figures,
+  series: Series,
+  day: Day,
+  candidate: Candidate,
+) -> Bool {
+  has_moved(then, ledger.figures, series, day)
+    and stands(ledger.entries, series, day, candidate)
+    and not known.has(candidate.id)
+}
+
+// Each change names exactly the causes of each of its days, and there's always at least one.
+pub proof fn causes_are_exact(ledger: Ledger, issued: Issued, change: Change, day: Day) {
+  require supports(ledger, issued)
+  require restate(ledger, issued).changes.has(change), change.now.span.has(day)
+
+  spec then = ledger.as_of(issued.known)
+  claim not change.causes().is_empty()
+  claim every candidate: Candidate {
+    change.causes().has(candidate)
+      == (is_cause(ledger, issued.known, then, use_of(change.source), day, candidate)
+        or is_cause(ledger, issued.known, then, factor_of(change.source), day, candidate))
+  }
+
+  prove lists_day(restate(ledger, issued).changes, change.source, day)
+  newcomers_are_causes(ledger, issued.known, then, use_of(change.source), day)
+  newcomers_are_causes(ledger, issued.known, then, factor_of(change.source), day)
+}
+
+proof fn newcomers_are_causes(
+  ledger: Ledger,
+  known: Knowledge,
+  then: Figures,
+  series: Series,
+  day: Day,
+) {
+  require ledger.had(known, then), is_closed(known, ledger.entries)
+
+  spec found = newcomers(then.on(series, day), ledger.figures.on(series, day))
+  claim every candidate: Candidate {
+    found.has(candidate) == is_cause(ledger, known, then, series, day, candidate)
+  }
+
+  claim found.is_empty() == not has_moved(then, ledger.figures, series, day)
+
+  prove every candidate in ledger.figures.on(series, day) {
+    then.on(series, day).has(candidate) == known.has(candidate.id)
+  } by {
+    ledger.stood_if_known(known, then, series, day, candidate)
+  }
+
+  if has_moved(then, ledger.figures, series, day) {
+    ledger.change_has_a_cause(known, then, series, day)
   }
 }

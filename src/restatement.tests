@@ -40,3 +40,13 @@ test "a source that the report had never heard of is part of the restatement" {
   expect effects(ledger) == ["coal 9-10 70 70"]
   expect restate(ledger, issued_in(ledger)[0]).totals.low.to_int() == 2070
 }
+
+test "a revision that repeats the old value is a cause, if it's one side of a new dispute" {
+  var north = reported(), south = reported()
+  repeated = write(edit north, 0, revision_of(gas(:factor), 3, 6, 2))
+  raised = write(edit south, 1, revision_of(gas(:factor), 5, 6, 3))
+  merge(edit north, south)
+  expect effects(north) == ["gas 5-6 0 200"]
+  causes = restate(north, issued_in(north)[0]).changes[0].causes()
+  expect causes.map(cause => cause.id) == [repeated.id(), raised.id()]
+}
