@@ -124,8 +124,7 @@ pub fn bounds_of(candidates: [Candidate]) -> Bounds? {
 
 pub fn Figures.bounds(self, series: Series, day: Day) -> Bounds? { bounds_of(@on(series, day)) }
 
-// A day is disputed exactly when two revisions stand on it with different values. Neither of them
-// had seen the other, or it would have replaced it.
+// A day is disputed exactly when two revisions stand on it with different values.
 pub proof fn disputes_are_real(figures: Figures, entries: [SharedEntry], series: Series, day: Day) {
   require figures.reflects(entries)
   claim (figures.bounds(series, day) is some(bounds) and bounds.is_disputed())

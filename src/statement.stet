@@ -1,7 +1,7 @@
 // Lists what's behind a period's totals: the stretches that add up to them, and the disputed days.
 import ./calendar { Day, Span }
-import ./entries { Series }
-import ./figures { Figures, bounds_of }
+import ./entries { Series, SharedEntry }
+import ./figures { Figures, bounds_of, covers, proposes, stands }
 import ./timeline { Candidate }
 import ./totals { Stretch, first_stretch }
 
@@ -34,6 +34,8 @@ pub fn disputes_of(figures: Figures, series: Series, period: Span) -> List<Dispu
     if dispute.span.has(day) { dispute.rivals == figures.on(series, day) }
   }
 
+  claim every j in 0..result.size, i in 0..j { result[i].span.last < result[j].span.first }
+
   var disputes = List<Dispute>(), next: Int = period.first
   while next <= period.last {
     span = Span { first: next, last: min(period.last, figures.piece_end(series, next)) }
@@ -43,4 +45,27 @@ pub fn disputes_of(figures: Figures, series: Series, period: Span) -> List<Dispu
   }
 
   disputes
+}
+
+// Each side of a listed dispute is a revision that covers the day, and no side had seen any other.
+pub proof fn sides_are_concurrent(
+  figures: Figures,
+  entries: [SharedEntry],
+  series: Series,
+  period: Span,
+  dispute: Dispute,
+  day: Day,
+) {
+  require figures.reflects(entries)
+  require disputes_of(figures, series, period).has(dispute), dispute.span.has(day)
+  claim any one in dispute.rivals, other in dispute.rivals { one.value != other.value }
+  claim every side in dispute.rivals {
+    any entry in entries {
+      proposes(entry.value, side)
+        and covers(entry.value, series, day)
+        and every other in dispute.rivals { not entry.seen.has(other.id) }
+    }
+  }
+
+  prove every side in dispute.rivals { stands(entries, series, day, side) }
 }
