@@ -7,7 +7,7 @@ import ./figures { Figures, bounds_of }
 import ./knowledge { EntryId, Knowledge }
 import ./ledger { Ledger }
 import ./restatement { Restatement }
-import ./statement { are_disputed, disputes_of, stretches_of }
+import ./statement { are_disputed, disputes_of, incomplete_days, stretches_of }
 import ./timeline { Candidate }
 import ./totals { Stretch, Totals }
 
@@ -80,9 +80,8 @@ fn table_lines(rows: [List<Text>]) -> List<Text> {
 
 fn gap_notes(figures: Figures, sources: [Text], period: Span) -> List<Text> {
   sources.filter_map(source => {
-    gaps = stretches_of(figures, source, period).filter(stretch => stretch.lacks_factor())
-    if gaps.is_empty() { return none }
-    days = gaps.sum(gap => Int(gap.span.day_count()))
+    days = incomplete_days(figures, source, period)
+    if days == 0 { return none }
     "  incomplete: {source} has use but no factor on {days.with_noun("day", "days")}"
   })
 }

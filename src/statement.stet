@@ -1,22 +1,76 @@
 // Lists what's behind a period's totals: the stretches that add up to them, and the disputed days.
 import ./calendar { Day, Span }
 import ./entries { Series, SharedEntry }
-import ./figures { Figures, bounds_of, covers, proposes, stands }
+import ./figures { End, Figures, bounds_of, covers, proposes, stands }
 import ./timeline { Candidate }
-import ./totals { Stretch, first_stretch }
+import ./totals { Stretch, day_total, factor_of, first_stretch, run_adds_up, source_total, use_of }
 
 pub data Dispute { span: Span, rivals: List<Candidate> }
 
+pub spec fn has_figure(figures: Figures, source: Text, day: Day) -> Bool {
+  not figures.on(use_of(source), day).is_empty()
+    or not figures.on(factor_of(source), day).is_empty()
+}
+
 // Leaves out the days that have neither a use nor a factor.
 pub fn stretches_of(figures: Figures, source: Text, period: Span) -> List<Stretch> {
+  // Each of the other days is listed once, with the revisions that stand on it.
+  claim every day: Day {
+    (any stretch in result { stretch.span.has(day) })
+      == (period.has(day) and has_figure(figures, source, day))
+  }
+
+  claim every j in 0..result.size, i in 0..j { result[i].span.last < result[j].span.first }
+  claim every stretch in result { stretch.is_part_of(figures, source) }
+  claim every end: End {
+    result.sum(stretch => stretch.span.day_count() * stretch.daily(end))
+      == source_total(figures, source, period, end)
+  }
+
   var stretches = List<Stretch>(), next: Int = period.first
   while next <= period.last {
+    invariant every end: End {
+      stretches.sum(stretch => stretch.span.day_count() * stretch.daily(end))
+        == range_list(period.first, next).sum(day => day_total(figures, source, day, end))
+    }
+
     stretch = first_stretch(figures, source, Span { first: next, last: period.last })
-    next = stretch.span.last + 1
+    stop = stretch.span.last + 1
+    proof run_adds_up(figures, source, :low, period.first, next, stop, stretch.daily(:low))
+    proof run_adds_up(figures, source, :high, period.first, next, stop, stretch.daily(:high))
+    next = stop
     if not (stretch.use.is_empty() and stretch.factor.is_empty()) { stretches.push(stretch) }
   }
 
   stretches
+}
+
+pub spec fn is_incomplete(figures: Figures, source: Text, day: Int) -> Bool {
+  some(valid) = Day.of(day) else return false
+  not figures.on(use_of(source), valid).is_empty()
+    and figures.on(factor_of(source), valid).is_empty()
+}
+
+// Counts the days that are left out of the totals, since they have a use and no factor.
+pub fn incomplete_days(figures: Figures, source: Text, period: Span) -> Int {
+  claim result
+    == range_list(period.first, period.last + 1).count(day => is_incomplete(figures, source, day))
+
+  var count = 0, next: Int = period.first
+  while next <= period.last {
+    invariant count
+      == range_list(period.first, next).count(day => is_incomplete(figures, source, day))
+
+    stretch = first_stretch(figures, source, Span { first: next, last: period.last })
+    prove every day in next..stretch.span.last + 1 {
+      is_incomplete(figures, source, day) == stretch.lacks_factor()
+    }
+
+    if stretch.lacks_factor() { count += stretch.span.day_count() }
+    next = stretch.span.last + 1
+  }
+
+  count
 }
 
 pub fn are_disputed(candidates: [Candidate]) -> Bool {
