@@ -1,7 +1,7 @@
 // Runs several nodes on the simulated network. The same seed and the same calls give the same run.
 import random
 import ./calendar { Span }
-import ./entries { Revision, SharedEntry, is_history }
+import ./entries { Revision, SharedEntry, is_history, rest_builds_on }
 import ./knowledge { EntryId, Knowledge, Office }
 import ./ledger { Ledger }
 import ./network { Faults, Network, Packet }
@@ -198,8 +198,26 @@ fn Cluster.gossip(edit self, office: Office) {
 
 // Returns true if offices that are up and can reach each other all know the same entries.
 pub fn Cluster.is_settled(self) -> Bool {
+  claim if result {
+    every one in 0..@machines.size, other in 0..@machines.size {
+      if @machines[one] is :up(ours)
+          and @machines[other] is :up(theirs)
+          and @network.can_reach(one, other) {
+        ours.ledger.known.includes(theirs.ledger.known)
+      }
+    }
+  }
+
   var known_by_side = Map<Size, Knowledge>()
   for office, machine in @machines {
+    invariant every i in 0..office {
+      if @machines[i] is :up(earlier) {
+        i < @network.sides.size
+          and known_by_side.get(@network.sides[i]) is some(shared)
+          and shared.is_same_as(earlier.ledger.known)
+      }
+    }
+
     :up(node) = machine else continue
     known = known_by_side.get_or_insert(@network.side_of(office), node.ledger.known)
     if not known.is_same_as(node.ledger.known) { return false }
@@ -210,9 +228,41 @@ pub fn Cluster.is_settled(self) -> Bool {
 
 // Returns how many ticks it took.
 pub fn Cluster.settle(edit self) -> Size {
+  claim @is_settled()
+
   start = @network.now
   while not @is_settled() { @tick() }
   @network.now - start
+}
+
+// One answer to an office's summary has all that the peer knows and it lacks, and it can take all
+// of that in, whatever either of them has lost in crashes.
+pub proof fn Cluster.one_answer_is_enough(self, node: Node, peer: Node) {
+  require @machines.has(:up(node)), @machines.has(:up(peer))
+
+  spec answer = peer.ledger.unknown_to(node.ledger.known)
+  claim every entry in peer.ledger.entries {
+    node.ledger.known.has(entry.id()) or answer.has(entry)
+  }
+
+  claim node.can_take(answer)
+
+  rest_builds_on(node.ledger.known, peer.ledger.entries)
+  prove every entry in peer.ledger.entries {
+    entry.office != node.office or node.ledger.known.has(entry.id())
+  } by {
+    node.ledger.knows_what_it_holds(entry.id())
+  }
+}
+
+// In a settled cluster, a confirmed entry is at every running office that its author can reach.
+pub proof fn Cluster.settling_delivers(self, entry: SharedEntry, node: Node) {
+  require @is_settled(), @confirmed.has(entry), @machines.has(:up(node))
+  require @machines[entry.office] is :up(_), @network.can_reach(node.office, entry.office)
+  claim node.ledger.entries.has(entry)
+
+  if @machines[entry.office] is :up(author) { author.ledger.knows_what_it_holds(entry.id()) }
+  node.ledger.knows_what_it_holds(entry.id())
 }
 
 // Offices that know the same entries have the same revisions standing, and the same totals.

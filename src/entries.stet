@@ -40,6 +40,13 @@ pub spec fn is_closed(known: Knowledge, entries: [SharedEntry]) -> Bool {
   every entry in entries { not known.has(entry.id()) or known.includes(entry.seen) }
 }
 
+// All that each entry had seen is either known already, or earlier in the list.
+pub spec fn builds_on(known: Knowledge, news: [SharedEntry]) -> Bool {
+  every j in 0..news.size, id: EntryId {
+    not news[j].seen.has(id) or known.has(id) or any i in 0..j { news[i].id() == id }
+  }
+}
+
 // No id is used twice, and each entry comes after all that it had seen. A new ledger accepts every
 // entry of such a list.
 pub spec fn is_history(entries: [SharedEntry]) -> Bool {
@@ -47,4 +54,23 @@ pub spec fn is_history(entries: [SharedEntry]) -> Bool {
     and every j in 0..entries.size, id: EntryId {
       not entries[j].seen.has(id) or any i in 0..j { entries[i].id() == id }
     }
+}
+
+// What's left of a history builds on the part that was taken out.
+pub proof fn rest_builds_on(known: Knowledge, history: [SharedEntry]) {
+  require is_history(history)
+  decreases history.size
+  claim builds_on(known, history.filter(entry => not known.has(entry.id())))
+
+  if history.last() is some(last) {
+    spec earlier = history[..history.size - 1]
+    spec rest = earlier.filter(entry => not known.has(entry.id()))
+    rest_builds_on(known, earlier)
+    prove every id: EntryId {
+      not last.seen.has(id) or known.has(id) or any entry in rest { entry.id() == id }
+    }
+
+    prove history.filter(entry => not known.has(entry.id()))
+      == if known.has(last.id()) { rest } else { rest + [last] }
+  }
 }

@@ -20,7 +20,7 @@ pub type Network {
   pub faults: Faults = Faults {},
   pub readonly now: Size = 0,
   pub readonly traffic: Traffic = Traffic {},
-  sides: List<Size>,                          // which side of a split each office is on
+  pub readonly sides: List<Size>,             // which side of a split each office is on
   arrivals: Map<Size, List<Packet>> = Map(),  // by the tick at which they're due
   rng: random.Rng,
 }
@@ -42,6 +42,10 @@ pub fn Network.new(office_count: Size, rng: random.Rng) -> Network {
 }
 
 pub fn Network.side_of(self, office: Office) -> Size { @sides[office] }
+
+pub spec fn Network.can_reach(self, one: Office, other: Office) -> Bool {
+  @sides.get(one) == @sides.get(other)
+}
 
 // Cuts each group off from the others. Offices that are in no group stay together.
 pub fn Network.split(edit self, groups: [List<Office>]) {

@@ -1,7 +1,7 @@
 // The rules that each office follows. A node uses no clock and no network: it's handed messages,
 // and returns those that it wants sent.
 import ./calendar { Span }
-import ./entries { Body, Entry, Revision, SharedEntry, is_history }
+import ./entries { Body, Entry, Revision, SharedEntry, builds_on, is_history }
 import ./knowledge { Knowledge, Office }
 import ./ledger { Ledger }
 import ./reports { draft, find_report, follows_from }
@@ -104,7 +104,17 @@ pub fn Node.issue(edit self, name: Str, period: Span) -> SharedEntry {
   @write(:report(draft(@ledger, name, period)))
 }
 
-pub fn Node.summary(self) -> Message { :summary(@ledger.known) }
+pub fn Node.summary(self) -> Message {
+  claim result is :summary(known) and known == @ledger.known
+
+  :summary(@ledger.known)
+}
+
+// The entries skip nothing that the node lacks, and none is a new one in its own name.
+pub spec fn Node.can_take(self, news: [SharedEntry]) -> Bool {
+  builds_on(@ledger.known, news)
+    and every entry in news { entry.office != @office or @ledger.known.has(entry.id()) }
+}
 
 // Returns the reply, if there is one.
 pub fn Node.receive(edit self, message: Message) -> Message? {
@@ -117,13 +127,34 @@ pub fn Node.receive(edit self, message: Message) -> Message? {
 
   claim if result is some(reply) { reply.carries_only(@ledger.entries) }
 
+  // A summary is answered with all that its sender lacks, and such an answer is taken in whole.
+  claim if message is :summary(known) {
+    match result {
+      some(reply) => reply is :entries(news) and news == @ledger.unknown_to(known)
+      none => @ledger.unknown_to(known).is_empty()
+    }
+  }
+
+  claim if message is :entries(news) and (old self).can_take(news) {
+    every entry in news { @ledger.known.has(entry.id()) }
+  }
+
   match message {
     :summary(known) => {
       news = @ledger.unknown_to(known)
       if news.is_empty() { none } else { :entries(news) }
     }
     :entries(news) => {
-      for entry in news {
+      for at, entry in news {
+        invariant @ledger.known.includes(old @ledger.known)
+        invariant if (old self).can_take(news) {
+          every i in 0..at { @ledger.known.has(news[i].id()) }
+        }
+
+        proof if (old self).can_take(news) and not @ledger.known.has(entry.id()) {
+          @ledger.is_ready_once_caught_up(entry)
+        }
+
         if entry.office != @office { _ = @ledger.accept(entry) }
       }
 
