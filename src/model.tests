@@ -13,16 +13,16 @@ import ./restatement { restate }
 import ./statement { disputes_of, stretches_of }
 import ./totals { Totals }
 
-const office_count = 3
+pub const office_count = 3
 const whole = Span { first: 0, last: 5 }
 
 // The ranges are small, so that revisions often overlap and often agree.
-type SmallOffice = Int where 0 <= it < office_count
-type SmallDay = Int where 0 <= it <= 5
-type SmallValue = Int where 0 <= it <= 3
-type Source = gas | grid
+pub type SmallOffice = Int where 0 <= it < office_count
+pub type SmallDay = Int where 0 <= it <= 5
+pub type SmallValue = Int where 0 <= it <= 3
+pub type Source = gas | grid
 
-data Correction {
+pub data Correction {
   source: Source,
   quantity: Quantity,
   one_end: SmallDay,
@@ -30,19 +30,19 @@ data Correction {
   value: SmallValue,
 }
 
-type Step =
+pub type Step =
   | revise(SmallOffice, Correction)
-  | issue(SmallOffice, SmallDay)
+  | issue(SmallOffice, one_end: SmallDay, other_end: SmallDay)
   | crash_or_restart(SmallOffice)
   | isolate(SmallOffice)
   | heal
   | tick
   | settle
 
-data Written { correction: Correction, had_seen: List<Int> }
+pub data Written { correction: Correction, had_seen: List<Int> }
 
 // A revision's reason and a report's name are its position in these lists.
-type Model { revisions: List<Written> = [], reports: List<(Int, Int)> = [] }
+pub data Model { revisions: List<Written> = [], reports: List<(Int, Int)> = [] }
 
 fn Correction.covers(self, source: Source, quantity: Quantity, day: Int) -> Bool {
   @source == source
@@ -50,30 +50,46 @@ fn Correction.covers(self, source: Source, quantity: Quantity, day: Int) -> Bool
     and min(@one_end, @other_end) <= day <= max(@one_end, @other_end)
 }
 
-fn Model.values(self, held: [Int], source: Source, quantity: Quantity, day: Int) -> List<Int> {
+pub fn days_between(one_end: SmallDay, other_end: SmallDay) -> Span {
+  Span { first: min(one_end, other_end), last: max(one_end, other_end) }
+}
+
+pub fn Model.standing(
+  self,
+  held: [Int],
+  source: Source,
+  quantity: Quantity,
+  day: Int,
+) -> List<Int> {
   covering = held.filter(at => @revisions[at].correction.covers(source, quantity, day))
-  standing = covering.filter(at => not covering.any(other => @revisions[other].had_seen.has(at)))
-  standing.map(at => Int(@revisions[at].correction.value)).sorted()
+  covering.filter(at => not covering.any(other => @revisions[other].had_seen.has(at)))
+}
+
+fn Model.values(self, held: [Int], source: Source, quantity: Quantity, day: Int) -> List<Int> {
+  @standing(held, source, quantity, day).map(at => Int(@revisions[at].correction.value)).sorted()
 }
 
 // Tries every pairing of a use with a factor.
-fn Model.totals(self, held: [Int], last_day: Int) -> (Int, Int) {
+pub fn Model.source_totals(self, held: [Int], source: Source, period: Span) -> (Int, Int) {
   var low = 0, high = 0
-  for source in Source.all {
-    for day in 0..=last_day {
-      factors = @values(held, source, :factor, day)
-      products = @values(held, source, :use, day).flat_map(use => factors.map(f => use * f))
-      low += products.min() else 0
-      high += products.max() else 0
-    }
+  for day in period.first..=period.last {
+    factors = @values(held, source, :factor, day)
+    products = @values(held, source, :use, day).flat_map(use => factors.map(f => use * f))
+    low += products.min() else 0
+    high += products.max() else 0
   }
 
   (low, high)
 }
 
+pub fn Model.totals(self, held: [Int], period: Span) -> (Int, Int) {
+  each_source = Source.all.map(source => @source_totals(held, source, period))
+  (each_source.sum(totals => totals.0), each_source.sum(totals => totals.1))
+}
+
 fn position(text: Str) -> Int { text.to_int() else panic("the test wrote a number here") }
 
-fn held_by(ledger: Ledger) -> List<Int> {
+pub fn held_by(ledger: Ledger) -> List<Int> {
   ledger.entries.filter_map(entry => {
     :revision(revision) = entry.body else return none
     position(revision.reason)
@@ -89,17 +105,18 @@ fn take_step(edit cluster: Cluster, edit model: Model, step: Step) {
       Correction { source, quantity, one_end, other_end, value } = correction
       _ = cluster.revise(office, Revision {
         series: Series { source: source.name, quantity },
-        span: Span { first: min(one_end, other_end), last: max(one_end, other_end) },
+        span: days_between(one_end, other_end),
         value,
         reason: "{model.revisions.size}",
       })
 
       model.revisions.push(Written { correction, had_seen })
     }
-    :issue(office, last) => {
+    :issue(office, one_end, other_end) => {
+      period = days_between(one_end, other_end)
       held = held_by(cluster.ledger(office)) catch _ { return }
-      _ = cluster.issue(office, "{model.reports.size}", Span { first: 0, last })
-      model.reports.push(model.totals(held, last))
+      _ = cluster.issue(office, "{model.reports.size}", period)
+      model.reports.push(model.totals(held, period))
     }
     :crash_or_restart(office) => if cluster.machines[office] is :up(_) {
       _ = cluster.crash(office)
@@ -129,10 +146,10 @@ fn expect_match(ledger: Ledger, model: Model) {
     }
   }
 
-  expect pair(draft(ledger, "today", whole).totals) == model.totals(held, whole.last)
+  expect pair(draft(ledger, "today", whole).totals) == model.totals(held, whole)
 
   rows = Source.all.flat_map(source => stretches_of(ledger.figures, source.name, whole))
-  expect model.totals(held, whole.last)
+  expect model.totals(held, whole)
     == (
       rows.sum(row => position("{row.total(:low)}")),
       rows.sum(row => position("{row.total(:high)}")),
@@ -149,7 +166,7 @@ fn expect_match(ledger: Ledger, model: Model) {
       expect change.causes().all(cause => not issued.known.has(cause.id))
     }
 
-    expect pair(restated.totals) == model.totals(held, issued.report.period.last)
+    expect pair(restated.totals) == model.totals(held, issued.report.period)
     expect pair(restated.totals)
       == (
         low + restated.changes.sum(change => position("{change.effect(:low)}")),
@@ -163,7 +180,7 @@ fn expect_run_to_match(seed: Int, steps: [Step]) {
   cluster.set_faults(Faults { loss: 30, repeat: 30, delay: 4 })
   for step in steps {
     take_step(edit cluster, edit model, step)
-    if step is :issue(office, _) | :crash_or_restart(office)
+    if step is :issue(office, _, _) | :crash_or_restart(office)
         and cluster.machines[office] is :up(node) {
       expect_match(node.ledger, model)
     }
@@ -190,15 +207,13 @@ test "a faulty cluster matches the model" (seed: Int, steps: List<Step>) {
   expect_run_to_match(seed, steps)
 }
 
-// Generated runs are short and have few revisions, so these are long and have many.
-test "long runs match the model" {
-  set_time_limit(120s)
-  seed = each(0..10)
+// Generated runs are short and have few revisions, so these can be long and have many.
+pub fn busy_steps(seed: Int, count: Size) -> List<Step> {
   var rng = random.new(seed)
-  steps = List.filled_by(150, _ => {
+  List.filled_by(count, _ => {
     office = rng.below(office_count)
     match rng.below(20) {
-      0 => Step.issue(office, rng.below(6))
+      0 => Step.issue(office, rng.below(6), rng.below(6))
       1 | 2 => :crash_or_restart(office)
       3 => :isolate(office)
       4 => :heal
@@ -212,6 +227,10 @@ test "long runs match the model" {
       })
     }
   })
+}
 
-  expect_run_to_match(seed, steps)
+test "long runs match the model" {
+  set_time_limit(120s)
+  seed = each(0..10)
+  expect_run_to_match(seed, busy_steps(seed, 150))
 }
