@@ -1,0 +1,289 @@
+// Plays random scenarios under every kind of fault, and compares all that show, issue, rerun and
+// explain print with text that's worked out from the model. Only the padding of tables is ignored.
+import ./entries { Quantity }
+import ./model {
+  Correction, Model, Source, Step, Written, busy_steps, days_between, held_by, office_count,
+}
+import ./scenario { parse }
+
+const names: List<Text> = ["hq", "north", "south"]
+const every_day = Span { first: 0, last: 5 }
+
+data Author { office: Office, number: Int }
+
+// `held` is the revisions that the issuer had, by their positions in the model.
+data Filed { title: Text, author: Author, period: Span, held: List<Int>, knowing: Text }
+
+// Works out what should be printed. Its `authors` are in the same order as the model's revisions.
+type Oracle { model: Model = Model {}, authors: List<Author> = [], reports: List<Filed> = [] }
+
+fn Author.id(self) -> Text { "{names[@office]}#{@number}" }
+
+fn Oracle.next_author(self, office: Office) -> Author {
+  earlier = @authors + @reports.map(report => report.author)
+  Author { office, number: earlier.count(author => author.office == office) + 1 }
+}
+
+fn Oracle.value(self, at: Int) -> Int { @model.revisions[at].correction.value }
+
+fn Oracle.by_id(self, revisions: [Int]) -> List<Int> {
+  revisions.sorted_by(at => (@authors[at].office, @authors[at].number))
+}
+
+fn Oracle.says(self, revisions: [Int]) -> List<Text> {
+  @by_id(revisions).map(at => "{@authors[at].id()} says {@value(at)}: {at}")
+}
+
+fn Oracle.is_disputed(self, standing: [Int]) -> Bool {
+  standing.any(at => @value(at) != @value(standing[0]))
+}
+
+fn Oracle.figure(self, standing: [Int]) -> Text {
+  values = standing.map(at => @value(at)).sorted()
+  lowest = values.first() else return "none"
+  if @is_disputed(standing) { "{lowest} to {values[values.size - 1]}" } else { "{lowest}" }
+}
+
+// Returns what stands for the use, and then for the factor.
+fn Oracle.both(self, held: [Int], source: Source, day: Int) -> List<List<Int>> {
+  Quantity.all.map(quantity => @model.standing(held, source, quantity, day))
+}
+
+// Cuts a period into the longest runs of days that have the same key.
+fn runs(period: Span, key: fn(Int) -> List<List<Int>>) -> List<Span> {
+  var spans = List<Span>(), first: Int = period.first
+  for day in period.first..=period.last {
+    if day == period.last or key(day + 1) != key(day) {
+      spans.push(Span { first, last: day })
+      first = day + 1
+    }
+  }
+
+  spans
+}
+
+fn days_text(count: Int) -> Text {
+  if count == 1 { "1 day" } else { "{count} days" }
+}
+
+fn signed(number: Int) -> Text {
+  if number > 0 { "+{number}" } else { "{number}" }
+}
+
+fn Oracle.total_row(self, title: Str, held: [Int], period: Span) -> Text {
+  (low, high) = @model.totals(held, period)
+  "{title}|{low}|{high}"
+}
+
+fn Oracle.incomplete_notes(self, held: [Int], period: Span) -> List<Text> {
+  Source.all.filter_map(source => {
+    var count = 0
+    for day in period.first..=period.last {
+      both = @both(held, source, day)
+      if not both[0].is_empty() and both[1].is_empty() { count += 1 }
+    }
+
+    if count == 0 { return none }
+    "incomplete: {source.name} has use but no factor on {days_text(count)}"
+  })
+}
+
+fn Oracle.dispute_notes(self, held: [Int], source: Source, period: Span) -> List<Text> {
+  var lines = List<Text>()
+  for quantity in Quantity.all {
+    for span in runs(period, day => [@model.standing(held, source, quantity, day)]) {
+      sides = @model.standing(held, source, quantity, span.first)
+      if not @is_disputed(sides) { continue }
+      length = days_text(span.last - span.first + 1)
+      lines.push("disputed: {source.name} {quantity.name} on {span} ({length})")
+      lines.append(@says(sides))
+    }
+  }
+
+  lines
+}
+
+fn Oracle.statement(self, held: [Int], period: Span) -> List<Text> {
+  var lines: List<Text> = ["source|days|daily use|factor|low|high"]
+  for source in Source.all {
+    for span in runs(period, day => @both(held, source, day)) {
+      both = @both(held, source, span.first)
+      if both.all(standing => standing.is_empty()) { continue }
+      (low, high) = @model.source_totals(held, source, span)
+      remark = if both[1].is_empty() {
+        "|left out"
+      } else if both.any(standing => @is_disputed(standing)) {
+        "|disputed"
+      } else {
+        ""
+      }
+
+      lines.push("{source.name}|{span}|{@figure(both[0])}|{@figure(both[1])}|{low}|{high}{remark}")
+    }
+  }
+
+  lines.push(@total_row("total", held, period))
+  for source in Source.all { lines.append(@dispute_notes(held, source, period)) }
+  lines + @incomplete_notes(held, period)
+}
+
+fn Oracle.explanation(self, held: [Int], report: Filed) -> List<Text> {
+  var lines: List<Text> = [
+    "source|days|daily use|factor|low|high|because of",
+    @total_row("issued", report.held, report.period),
+  ]
+  var named = Set<Int>()
+  for source in Source.all {
+    for span in runs(
+      report.period,
+      day => @both(report.held, source, day) + @both(held, source, day),
+    ) {
+      var cells = List<Text>(), causes = List<Int>()
+      for quantity in Quantity.all {
+        was = @figure(@model.standing(report.held, source, quantity, span.first))
+        standing = @model.standing(held, source, quantity, span.first)
+        now = @figure(standing)
+        cells.push(if was == now { now } else { "{was} -> {now}" })
+        if was != now {
+          causes.append(standing.filter(at => not report.held.has(at)))
+        }
+      }
+
+      if not cells.any(cell => cell.contains("->")) { continue }
+      named.extend(causes)
+      (old_low, old_high) = @model.source_totals(report.held, source, span)
+      (low, high) = @model.source_totals(held, source, span)
+      cells.append([signed(low - old_low), signed(high - old_high)])
+      cells.push(@by_id(causes).map(at => @authors[at].id()).join(", "))
+      lines.push("{source.name}|{span}|{cells.join("|")}")
+    }
+  }
+
+  lines.push(@total_row("today", held, report.period))
+  lines.push(if named.is_empty() { "nothing is restated" } else { "restated by:" })
+  lines + @says(named.keys()) + @incomplete_notes(held, report.period)
+}
+
+// Carries out one line of a scenario, and returns what it prints with a bar between table cells.
+fn Driver.play(edit self, line: Str) -> ignorable List<Text> {
+  output = @perform(parse("offices {names.join(" ")}\n{line}").actions[0])
+  output.lines().map(printed => {
+    printed.split_text("  ").map(cell => cell.trim()).filter(cell => not cell.is_empty()).join("|")
+  })
+}
+
+fn Driver.holds(self, office: Office, author: Author) -> Bool {
+  author.number <= @cluster.ledger(office).entries.count(entry => entry.office == author.office)
+}
+
+fn Driver.knowing(self, office: Office) -> Text {
+  var latest = List<Text>()
+  for author in 0..office_count {
+    number = @cluster.ledger(office).entries.count(entry => entry.office == author)
+    if number > 0 { latest.push(Author { office: author, number }.id()) }
+  }
+
+  if latest.is_empty() { "knowing nothing" } else { "knowing up to {latest.join(", ")}" }
+}
+
+fn Driver.is_up(self, office: Office) -> Bool { @cluster.machines[office] is :up(_) }
+
+fn expect_answers(edit driver: Driver, oracle: Oracle, office: Office, period: Span) {
+  name = names[office]
+  held = held_by(driver.cluster.ledger(office))
+  expect driver.play("{name}: show {period}")
+    == ["{name} shows {period}"] + oracle.statement(held, period)
+
+  for report in oracle.reports {
+    reran = driver.play("{name}: rerun {report.title}")
+    explained = driver.play("{name}: explain {report.title}")
+    if driver.holds(office, report.author) {
+      subject = "{report.title} for {report.period}"
+      expect reran
+        == ["{name} reruns {subject}, {report.knowing}"]
+          + oracle.statement(report.held, report.period)
+          + ["same totals as issued"]
+      expect explained == ["{name} explains {subject}"] + oracle.explanation(held, report)
+    } else {
+      expect reran == ["refused: {name} has no report {report.title}"] and explained == reran
+    }
+  }
+}
+
+fn revise(edit driver: Driver, edit oracle: Oracle, office: Office, correction: Correction) {
+  had_seen = held_by(driver.cluster.ledger(office))
+  author = oracle.next_author(office)
+  Correction { source, quantity, one_end, other_end, value } = correction
+  span = days_between(one_end, other_end)
+  reason = oracle.authors.size
+  expect driver.play("{names[office]}: {quantity.name} {source.name} {span} {value} {reason}")
+    == ["{author.id()} sets {source.name} {quantity.name} to {value} on {span}"]
+  oracle.authors.push(author)
+  oracle.model.revisions.push(Written { correction, had_seen })
+}
+
+// Every office calls its first report r0, so a name alone never says which one is meant.
+fn issue(edit driver: Driver, edit oracle: Oracle, office: Office, period: Span) {
+  name = "r{oracle.reports.count(report => report.author.office == office)}"
+  report = Filed {
+    title: "{names[office]}/{name}",
+    author: oracle.next_author(office),
+    period,
+    held: held_by(driver.cluster.ledger(office)),
+    knowing: driver.knowing(office),
+  }
+
+  expect driver.play("{names[office]}: issue {name} {period}")
+    == ["{report.author.id()} issues {report.title} for {period}, {report.knowing}"]
+      + oracle.statement(report.held, period)
+  oracle.reports.push(report)
+}
+
+fn expect_text_to_match(seed: Int, steps: [Step]) {
+  var driver = Driver(names, seed), oracle = Oracle {}
+  driver.play("network loss 30 repeat 30 delay 4")
+  for step in steps {
+    match step {
+      :revise(office, correction) => if driver.is_up(office) {
+        revise(edit driver, edit oracle, office, correction)
+      }
+      :issue(office, one_end, other_end) => if driver.is_up(office) {
+        period = days_between(one_end, other_end)
+        expect_answers(edit driver, oracle, office, period)
+        issue(edit driver, edit oracle, office, period)
+      }
+      :crash_or_restart(office) => if driver.is_up(office) {
+        driver.play("crash {names[office]}")
+      } else {
+        driver.play("restart {names[office]}")
+        expect_answers(edit driver, oracle, office, every_day)
+      }
+      :isolate(office) => driver.play("split {names[office]}")
+      :heal => driver.play("heal")
+      :tick => driver.play("wait 1")
+      :settle => driver.play("settle")
+    }
+  }
+
+  for name in names { driver.play("restart {name}") }
+  for line in ["heal", "settle"] { driver.play(line) }
+  for office in 0..office_count {
+    expect held_by(driver.cluster.ledger(office)).size == oracle.authors.size
+    expect oracle.reports.all(report => driver.holds(office, report.author))
+    expect_answers(edit driver, oracle, office, every_day)
+  }
+
+  expect driver.play("audit")[0].starts_with("audit passed") and not driver.has_broken_rule
+}
+
+test "what's printed matches the model" (seed: Int, steps: List<Step>) {
+  set_time_limit(120s)
+  expect_text_to_match(seed, steps)
+}
+
+// Short runs leave days without a factor, and long ones have disputes with several sides.
+test "what's printed in busy runs matches the model" {
+  set_time_limit(120s)
+  seed = each(0..12)
+  expect_text_to_match(seed, busy_steps(seed, each(30, 120)))
+}
