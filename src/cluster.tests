@@ -57,3 +57,16 @@ test "a single office has nobody to talk to" {
   expect cluster.settle() == 0 and cluster.network.traffic.sent == 0
   expect cluster.restart(0) fails OfficeUp { office: 0 }
 }
+
+test "an office syncs what it has received every 20 ticks" {
+  var cluster = Cluster(2, 1), synced_at = List<Size>()
+  for _ in 0..45 {
+    cluster.set_factor(0)
+    cluster.tick()
+    if cluster.machines[1] is :up(node) and node.unsynced_count() == 0 {
+      synced_at.push(cluster.network.now)
+    }
+  }
+
+  expect synced_at == [20, 40]
+}

@@ -56,7 +56,7 @@ fn Driver.attempt(edit self, action: Action) -> Text {
       "waited {ticks.with_noun("tick", "ticks")}"
     }
     :settle => @settle()
-    :audit => @audit()
+    :audit => @judge(audit(@cluster.machines, @cluster.confirmed))
     :crash(office) => {
       lost = @cluster.crash(office)
       "{@offices[office]} crashes, and loses {lost.with_noun("unsynced entry", "unsynced entries")}"
@@ -88,8 +88,7 @@ fn Driver.settle(edit self) -> Text {
     + "{after.blocked - before.blocked} blocked"
 }
 
-fn Driver.audit(edit self) -> Text {
-  findings = audit(@cluster.machines, @cluster.confirmed)
+fn Driver.judge(edit self, findings: [Finding]) -> Text {
   if findings.is_empty() {
     return "audit passed, over {@cluster.confirmed.size.with_noun("entry", "entries")}"
   }

@@ -4,6 +4,8 @@ import ./entries { Quantity }
 import ./model {
   Correction, Model, Source, Step, Written, busy_steps, days_between, held_by, office_count,
 }
+import ./knowledge { EntryId }
+import ./network { Faults }
 import ./scenario { parse }
 
 const names: List<Text> = ["hq", "north", "south"]
@@ -286,4 +288,52 @@ test "what's printed in busy runs matches the model" {
   set_time_limit(120s)
   seed = each(0..12)
   expect_text_to_match(seed, busy_steps(seed, each(30, 120)))
+}
+
+test "time passes only as a scenario asks, and a network line replaces every fault" {
+  var driver = Driver(names, 1)
+  driver.play("network loss 10 repeat 20 delay 3")
+  expect driver.cluster.network.faults == Faults { loss: 10, repeat: 20, delay: 3 }
+  driver.play("network repeat 5")
+  expect driver.cluster.network.faults == Faults { loss: 0, repeat: 5, delay: 1 }
+
+  for line in ["hq: use gas 2026-01-01 5", "wait 7", "hq: issue Q1 2026-01-01", "audit", "wait 0"] {
+    driver.play(line)
+  }
+
+  expect driver.cluster.network.now == 7
+}
+
+test "an office that's down refuses everything, and confirms nothing" {
+  var driver = Driver(names, 1)
+  driver.play("hq: issue Q1 2026-01-01")
+  driver.play("crash hq")
+  line = each(
+    "crash hq",
+    "hq: use gas 2026-01-01 5",
+    "hq: show 2026-01-01",
+    "hq: issue Q2 2026-01-01",
+    "hq: rerun hq/Q1",
+    "hq: explain hq/Q1",
+  )
+  expect driver.play(line) == ["refused: hq is down"] and driver.cluster.confirmed.size == 1
+}
+
+// No scenario can break a rule, so this test makes its findings up.
+test "an audit's findings are printed, and a later clean one doesn't clear them" {
+  var driver = Driver(names, 1)
+  id = EntryId { office: 1, number: 2 }
+  findings: List<Finding> = [
+    :lost(id),
+    :altered(0, id),
+    :rerun_differs(2, 0, "Q1"),
+    :totals_differ(0, 2),
+  ]
+  expect driver.judge(findings) == """
+    BROKEN: north#2 was lost
+    BROKEN: hq holds a different north#2
+    BROKEN: south reruns hq/Q1 to different totals
+    BROKEN: hq and south know the same, but their totals differ
+    """
+  expect driver.play("audit") == ["audit passed, over 0 entries"] and driver.has_broken_rule
 }

@@ -29,3 +29,11 @@ test "a split stops packets between its sides, even those on their way, until it
   network.send(packet(0, 3))
   expect network.senders(1) == [0]
 }
+
+test "a split replaces the one before it, and cuts its groups off from each other" {
+  var network = Network(5, random.new(1))
+  network.split([[3]])
+  network.split([[0], [1, 2]])
+  for (from, to) in [(0, 1), (1, 2), (2, 3), (3, 4), (4, 0)] { network.send(packet(from, to)) }
+  expect network.senders(1) == [1, 3]
+}
