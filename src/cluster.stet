@@ -37,13 +37,13 @@ pub type Cluster {
   pub readonly machines: List<Machine>,
   pub readonly network: Network,
 
-  // Every entry that an office has confirmed. Only an audit reads this, and no node can.
+  // Every entry that an office has confirmed. Only claims and the audit read this, and no node can.
   pub readonly confirmed: List<SharedEntry> = [],
   rng: random.Rng,
 }
   claim every office, machine in @machines { machine.belongs_to(office) }
 
-  // No id is ever given to two entries, and no other entry is on any disk or on its way to one.
+  // No id is ever confirmed twice, and only confirmed entries are on a disk or on their way to one.
   claim is_history(@confirmed)
   claim every machine in @machines, entry in machine.entries() { @confirmed.has(entry) }
   claim @network.carries_only(@confirmed)
@@ -59,6 +59,8 @@ pub type Cluster {
   }
 
   claim every entry in @confirmed { is_honest(entry, @confirmed) }
+
+  // Nothing that has been confirmed is ever changed or taken back.
   claim every method { (old @confirmed).is_prefix_of(@confirmed) }
 
 // If the entry is a report, it follows from a ledger that knew just what the entry records.
@@ -107,7 +109,17 @@ pub fn Cluster.split(edit self, groups: [List<Office>]) { @network.split(groups)
 pub fn Cluster.heal(edit self) { @network.heal() }
 
 pub fn Cluster.revise(edit self, office: Office, take revision: Revision) -> SharedEntry {
-  claim if succeeds { @confirmed == old @confirmed + [result] }
+  // An office that's up never refuses, and the entry records exactly what that office knew.
+  claim match (old @machines)[office] {
+    :up(node) => succeeds and result.office == office and result.seen == node.ledger.known
+    :down(_) => fails
+  }
+
+  claim if succeeds {
+    @confirmed == old @confirmed + [result]
+      and result.body is :revision(written)
+      and written == old revision
+  }
 
   :up(node) = edit @machines[office] else fail OfficeDown { office }
   spec before = node
@@ -119,7 +131,21 @@ pub fn Cluster.revise(edit self, office: Office, take revision: Revision) -> Sha
 }
 
 pub fn Cluster.issue(edit self, office: Office, name: Str, period: Span) -> SharedEntry {
-  claim if succeeds { @confirmed == old @confirmed + [result] }
+  claim match (old @machines)[office] {
+    :up(node) => if any entry in node.ledger.entries { entry.issues(office, name) } {
+      fails
+    } else {
+      succeeds and result.seen == node.ledger.known
+    }
+    :down(_) => fails
+  }
+
+  claim if succeeds {
+    @confirmed == old @confirmed + [result]
+      and result.issues(office, name)
+      and result.body is :report(report)
+      and report.period == period
+  }
 
   :up(node) = edit @machines[office] else fail OfficeDown { office }
   spec before = node
