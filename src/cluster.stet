@@ -1,4 +1,6 @@
 // Runs several nodes on the simulated network. The same seed and the same calls give the same run.
+part cluster_proofs
+
 import random
 import ./calendar { Span }
 import ./entries { Revision, SharedEntry, is_history, rest_builds_on }
@@ -156,25 +158,6 @@ pub fn Cluster.issue(edit self, office: Office, name: Str, period: Span) -> Shar
   entry
 }
 
-// A node that holds all that its office has ever confirmed gives its next entry an unused id.
-proof fn extends_history(confirmed: [SharedEntry], node: Node, entry: SharedEntry) {
-  require is_history(confirmed)
-  require every held in node.ledger.entries { confirmed.has(held) }
-  require every own in confirmed { own.office != node.office or node.ledger.entries.has(own) }
-  require entry.office == node.office and entry.seen == node.ledger.known
-  claim is_history(confirmed + [entry])
-
-  prove every other in confirmed { other.id() != entry.id() } by {
-    node.ledger.knows_what_it_holds(entry.id())
-  }
-
-  prove every id: EntryId {
-    not entry.seen.has(id) or any other in confirmed { other.id() == id }
-  } by {
-    node.ledger.knows_what_it_holds(id)
-  }
-}
-
 // A new entry is sent to every other office at once. Summaries repair whatever that misses.
 fn Cluster.announce(edit self, entry: SharedEntry) {
   proved require @confirmed.has(entry)
@@ -259,78 +242,4 @@ pub fn Cluster.settle(edit self) -> Size {
   start = @network.now
   while not @is_settled() { @tick() }
   @network.now - start
-}
-
-// One answer to an office's summary has all that the peer knows and it lacks, and it can take all
-// of that in, whatever either of them has lost in crashes.
-pub proof fn Cluster.one_answer_is_enough(self, node: Node, peer: Node) {
-  require @machines.has(:up(node)), @machines.has(:up(peer))
-
-  spec answer = peer.ledger.unknown_to(node.ledger.known)
-  claim every entry in peer.ledger.entries {
-    node.ledger.known.has(entry.id()) or answer.has(entry)
-  }
-
-  claim node.can_take(answer)
-
-  rest_builds_on(node.ledger.known, peer.ledger.entries)
-  prove every entry in peer.ledger.entries {
-    entry.office != node.office or node.ledger.known.has(entry.id())
-  } by {
-    node.ledger.knows_what_it_holds(entry.id())
-  }
-}
-
-// In a settled cluster, a confirmed entry is at every running office that its author can reach.
-pub proof fn Cluster.settling_delivers(self, entry: SharedEntry, node: Node) {
-  require @is_settled(), @confirmed.has(entry), @machines.has(:up(node))
-  require @machines[entry.office] is :up(_), @network.can_reach(node.office, entry.office)
-  claim node.ledger.entries.has(entry)
-
-  if @machines[entry.office] is :up(author) { author.ledger.knows_what_it_holds(entry.id()) }
-  node.ledger.knows_what_it_holds(entry.id())
-}
-
-// Offices that know the same entries have the same revisions standing, and the same totals.
-pub proof fn Cluster.offices_match(self, one: Node, other: Node, sources: [Text], period: Span) {
-  require @machines.has(:up(one)), @machines.has(:up(other))
-  require one.ledger.known.is_same_as(other.ledger.known)
-  claim match_up(one.ledger.figures, other.ledger.figures)
-  claim totals_of(one.ledger.figures, sources, period)
-    == totals_of(other.ledger.figures, sources, period)
-
-  prove agree(one.ledger, other.ledger)
-
-  order_is_ignored(one.ledger, other.ledger, sources, period)
-}
-
-// Once a report has reached an office, looking up its name there gives that very report, with the
-// knowledge that it recorded.
-pub proof fn Cluster.finds_what_was_issued(self, node: Node, entry: SharedEntry, name: Text) {
-  require @machines.has(:up(node)), @confirmed.has(entry), entry.issues(entry.office, name)
-  require node.ledger.known.has(entry.id())
-  claim find_report(node.ledger, entry.office, name) is some(issued) and issued.comes_from(entry)
-
-  node.ledger.knows_what_it_holds(entry.id())
-}
-
-proof fn honest_report_is_supported(
-  confirmed: [SharedEntry],
-  ledger: Ledger,
-  entry: SharedEntry,
-  issued: Issued,
-) {
-  require is_history(confirmed), every held in ledger.entries { confirmed.has(held) }
-  require ledger.entries.has(entry), is_honest(entry, confirmed), issued.comes_from(entry)
-  claim supports(ledger, issued)
-
-  prove every issuer: Ledger {
-    if issuer.known == entry.seen
-        and follows_from(issued.report, issuer.figures)
-        and every held in issuer.entries { confirmed.has(held) } {
-      supports(ledger, issued)
-    }
-  } by {
-    rerun_is_exact(issuer, ledger, issued)
-  }
 }
