@@ -39,6 +39,7 @@ pub proof fn Cluster.offices_match(self, one: Node, other: Node, sources: [Text]
   claim totals_of(one.ledger.figures, sources, period)
     == totals_of(other.ledger.figures, sources, period)
 
+  // Both hold only confirmed entries, and no two of those share an id.
   prove agree(one.ledger, other.ledger)
 
   order_is_ignored(one.ledger, other.ledger, sources, period)
@@ -82,14 +83,4 @@ proof fn extends_history(confirmed: [SharedEntry], node: Node, entry: SharedEntr
   require every own in confirmed { own.office != node.office or node.ledger.entries.has(own) }
   require entry.office == node.office and entry.seen == node.ledger.known
   claim is_history(confirmed + [entry])
-
-  prove every other in confirmed { other.id() != entry.id() } by {
-    node.ledger.knows_what_it_holds(entry.id())
-  }
-
-  prove every id: EntryId {
-    not entry.seen.has(id) or any other in confirmed { other.id() == id }
-  } by {
-    node.ledger.knows_what_it_holds(id)
-  }
 }

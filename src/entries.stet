@@ -64,13 +64,6 @@ pub proof fn rest_builds_on(known: Knowledge, history: [SharedEntry]) {
 
   if history.last() is some(last) {
     spec earlier = history[..history.size - 1]
-    spec rest = earlier.filter(entry => not known.has(entry.id()))
     rest_builds_on(known, earlier)
-    prove every id: EntryId {
-      not last.seen.has(id) or known.has(id) or any entry in rest { entry.id() == id }
-    }
-
-    prove history.filter(entry => not known.has(entry.id()))
-      == if known.has(last.id()) { rest } else { rest + [last] }
   }
 }

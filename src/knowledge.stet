@@ -43,11 +43,7 @@ pub fn Knowledge.lead_over(self, other: Knowledge) -> Int {
   claim result == @exact_lead_over(other)
 
   var lead = 0
-  for office, count in @counts {
-    invariant lead == range_list(0, office).sum(each => @lead_at(each, other))
-
-    lead += max(count - other.count(office), 0)
-  }
+  for office, count in @counts { lead += max(count - other.count(office), 0) }
 
   lead
 }

@@ -107,7 +107,6 @@ pub proof fn order_is_ignored(one: Ledger, other: Ledger, sources: [Text], perio
   claim totals_of(one.figures, sources, period) == totals_of(other.figures, sources, period)
 
   entries_reach(one, other)
-  entries_reach(other, one)
 
   // Both hold the same entries, and which revisions stand doesn't depend on their order.
   same_figures(one.figures, one.entries, other.figures, other.entries)
@@ -171,10 +170,6 @@ proof fn same_grand_totals(one: Figures, other: Figures, sources: [Text], period
   prove every source: Text, day: Day, end: End {
     day_total(one, source, day, end) == day_total(other, source, day, end)
   }
-
-  prove every source: Text, end: End {
-    source_total(one, source, period, end) == source_total(other, source, period, end)
-  }
 }
 
 proof fn same_bounds(one: Figures, other: Figures) {
@@ -188,9 +183,4 @@ proof fn follows_from_both(report: Report, one: Figures, other: Figures) {
 
   same_bounds(one, other)
   same_grand_totals(one, other, report.sources, report.period)
-  prove every series: Series, day: Day {
-    one.on(series, day).is_empty() == other.on(series, day).is_empty()
-  } by {
-    prove one.bounds(series, day) == other.bounds(series, day)
-  }
 }

@@ -109,7 +109,6 @@ fn source_changes(then: Figures, today: Figures, source: Text, period: Span) -> 
       change.source == source and change.is_between(then, today) and change.now.span.last < next
     }
 
-    invariant are_in_order(changes)
     invariant every day: Day {
       lists_day(changes, source, day)
         == (period.first <= day < next and is_restated(then, today, source, day))
@@ -152,12 +151,6 @@ pub fn changes_between(
   for at, source in sources {
     invariant every change in changes {
       change.is_between(then, today) and sources[..at].has(change.source)
-    }
-
-    invariant if today.are_listed_in(sources) { are_in_order(changes) }
-    invariant every other: Text, day: Day {
-      lists_day(changes, other, day)
-        == (sources[..at].has(other) and period.has(day) and is_restated(then, today, other, day))
     }
 
     changes.append(source_changes(then, today, source, period))

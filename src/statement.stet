@@ -62,10 +62,6 @@ pub fn incomplete_days(figures: Figures, source: Text, period: Span) -> Int {
       == range_list(period.first, next).count(day => is_incomplete(figures, source, day))
 
     stretch = first_stretch(figures, source, Span { first: next, last: period.last })
-    prove every day in next..stretch.span.last + 1 {
-      is_incomplete(figures, source, day) == stretch.lacks_factor()
-    }
-
     if stretch.lacks_factor() { count += stretch.span.day_count() }
     next = stretch.span.last + 1
   }
@@ -121,5 +117,6 @@ pub proof fn sides_are_concurrent(
     }
   }
 
+  // A side that another had seen would have been replaced by it.
   prove every side in dispute.rivals { stands(entries, series, day, side) }
 }

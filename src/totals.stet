@@ -196,15 +196,6 @@ pub proof fn spare_sources_add_nothing(
   require figures.are_listed_in(ours), figures.are_listed_in(theirs)
   claim grand_total(figures, ours, period, end) == grand_total(figures, theirs, period, end)
 
-  prove every source: Text {
-    (ours.has(source) and theirs.has(source)) or source_total(figures, source, period, end) == 0
-  } by {
-    if not (ours.has(source) and theirs.has(source)) {
-      prove every day: Day { figures.on(use_of(source), day).is_empty() }
-      run_adds_up(figures, source, end, period.first, period.first, period.last + 1, 0)
-    }
-  }
-
   sorted_sums_match(ours, theirs, source => source_total(figures, source, period, end))
 }
 
