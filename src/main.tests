@@ -195,3 +195,23 @@ test "a generated scenario runs with no refusals, and passes its audits" with sc
 test "a scenario can't be generated for no offices" with scenarios {
   with_tool(() => { expect run_command("generate --offices 0").exit_code == 2 })
 }
+
+test "a correction reaches its source, however the name was typed" with scenarios {
+  name = each("e\u{301}lec", "\u{e9}lec\u{200b}")
+  script = """
+    offices hq
+    hq: use \u{e9}lec 2026-01-01 10
+    hq: factor \u{e9}lec 2026-01-01 400
+    hq: factor {name} 2026-01-01 420
+    hq: show 2026-01-01
+    """
+  expect_output(script, """
+    hq#1 sets élec use to 10 on 2026-01-01
+    hq#2 sets élec factor to 400 on 2026-01-01
+    hq#3 sets élec factor to 420 on 2026-01-01
+    hq shows 2026-01-01
+      source  days        daily use  factor    low   high
+      élec    2026-01-01         10     420  4,200  4,200
+      total                                  4,200  4,200
+    """)
+}

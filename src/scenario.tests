@@ -42,6 +42,11 @@ test "the offices come first, once each" {
   expect parse("offices a/b") fails Mistake { line_number: 1, .. }
 }
 
+test "a pasted no-break space doesn't make a new source" {
+  expect complaint("hq: factor gas\u{a0} 2026-01-01 420")
+    == "a name can't be empty, or have a space, a slash, a colon or a #"
+}
+
 test "a number has to be in its range" {
   value = each("-1", "1.5", "1,000", "9223372036854775808")
   expect complaint("hq: use gas 2026-01-01 {value}")
