@@ -70,3 +70,72 @@ test "other mistakes are named" {
 test "any text is read or refused" (text: Text) {
   _ = parse("offices a\n{text}") catch _ {}
 }
+
+// Two ways to type what a reader sees as the same.
+table Glyph        | usual: Str | other: Str {
+  accent           | "\u{e9}"   | "e\u{301}"
+  two_accents      | "\u{1ec7}" | "e\u{302}\u{323}"
+  parted_accent    | "\u{e9}"   | "e\u{2060}\u{301}"
+  hangul           | "\u{d55c}" | "\u{1112}\u{1161}\u{11ab}"
+  ohm              | "\u{3a9}"  | "\u{2126}"
+  zero_width_space | "a"        | "a\u{200b}"
+  soft_hyphen      | "ab"       | "a\u{ad}b"
+  byte_order_mark  | "a"        | "\u{feff}a"
+  non_joiner       | "\u{645}"  | "\u{645}\u{200c}"
+  emoji_style      | "\u{26a1}" | "\u{26a1}\u{fe0f}"
+}
+
+// Each @ is a place where a name can be written.
+const name_places = """
+  offices hq @
+  @: use @ 2026-01-01 5
+  hq: factor @ 2026-01-01 5
+  hq: issue @ 2026-01-01
+  hq: rerun @/@
+  hq: explain @/@
+  split hq / @
+  crash @
+  restart @
+  """
+
+// Writes `odd` in one of the places, and `usual` in the rest.
+fn with_names(usual: Str, odd: Str, place: Int) -> Text {
+  var text = ""
+  for at, part in name_places.split('@').list() {
+    if at > 0 {
+      text.add(if at - 1 == place { odd } else { usual })
+    }
+
+    text.add(part)
+  }
+
+  text
+}
+
+test "names that read the same are one name, wherever they're written" (
+  first: Glyph,
+  rest: List<Glyph>,
+) {
+  glyphs: List<Glyph> = [first] + rest
+  usual = glyphs.map(glyph => glyph.usual).join("")
+  other = glyphs.map(glyph => glyph.other).join("")
+  for place in 0..name_places.count("@") {
+    expect parse(with_names(usual, other, place)) == parse(with_names(usual, usual, place))
+  }
+
+  expect parse("offices {usual} {other}") fails Mistake { line_number: 1, .. }
+}
+
+test "a name with any kind of space, or with nothing to see, is refused wherever it's written" {
+  name = each("a\u{a0}", "\u{2009}a", "a\u{202f}a", "a\u{3000}", "\u{200b}")
+  expect parse(with_names("a", name, each(0..name_places.count("@")))) fails Mistake { .. }
+}
+
+test "names that read differently stay apart, and a reason is kept as it was typed" {
+  names: List<Text> = ["elec", "Elec", "\u{e9}lec", "CO2", "CO\u{2082}"]
+  expect parse("offices {names.join(" ")}").offices == names
+
+  reason = "e\u{301}\u{a0}\u{200c}"
+  expect action("hq: use gas 2026-01-01 5 {reason}") is :ask(_, :revise(revision))
+    and revision.reason == reason
+}
