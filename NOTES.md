@@ -26,4 +26,5 @@
 - A day whose figure is disputed is listed as disputed even if its low and high totals are equal, as when the use is 0.
 - `explain` lists the days on which a figure's low or high value has changed, so a revision that only repeats the old value lists none. The causes of a listed day are all the revisions of a changed figure that stand there and that the report didn't know, even one that keeps the old value in a new dispute.
 - `network` turns off any fault that it doesn't name. `split` replaces the previous split, keeps the offices that it doesn't name together, and stops messages that are already on their way.
-- A value can be up to 2^63 - 1, and totals have no limit. Names are case-sensitive, and have no space, `/`, `:` or `#`.
+- A value can be up to 2^63 - 1, and totals have no limit.
+- Names are case-sensitive, and have no `/`, `:`, `#` or space of any kind. Invisible characters are dropped from a name, and an accented letter is the same whether it's typed as one character or two. Different letters that look alike, such as a Latin and a Cyrillic a, make different names.

@@ -1,4 +1,5 @@
 // Reads a scenario, which names the offices and then has one action on each line.
+import unicode
 import ./calendar { Span }
 import ./entries { Quantity, Revision, Series }
 import ./knowledge { Office }
@@ -71,8 +72,9 @@ fn parse_offices(words: [Str]) -> List<Text> {
   ["offices", _, ..] = words else fail BadLine { message: missing_offices }
   var offices = List<Text>()
   for word in words[1..] {
-    if offices.has(word) { fail named_twice(word) }
-    offices.push(parse_name(word))
+    name = parse_name(word)
+    if offices.has(name) { fail named_twice(name) }
+    offices.push(name)
   }
 
   offices
@@ -161,7 +163,8 @@ fn parse_groups(words: [Str], offices: [Text]) -> List<List<Office>> {
 
 fn named_twice(name: Str) -> BadLine { BadLine { message: "{name} is named twice" } }
 
-fn parse_office(name: Str, offices: [Text]) -> Office {
+fn parse_office(word: Str, offices: [Text]) -> Office {
+  name = parse_name(word)
   offices.find(name) else fail BadLine { message: "no office is named {name}" }
 }
 
@@ -171,12 +174,20 @@ fn parse_report_name(word: Str, offices: [Text]) -> ReportName {
   ReportName { issuer: parse_office(issuer, offices), name: parse_name(name) }
 }
 
+// Names are compared as text, so each gets one spelling: with no invisible characters, and with its
+// accents in one form.
 fn parse_name(word: Str) -> Text {
-  if word.is_empty() or word.has('/') or word.has(':') or word.has('#') {
-    fail BadLine { message: "a name can't be empty, or have a slash, a colon or a #" }
+  var visible = ""
+  for c in word.chars {
+    if not unicode.is_default_ignorable(c) { visible.push_char(c) }
   }
 
-  word
+  name = unicode.nfc(visible)
+  if name.is_empty() or name.chars.any(c => c.is_space() or c is '/' | ':' | '#') {
+    fail BadLine { message: "a name can't be empty, or have a space, a slash, a colon or a #" }
+  }
+
+  name
 }
 
 fn parse_days(word: Str) -> Span {
