@@ -32,6 +32,13 @@ test "comments, blank lines and a byte-order mark are skipped, and lines are sti
   }
 }
 
+test "a comment that ends in a lone CR doesn't hide the next revision" {
+  expect parse("offices hq\n# corrected\rhq: use gas 2026-01-01 5\n") fails Mistake {
+    line_number: 2,
+    message: "a line has to end with LF or CR LF",
+  }
+}
+
 test "the offices come first, once each" {
   expect parse(each("", "heal", "offices")) fails Mistake {
     line_number: 1,
