@@ -39,6 +39,38 @@ test "a comment that ends in a lone CR doesn't hide the next revision" {
   }
 }
 
+// These are all the line endings that Unicode has.
+table Ending          | text: Str  | is_allowed: Bool {
+  lf                  | "\n"       | true
+  cr_lf               | "\r\n"     | true
+  cr                  | "\r"       | false
+  vertical_tab        | "\u{b}"    | false
+  form_feed           | "\u{c}"    | false
+  next_line           | "\u{85}"   | false
+  line_separator      | "\u{2028}" | false
+  paragraph_separator | "\u{2029}" | false
+}
+
+table Line      | text: Str                          | action_count: Size {
+  blank         | ""                                 | 0
+  comment       | "# note"                           | 0
+  other_comment | "\t# \u{5d0}\u{200f} \u{1b}[0m"    | 0
+  command       | "heal"                             | 1
+  with_reason   | "hq: use gas 2026-01-01 5 invoice" | 1
+}
+
+test "every action is read or the scenario is refused, however lines end" (
+  lines: List<(Line, Ending)>,
+) {
+  text = "offices hq\n" + lines.map(((line, ending)) => "{line.text}{ending.text}").join("")
+  script = parse(text) catch _ {
+    expect lines.any(((_, ending)) => not ending.is_allowed)
+    return
+  }
+
+  expect script.actions.size == lines.sum(((line, _)) => line.action_count)
+}
+
 test "the offices come first, once each" {
   expect parse(each("", "heal", "offices")) fails Mistake {
     line_number: 1,
