@@ -17,7 +17,7 @@
 
 ## Other rules
 - An action that can't be done prints `refused:` and why. The run goes on, and the exit code stays 0. That covers an office that's down or already up, a report that hasn't arrived, and a report name that its office has used. A refused revision isn't tried again.
-- A scenario with a mistake in any line doesn't run at all.
+- A scenario with a mistake in any line doesn't run at all. Lines end with LF or CR LF, and any other line ending inside a comment is a mistake. So is a text direction mark in an action, or any control character there but a tab.
 - Time passes only in `wait` and `settle`, so revisions at different offices with neither between them are concurrent.
 - Concurrent revisions that agree both stand. Replacing one without having seen the other starts a dispute.
 - An office syncs when it writes, and every 20 ticks. If a crash makes it forget a revision that it had received, its next revision counts as not having seen that one.

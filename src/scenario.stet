@@ -38,8 +38,8 @@ pub fn parse(text: Str) -> Scenario {
   var offices = List<Text>(), actions = List<Action>()
   lines = text.trim_prefix("\u{feff}").lines()
   for index, line in lines {
-    if line.is_blank() or line.trim().starts_with("#") { continue }
     {
+      if line.is_blank() or is_comment(line.trim()) { continue }
       words = words_of(line)
       if offices.is_empty() {
         offices = parse_offices(words)
@@ -56,6 +56,17 @@ pub fn parse(text: Str) -> Scenario {
 }
 
 const missing_offices = "a scenario has to begin with: offices NAME..."
+
+// An editor may show what follows another kind of line ending as a line of its own, so that mustn't
+// be skipped with the comment.
+fn is_comment(line: Str) -> Bool {
+  if not line.starts_with("#") { return false }
+  if line.chars.any(c => c is '\r' | '\u{b}' | '\u{c}' | '\u{85}' | '\u{2028}' | '\u{2029}') {
+    fail BadLine { message: "a line has to end with LF or CR LF" }
+  }
+
+  true
+}
 
 // Names and reasons are printed later, so they mustn't be able to control a terminal.
 fn words_of(line: Str) -> List<Str> {
