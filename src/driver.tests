@@ -304,6 +304,14 @@ test "time passes only as a scenario asks, and a network line replaces every fau
   expect driver.cluster.network.now == 7
 }
 
+test "a revision that a split cut off stays with its crashed office, however soon it heals" {
+  var driver = Driver(names, 1)
+  for line in ["hq: use gas 2026-01-01 5", "split hq", "crash hq"] { driver.play(line) }
+  driver.play("wait {each(0, 1)}")
+  for line in ["heal", "wait 5"] { driver.play(line) }
+  expect driver.knowing(1) == "knowing nothing"
+}
+
 test "an office that's down refuses everything, and confirms nothing" {
   var driver = Driver(names, 1)
   driver.play("hq: issue Q1 2026-01-01")
