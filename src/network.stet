@@ -24,6 +24,10 @@ pub type Network {
   arrivals: Map<Size, List<Packet>> = Map(),  // by the tick at which they're due
   rng: random.Rng,
 }
+  // Nothing is ever on its way across a split, so nothing can wait there for it to heal.
+  claim every _, due in @arrivals {
+    every packet in due { @sides.get(packet.from) == @sides.get(packet.to) }
+  }
 
 pub spec fn Network.is_carrying(self, packet: Packet) -> Bool {
   any _, due in @arrivals { due.has(packet) }
@@ -95,6 +99,8 @@ pub fn Network.advance(edit self) -> List<Packet> {
 fn Network.is_blocked(self, packet: Packet) -> Bool { @sides[packet.from] != @sides[packet.to] }
 
 fn Network.schedule(edit self, packet: Packet) {
+  proved require @can_reach(packet.from, packet.to)
+
   due = @now + 1 + @rng.below(@faults.delay)
   @arrivals.get_or_insert(due, []).push(packet)
 }
