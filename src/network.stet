@@ -51,11 +51,21 @@ pub spec fn Network.can_reach(self, one: Office, other: Office) -> Bool {
   @sides.get(one) == @sides.get(other)
 }
 
-// Cuts each group off from the others. Offices that are in no group stay together.
+// Cuts each group off from the others, and stops the packets that were on their way between them.
+// Offices that are in no group stay together.
 pub fn Network.split(edit self, groups: [List<Office>]) {
+  claim every packet: Packet {
+    @is_carrying(packet) == ((old self).is_carrying(packet) and @can_reach(packet.from, packet.to))
+  }
+
   @heal()
   for at, group in groups {
     for office in group { @sides[office] = at + 1 }
+  }
+
+  for _, edit due in @arrivals {
+    @traffic.blocked += due.count(packet => @sides[packet.from] != @sides[packet.to])
+    due.retain(packet => @sides[packet.from] == @sides[packet.to])
   }
 }
 
@@ -82,18 +92,14 @@ pub fn Network.send(edit self, packet: Packet) {
   }
 }
 
-// Moves on by one tick, and returns the packets that arrive. A split also stops those that were
-// already on their way.
+// Moves on by one tick, and returns the packets that arrive.
 pub fn Network.advance(edit self) -> List<Packet> {
   // Whatever else the network does to packets, it never alters or forges one.
   claim every packet in result { (old self).is_carrying(packet) }
   claim every packet: Packet { not @is_carrying(packet) or (old self).is_carrying(packet) }
 
   @now += 1
-  var due = @arrivals.swap_remove(@now) else []
-  @traffic.blocked += due.count(packet => @is_blocked(packet))
-  due.retain(packet => not @is_blocked(packet))
-  due
+  @arrivals.swap_remove(@now) else []
 }
 
 fn Network.is_blocked(self, packet: Packet) -> Bool { @sides[packet.from] != @sides[packet.to] }
