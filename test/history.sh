@@ -1,0 +1,26 @@
+#!/bin/sh
+# A question about one day mustn't get slower as the history grows. Each run takes a second or two,
+# and would take minutes if every line went through the whole history.
+set -eu
+
+# Ten years of daily readings for 20 sources.
+awk 'BEGIN {
+  print "offices hq north"
+  for (source = 1; source <= 20; source++)
+    for (year = 2017; year <= 2026; year++)
+      for (month = 1; month <= 12; month++)
+        for (day = 1; day <= 28; day++)
+          printf "hq: use s%d %d-%02d-%02d %d meter reading\n", source, year, month, day, day
+  print "hq: factor s1 2026-01-05 4 national average"
+  print "north: factor s1 2026-01-05 5 supplier"
+  print "settle"
+}' > history
+
+# Plays the history and then a line 30,000 times, which has to print the wanted text each time.
+expect_quick() {
+  { cat history; seq 30000 | sed "s|.*|$1|"; } > in
+  timeout 60 "$PROGRAM" run in > out || { echo "'$1' failed or was too slow"; exit 1; }
+  [ "$(grep -c "$2" out)" = 30000 ] || { echo "'$1' didn't print '$2' each time"; exit 1; }
+}
+
+expect_quick 'hq: show 2026-01-05' '^    north#1 says 5: supplier$'
