@@ -1,6 +1,7 @@
 #!/bin/sh
-# A question about one day mustn't get slower as the history grows. Each run takes a second or two,
-# and would take minutes if every line went through the whole history.
+# Work on one day mustn't get slower as the history grows. Each run takes a few seconds at most, and
+# would take minutes if every line copied or replayed the history, as restart, rerun, explain and
+# audit do.
 set -eu
 
 # Ten years of daily readings for 20 sources.
@@ -16,7 +17,8 @@ awk 'BEGIN {
   print "settle"
 }' > history
 
-# Plays the history and then a line 30,000 times, which has to print the wanted text each time.
+# Plays the history and then a line 30,000 times, which has to print the wanted text each time. An &
+# in the line stands for its number.
 expect_quick() {
   { cat history; seq 30000 | sed "s|.*|$1|"; } > in
   timeout 60 "$PROGRAM" run in > out || { echo "'$1' failed or was too slow"; exit 1; }
@@ -24,3 +26,7 @@ expect_quick() {
 }
 
 expect_quick 'hq: show 2026-01-05' '^    north#1 says 5: supplier$'
+expect_quick 'hq: issue r& 2026-01-05' '^    north#1 says 5: supplier$'
+expect_quick 'hq: use s1 2017-01-05 &' 'sets s1 use'
+expect_quick 'north: factor s1 2017-01-05 &' 'sets s1 factor'
+expect_quick 'wait 1' '^waited'
