@@ -5,23 +5,18 @@ import ./calendar { Span }
 import ./entries { Quantity, Report, Series }
 import ./figures { Figures, bounds_of }
 import ./knowledge { EntryId, Knowledge }
-import ./ledger { Ledger }
 import ./restatement { Restatement }
 import ./statement { are_disputed, disputes_of, incomplete_days, stretches_of }
 import ./timeline { Candidate }
 import ./totals { Stretch, Totals }
 
-// What it takes to describe a revision from its id.
-pub type Labels { offices: List<Text>, reasons: Map<EntryId, Text> }
+// What it takes to describe a revision from its id. An id means the same revision at every office,
+// so one set of labels serves them all.
+pub type Labels { offices: List<Text>, reasons: Map<EntryId, Text> = Map() }
 
-pub fn Labels.new(offices: [Text], ledger: Ledger) -> Labels {
-  var reasons = Map<EntryId, Text>()
-  for entry in ledger.entries {
-    if entry.body is :revision(revision) { reasons[entry.id()] = revision.reason }
-  }
+pub fn Labels.new(offices: [Text]) -> Labels { Labels { offices } }
 
-  Labels { offices, reasons }
-}
+pub fn Labels.add(edit self, id: EntryId, reason: Str) { @reasons[id] = reason }
 
 pub fn id_text(offices: [Text], id: EntryId) -> Text { "{offices[id.office]}#{id.number}" }
 
@@ -43,7 +38,7 @@ fn in_order(candidates: [Candidate]) -> List<Candidate> {
 
 fn Labels.describe(self, candidates: [Candidate]) -> List<Text> {
   in_order(candidates).map(candidate => {
-    reason = @reasons.get(candidate.id) else panic("a revision that stands is in the ledger")
+    reason = @reasons.get(candidate.id) else panic("every revision is labeled as it's written")
     says = "    {id_text(@offices, candidate.id)} says {candidate.value.with_commas()}"
     if reason.is_empty() { says } else { "{says}: {reason}" }
   })

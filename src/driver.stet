@@ -13,13 +13,14 @@ import ./totals { totals_of }
 pub type Driver {
   offices: List<Text>,
   cluster: Cluster,
+  labels: Labels,
   pub readonly has_broken_rule: Bool = false,
 }
 
 data UnknownReport { office: Office, report: ReportName }
 
 pub fn Driver.new(take offices: List<Text>, seed: Int) -> Driver {
-  Driver { cluster: Cluster(offices.size, seed), offices }
+  Driver { cluster: Cluster(offices.size, seed), labels: Labels(offices), offices }
 }
 
 // Returns the text to print. A refusal is one of the things that can happen in a simulation, so it
@@ -111,9 +112,11 @@ fn Driver.describe(self, finding: Finding) -> Text {
 fn Driver.answer(edit self, office: Office, request: Request) -> Text {
   match request {
     :revise(revision) => {
-      id = id_text(@offices, @cluster.revise(office, revision).id())
+      id = @cluster.revise(office, revision).id()
+      @labels.add(id, revision.reason)
       series = revision.series
-      "{id} sets {series.source} {series.quantity.name} to {revision.value.with_commas()} on {revision.span}"
+      "{id_text(@offices, id)} sets {series.source} {series.quantity.name} "
+        + "to {revision.value.with_commas()} on {revision.span}"
     }
     :show(period) => @show(office, period)
     :issue(name, period) => @issue(office, name, period)
@@ -127,7 +130,7 @@ fn Driver.show(self, office: Office, period: Span) -> Text {
   sources = ledger.figures.sources()
   totals = totals_of(ledger.figures, sources, period)
   "{@offices[office]} shows {period}\n"
-    + statement_text(Labels(@offices, ledger), ledger.figures, sources, period, totals)
+    + statement_text(@labels, ledger.figures, sources, period, totals)
 }
 
 fn Driver.title(self, report: ReportName) -> Text { "{@offices[report.issuer]}/{report.name}" }
@@ -147,13 +150,7 @@ fn Driver.issue(edit self, office: Office, name: Text, period: Span) -> Text {
   ledger = @cluster.ledger(office)
   "{id_text(@offices, entry.id())} issues {@title(ReportName { issuer: office, name })} "
     + "for {period}, knowing {knowledge_text(@offices, entry.seen)}\n"
-    + statement_text(
-      Labels(@offices, ledger),
-      ledger.figures,
-      report.sources,
-      period,
-      report.totals,
-    )
+    + statement_text(@labels, ledger.figures, report.sources, period, report.totals)
 }
 
 fn Driver.rerun(edit self, office: Office, name: ReportName) -> Text {
@@ -164,13 +161,8 @@ fn Driver.rerun(edit self, office: Office, name: ReportName) -> Text {
   report = issued.report
   ledger = @cluster.ledger(office)
   totals = rerun(ledger, issued)
-  statement = statement_text(
-    Labels(@offices, ledger),
-    ledger.as_of(issued.known),
-    report.sources,
-    report.period,
-    totals,
-  )
+  statement =
+    statement_text(@labels, ledger.as_of(issued.known), report.sources, report.period, totals)
   is_same = totals == report.totals
   if not is_same { @has_broken_rule = true }
   "{@offices[office]} reruns {@title(name)} for {report.period}, "
@@ -185,10 +177,6 @@ fn Driver.rerun(edit self, office: Office, name: ReportName) -> Text {
 fn Driver.explain(self, office: Office, name: ReportName) -> Text {
   issued = @find(office, name)
   ledger = @cluster.ledger(office)
-  "{@offices[office]} explains {@title(name)} for {issued.report.period}\n" + restatement_text(
-    Labels(@offices, ledger),
-    ledger.figures,
-    issued.report,
-    restate(ledger, issued),
-  )
+  "{@offices[office]} explains {@title(name)} for {issued.report.period}\n"
+    + restatement_text(@labels, ledger.figures, issued.report, restate(ledger, issued))
 }

@@ -9,6 +9,7 @@ pub type Ledger {
   pub readonly entries: List<SharedEntry>,  // in the order that they were accepted
   pub readonly known: Knowledge,
   pub readonly figures: Figures,
+  reports: Map<(Office, Text), SharedEntry> = Map(),  // by their issuers and names
 }
   claim every id: EntryId {
     @known.has(id) == any entry in @entries { entry.id() == id }
@@ -19,6 +20,12 @@ pub type Ledger {
   claim @figures.reflects(@entries)
   claim every other: Knowledge {
     @known.exact_lead_over(other) == @entries.count(entry => not other.has(entry.id()))
+  }
+  claim every issuer: Office, name: Text {
+    match @reports.get((issuer, name)) {
+      some(entry) => @entries.has(entry) and entry.issues(issuer, name)
+      none => every entry in @entries { not entry.issues(issuer, name) }
+    }
   }
 
 pub fn Ledger.new() -> Ledger {
@@ -42,7 +49,15 @@ pub fn Ledger.accept(edit self, entry: SharedEntry) -> Bool {
   @figures.apply(entry, proof_only(@entries))
   @known.add_next(entry.office)
   @entries.push(entry)
+  if entry.body is :report(report) { @reports[(entry.office, report.name)] = entry }
   true
+}
+
+pub fn Ledger.report_entry(self, issuer: Office, name: Text) -> SharedEntry? {
+  claim (result is not none) == any entry in @entries { entry.issues(issuer, name) }
+  claim if result is some(entry) { @entries.has(entry) and entry.issues(issuer, name) }
+
+  @reports.get((issuer, name))
 }
 
 // Returns the entries that `known` lacks, in an order in which they can be accepted. It searches

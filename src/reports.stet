@@ -57,13 +57,9 @@ pub fn find_report(ledger: Ledger, issuer: Office, name: Str) -> Issued? {
     any entry in ledger.entries { entry.issues(issuer, name) and issued.comes_from(entry) }
   }
 
-  for entry in ledger.entries {
-    if entry.office == issuer and entry.body is :report(report) and report.name == name {
-      return Issued { office: issuer, known: entry.seen, report }
-    }
-  }
-
-  none
+  entry = try ledger.report_entry(issuer, name)
+  :report(report) = entry.body else panic("only reports are filed by name")
+  Issued { office: issuer, known: entry.seen, report }
 }
 
 // Works out a report's totals from the revisions, without looking at the totals that it records.

@@ -27,6 +27,6 @@ expect_quick() {
 
 expect_quick 'hq: show 2026-01-05' '^    north#1 says 5: supplier$'
 expect_quick 'hq: issue r& 2026-01-05' '^    north#1 says 5: supplier$'
-expect_quick 'hq: use s1 2017-01-05 &' 'sets s1 use'
-expect_quick 'north: factor s1 2017-01-05 &' 'sets s1 factor'
+expect_quick 'hq: use s1 2016-01-05 &' 'sets s1 use to .* on 2016-01-05'
+expect_quick 'north: factor s1 2017-01-05 &' 'sets s1 factor to .* on 2017-01-05'
 expect_quick 'wait 1' '^waited'
