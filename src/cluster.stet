@@ -90,6 +90,7 @@ pub fn Cluster.ledger(self, office: Office) -> read Ledger {
 
 // Returns a report that has reached an office, which can then always rerun it exactly.
 pub fn Cluster.report(self, office: Office, issuer: Office, name: Str) -> Issued? {
+  claim succeeds == (@machines[office] is :up(_))
   claim if succeeds { result == find_report(@ledger(office), issuer, name) }
   claim if succeeds and result is some(issued) { supports(@ledger(office), issued) }
 
@@ -178,6 +179,12 @@ pub fn Cluster.crash(edit self, office: Office) -> Size {
 }
 
 pub fn Cluster.restart(edit self, office: Office) {
+  // An office that's down always starts, with all that's on its disk.
+  claim match (old @machines)[office] {
+    :down(disk) => succeeds and @machines[office] is :up(node) and node.ledger.entries == disk
+    :up(_) => fails
+  }
+
   :down(disk) = @machines[office] else fail OfficeUp { office }
   @machines[office] = :up(Node.start(office, disk))
 }

@@ -70,6 +70,8 @@ pub fn incomplete_days(figures: Figures, source: Text, period: Span) -> Int {
 }
 
 pub fn are_disputed(candidates: [Candidate]) -> Bool {
+  claim result == any one in candidates, other in candidates { one.value != other.value }
+
   bounds_of(candidates) is some(bounds) and bounds.is_disputed()
 }
 
