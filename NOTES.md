@@ -5,6 +5,9 @@
 - **What is a day worth if it has use and no factor?** It's left out of the totals, and the output says that they're incomplete. No factor is guessed.
 - **Can a figure be negative, as for exported power?** No. Use and factors are whole numbers from 0 up.
 - **Who settles a dispute?** Any office can, by revising the days after it has seen the rival revisions. No office outranks another, and the later of two concurrent revisions doesn't win.
+- **May a reason begin with a number?** Yes, as in `420 2025 audit`. So a value that's written with spaces is misread: `use gas 2026-01-01 12 500` records 12, with the reason "500", and only the line that confirms it shows that. The alternative is to refuse a reason that begins with three digits, such as "365 day average".
+- **Should a factor for a source that has no use be flagged?** It isn't, since a factor may arrive first. So a correction to `Gas`, where the readings are for `gas`, gets a row of its own and changes no total. The alternative is to declare the sources, as the offices are.
+- **How large can a run be?** There's no limit, so `generate --offices` with billions runs out of memory, and `wait` simulates every tick. README.md lists the slow cases. Speeding those up would take saved snapshots of the figures, and a limit on repeated answers.
 
 ## Rules that must always hold
 1. A revision changes only the days that it covers.

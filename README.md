@@ -44,13 +44,16 @@ The exit code is 1 if a rerun or an audit finds a broken rule, and 2 if the opti
 ## How it works
 Each revision or report is an entry, such as `north#1`, which carries a version vector of all that its office had seen. A node (src/node.stet) syncs its own entry before it sends it, accepts an entry only after those it had seen, and sends summaries so that peers fill its gaps. Each figure has a timeline (src/timeline.stet) that's cut at the ends of its revisions. A revision *stands* on a day that it covers, unless a revision that had seen it covers that day too.
 
-Twenty sources with ten years of daily readings and 20,000 corrections take about 2 seconds. A restart or a rerun replays the office's entries, so a generated run of 100,000 steps, with its thousands of crashes, takes about a minute.
+Twenty sources with ten years of daily readings and 20,000 corrections take under 2 seconds, and a `show` or an `issue` for one day doesn't get slower as the history grows. Some runs do take much longer:
+- `restart`, `rerun` and `explain` replay the office's entries. A generated run of 100,000 steps, with its thousands of crashes, takes about a minute.
+- `audit` reruns every report at every office. Those ten years, with 20 offices and a report each month, take half a minute for each audit.
+- Every summary is answered with all that its sender lacks, even if that's already on its way. With `delay 1000`, those ten years at 20 offices take up to a minute and 1 GB.
 
 ## What's proved
 These hold for any number of offices, after any run of revisions, reports, network faults, crashes and restarts.
 
 **Revisions and disputes**
-- A revision changes only the days that it covers, and only its own figure. A day that has been given a value always has one.
+- A revision changes only the days that it covers, and only its own figure. Revisions never cancel out: if an office holds any that covers a day, that day has a value.
 - The revisions on each day's piece are exactly those that stand. A day is listed as disputed, once, exactly when two of them have different values. Its sides are the revisions that stand, and none of them had seen another.
 - The low and high totals are exactly the day-by-day sums of use times factor. Any choice among the rival values gives a total between them.
 - A source's rows have each of the period's days that has a figure, once, and add up to that source's totals. Its incomplete count is exactly the number of days with a use and no factor.
@@ -58,18 +61,19 @@ These hold for any number of offices, after any run of revisions, reports, netwo
 **Offices**
 - An office that's up accepts any revision, and any report whose name it hasn't used. The entry records exactly what the office knew.
 - No id ever stands for two entries, and no office holds an entry that its author didn't confirm. A confirmed entry stays on its own office's disk through every crash, and a restart accepts all that's on the disk.
+- No message crosses a split, even one that was already on its way.
 - Offices that know the same entries have the same revisions standing and the same totals, in whatever order those arrived.
 - The answer to an office's summary has every entry that the peer holds and the office lacks. If it arrives while the office still knows the same, all of it is taken in. Once `settle` has ended, an office that's up has all the entries of each office that's up and on its side of any split.
 
 **Reports**
-- Once a report has reached an office, its name finds that very report there, and `rerun` gives the totals that it was issued with, whatever has arrived since.
+- At any office that holds a report, its name finds that very report, and `rerun` gives the totals that it was issued with, whatever has arrived since.
 - A restatement's changes lead exactly from the issued totals to today's, even if a source has appeared since.
 - It lists exactly the period's days on which a figure's low or high value has changed, each once, with the old and new figures.
 - Each change names at least one cause. Its causes are exactly the revisions that stand there for a changed figure, and that the report didn't know.
 
 ### Where the proofs stop
-- They're about the figures that are handed to the printing code, and not about the text. Reading a scenario, and passing its actions to the cluster, are only tested too.
-- They're about the simulated disk and network. A crash loses only the unsynced end of a disk, and no entry is ever damaged or forged.
+- They're about the code that works out figures, and not about the text. Reading a scenario, passing its actions to the cluster, and choosing which figures to print are only tested.
+- They're about the simulated disk and network. A crash loses only the unsynced end of a disk, and no entry is ever damaged or forged. That end may hold other offices' revisions and reports, which the office then lacks until they arrive again.
 - They say nothing of a call that panics, runs out of memory or never ends. In particular, it's only tested that summaries and their answers do get through, so that `settle` ends.
 - The claims share a few small definitions with the code, such as an entry's id, whether a version vector has an id, and whether a range has a day. Tests check those.
 
@@ -80,4 +84,4 @@ Whole clusters are compared with a slow day-by-day model (src/model.tests), unde
 
 Random scenarios are also played from their text, and every line that `show`, `issue`, `rerun` and `explain` print is compared with the model's (src/driver.tests). That covers the rows and where they're cut, the sides of each dispute, the incomplete counts and the "because of" column, for three offices, two sources, six days and small values.
 
-Examples test the rest: the padding of tables, large numbers, mistakes in a scenario, the rates of faults, the time between syncs, the generator and the audit. No scenario can break a rule, so the audit is tested on disks that have been tampered with, and the exit code 1 isn't tested.
+Examples test the rest: the padding of tables, large numbers, mistakes in a scenario, the spellings of names, line endings, the rates of faults, which side of a split an office is on, the time between syncs, the generator and the audit. No scenario can break a rule, so the audit is tested on disks that have been tampered with, and the exit code 1 isn't tested.
