@@ -1,13 +1,8 @@
 # Notes
 
 ## Open questions about the spec
-- **Is energy use revised too?** The spec only speaks of revising factors. A late meter reading would also change a rerun, so daily use is recorded, replicated and disputed in the same way as a factor.
-- **What is a day worth if it has use and no factor?** It's left out of the totals, and the output says that they're incomplete. No factor is guessed.
-- **Can a figure be negative, as for exported power?** No. Use and factors are whole numbers from 0 up.
-- **Who settles a dispute?** Any office can, by revising the days after it has seen the rival revisions. No office outranks another, and the later of two concurrent revisions doesn't win.
 - **May a reason begin with a number?** Yes, as in `420 2025 audit`. So a value that's written with spaces is misread: `use gas 2026-01-01 12 500` records 12, with the reason "500", and only the line that confirms it shows that. The alternative is to refuse a reason that begins with three digits, such as "365 day average".
 - **Should a factor for a source that has no use be flagged?** It isn't, since a factor may arrive first. So a correction to `Gas`, where the readings are for `gas`, gets a row of its own and changes no total. The alternative is to declare the sources, as the offices are.
-- **How large can a run be?** There's no limit, so `generate --offices` with billions runs out of memory, and `wait` simulates every tick. README.md lists the slow cases. Speeding those up would take saved snapshots of the figures, and a limit on repeated answers.
 
 ## Rules that must always hold
 1. A revision changes only the days that it covers.
@@ -19,6 +14,9 @@
 7. The changes listed for a restatement add up to the difference between the issued totals and today's.
 
 ## Other rules
+- Daily use is recorded, replicated and disputed in the same way as a factor.
+- A day with use and no factor is left out of the totals, and the output says that they're incomplete. No factor is guessed.
+- Any office can settle a dispute, by revising the days after it has seen the rival revisions. No office outranks another, and the later of two concurrent revisions doesn't win.
 - An action that can't be done prints `refused:` and why. The run goes on, and the exit code stays 0. That covers an office that's down or already up, a report that hasn't arrived, and a report name that its office has used. A refused revision isn't tried again.
 - A scenario with a mistake in any line doesn't run at all. Lines end with LF or CR LF, and any other line ending inside a comment is a mistake. So is a text direction mark in an action, or any control character there but a tab.
 - Time passes only in `wait` and `settle`, so revisions at different offices with neither between them are concurrent.
@@ -29,5 +27,6 @@
 - A day whose figure is disputed is listed as disputed even if its low and high totals are equal, as when the use is 0.
 - `explain` lists the days on which a figure's low or high value has changed, so a revision that only repeats the old value lists none. The causes of a listed day are all the revisions of a changed figure that stand there and that the report didn't know, even one that keeps the old value in a new dispute.
 - `network` turns off any fault that it doesn't name. `split` replaces the previous split, keeps the offices that it doesn't name together, and stops messages that are already on their way.
-- A value can be up to 2^63 - 1, and totals have no limit.
+- No figure is negative. A use or a factor is a whole number from 0 to 2^63 - 1, and totals have no limit.
+- A run has no limit on its size, so `generate --offices` with billions runs out of memory, and `wait` simulates every tick. The slow cases that README.md lists may stay slow.
 - Names are case-sensitive, and have no `/`, `:`, `#` or space of any kind. Invisible characters are dropped from a name, and an accented letter is the same whether it's typed as one character or two. Different letters that look alike, such as a Latin and a Cyrillic a, make different names.
