@@ -215,3 +215,45 @@ test "a correction reaches its source, however the name was typed" with scenario
       total                                  4,200  4,200
     """)
 }
+
+test "a value with a space in it is a mistake, and nothing runs" with scenarios {
+  (lines, line_number) = each(
+    ("hq: factor gas 2026-01-01 2\nhq: use gas 2026-01-01 12 500\nhq: show 2026-01-01", 3),
+    ("hq: use coal 2026-01-01 3\nhq: factor coal 2026-01-01 1 250kg for each tonne", 3),
+    ("hq: factor gas 2026-01-01 4200 365 day average", 2),
+  )
+  with_tool(() => {
+    expect run_command("run", input: "offices hq\n{lines}\n") == CommandResult {
+      exit_code: 2,
+      stderr: "backdated: line {line_number}: a reason can't begin with three digits: "
+        + "write the value without spaces, or reword the reason\n",
+    }
+  })
+}
+
+test "a reason may have a number in it, or begin with one that isn't three digits" with scenarios {
+  script = """
+    offices hq north south
+    hq: use gas 2026-01-01 10 7 meters
+    hq: factor gas 2026-01-01 420 2025 audit
+    north: factor gas 2026-01-01 410 30 day average
+    south: factor gas 2026-01-01 400 average of 365 days
+    wait 5
+    hq: show 2026-01-01
+    """
+  expect_output(script, """
+    hq#1 sets gas use to 10 on 2026-01-01
+    hq#2 sets gas factor to 420 on 2026-01-01
+    north#1 sets gas factor to 410 on 2026-01-01
+    south#1 sets gas factor to 400 on 2026-01-01
+    waited 5 ticks
+    hq shows 2026-01-01
+      source  days        daily use      factor    low   high
+      gas     2026-01-01         10  400 to 420  4,000  4,200  disputed
+      total                                      4,000  4,200
+      disputed: gas factor on 2026-01-01 (1 day)
+        hq#2 says 420: 2025 audit
+        north#1 says 410: 30 day average
+        south#1 says 400: average of 365 days
+    """)
+}
