@@ -33,7 +33,7 @@ fn Oracle.by_id(self, revisions: [Int]) -> List<Int> {
 }
 
 fn Oracle.says(self, revisions: [Int]) -> List<Text> {
-  @by_id(revisions).map(at => "{@authors[at].id()} says {@value(at)}: {at}")
+  @by_id(revisions).map(at => "{@authors[at].id()} says {@value(at)}: #{at}")
 }
 
 fn Oracle.is_disputed(self, standing: [Int]) -> Bool {
@@ -217,7 +217,7 @@ fn revise(edit driver: Driver, edit oracle: Oracle, office: Office, correction: 
   author = oracle.next_author(office)
   Correction { source, quantity, one_end, other_end, value } = correction
   span = days_between(one_end, other_end)
-  reason = oracle.authors.size
+  reason = "#{oracle.authors.size}"
   expect driver.play("{names[office]}: {quantity.name} {source.name} {span} {value} {reason}")
     == ["{author.id()} sets {source.name} {quantity.name} to {value} on {span}"]
   oracle.authors.push(author)

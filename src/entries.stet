@@ -9,8 +9,15 @@ pub type Quantity = use | factor
 // One daily figure, such as the use of gas or the emission factor of the grid.
 pub data Series { source: Text, quantity: Quantity }
 
+// Three digits could be the rest of a value that was written with a space, as in 12 500.
+pub type Reason = Text where not begins_with_three_digits(it)
+
+fn begins_with_three_digits(text: Str) -> Bool {
+  (text.bytes.find_where(byte => not byte.is_digit()) else text.size) == 3
+}
+
 // Gives one value to every day of a span. The first figure for a day is a revision like any other.
-pub data Revision { series: Series, span: Span, value: Amount, reason: Text = "" }
+pub data Revision { series: Series, span: Span, value: Amount, reason: Reason = "" }
 
 // A report is an entry too, so it spreads like a revision, and its entry's `seen` records the
 // knowledge that it was worked out from.

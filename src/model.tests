@@ -41,7 +41,7 @@ pub type Step =
 
 pub data Written { correction: Correction, had_seen: List<Int> }
 
-// A revision's reason and a report's name are its position in these lists.
+// A report's name is its position in these lists, and a revision's reason is a # and its position.
 pub data Model { revisions: List<Written> = [], reports: List<(Int, Int)> = [] }
 
 fn Correction.covers(self, source: Source, quantity: Quantity, day: Int) -> Bool {
@@ -92,7 +92,7 @@ fn position(text: Str) -> Int { text.to_int() else panic("the test wrote a numbe
 pub fn held_by(ledger: Ledger) -> List<Int> {
   ledger.entries.filter_map(entry => {
     :revision(revision) = entry.body else return none
-    position(revision.reason)
+    position(revision.reason.trim_prefix("#"))
   })
 }
 
@@ -107,7 +107,7 @@ fn take_step(edit cluster: Cluster, edit model: Model, step: Step) {
         series: Series { source: source.name, quantity },
         span: days_between(one_end, other_end),
         value,
-        reason: "{model.revisions.size}",
+        reason: "#{model.revisions.size}",
       })
 
       model.revisions.push(Written { correction, had_seen })

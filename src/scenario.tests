@@ -95,6 +95,46 @@ test "a number has to be in its range" {
   expect complaint("network delay 0") == "delay is from 1 to 1000 ticks"
 }
 
+test "a value that's written in thousands is recorded whole, or else is a mistake" (
+  quantity: Quantity,
+  value: Amount,
+) {
+  written = value.with_commas().replace(",", each("", ",", " ", "  ", "\t", "\u{a0}", "\u{202f}"))
+  rest = each("", "kg", " invoice", " 2025 audit")
+  request = action("hq: {quantity.name} gas 2026-01-01 {written}{rest}") catch _ {
+    expect written != "{value}" or rest == "kg"
+    return
+  }
+
+  expect request is :ask(_, :revise(revision)) and revision.value == value
+}
+
+// Each of these can follow a reason's first digits, and none begins with a digit from 0 to 9.
+const after_digits: List<Text> = ["", " 4", "kg", ".5", ",000", "\u{e9}", "\u{664}", "x 365 days"]
+
+type Digit = Int where 0 <= it <= 9
+type Digits = List<Digit> where it.size <= 6
+
+test "a reason is a mistake exactly when it begins with three digits and no more" (
+  quantity: Quantity,
+  value: Amount,
+  digits: Digits,
+) {
+  for count in 0..=digits.size {
+    for rest in after_digits {
+      reason = digits[..count].map(digit => "{digit}").join("") + rest
+      line = "hq: {quantity.name} gas 2026-01-01 {value} {reason}"
+      if count == 3 {
+        expect complaint(line).starts_with("a reason can't begin with three digits")
+      } else {
+        expect action(line) is :ask(_, :revise(revision))
+          and revision.value == value
+          and revision.reason == reason.trim()
+      }
+    }
+  }
+}
+
 test "other mistakes are named" {
   expect complaint("hq: use gas 2026-02-01..2026-01-01 5")
     .starts_with("2026-02-01..2026-01-01 isn't a date")
