@@ -1,7 +1,6 @@
 # Notes
 
 ## Open questions about the spec
-- **May a reason begin with a number?** Yes, as in `420 2025 audit`. So a value that's written with spaces is misread: `use gas 2026-01-01 12 500` records 12, with the reason "500", and only the line that confirms it shows that. The alternative is to refuse a reason that begins with three digits, such as "365 day average".
 - **Should a factor for a source that has no use be flagged?** It isn't, since a factor may arrive first. So a correction to `Gas`, where the readings are for `gas`, gets a row of its own and changes no total. The alternative is to declare the sources, as the offices are.
 
 ## Rules that must always hold
@@ -12,6 +11,7 @@
 5. Offices that know the same revisions show the same figures, in whatever order those arrived.
 6. A revision or report that an office has confirmed survives every crash, and reaches every office once the network lets it.
 7. The changes listed for a restatement add up to the difference between the issued totals and today's.
+8. A scenario with a reason that begins with exactly three digits never runs.
 
 ## Other rules
 - Daily use is recorded, replicated and disputed in the same way as a factor.

@@ -39,6 +39,8 @@ A scenario has one action on each line, and a line that starts with `#` is a com
 | `wait TICKS`, `settle` | Lets time pass, or waits until offices that can reach each other know the same. |
 | `audit` | Checks that no confirmed entry is lost or altered, that every report reruns exactly, and that offices that know the same have the same totals. |
 
+Write a value without commas or spaces. So that `12 500` isn't read as 12 with the reason "500", a reason that begins with exactly three digits (0 to 9, with no fourth straight after them) is a mistake, whatever the value is. So `1 250kg` and `420 365 day average` are mistakes too, while `420 2025 audit` and `420 average of 365 days` aren't. The rule goes no further: other groupings, such as `12 34 567`, are still read as a value and a reason.
+
 The exit code is 1 if a rerun or an audit finds a broken rule, and 2 if the options or the scenario can't be read.
 
 ## How it works
@@ -77,11 +79,13 @@ These hold for any number of offices, after any run of revisions, reports, netwo
 - They say nothing of a call that panics, runs out of memory or never ends. In particular, it's only tested that summaries and their answers do get through, so that `settle` ends.
 - The claims share a few small definitions with the code, such as an entry's id, whether a version vector has an id, and whether a range has a day. Tests check those.
 
-`rerun` and `audit` also check their rules when they run.
+`rerun` and `audit` also check their rules when they run. That no reason begins with three digits is checked as each revision is read, and a revision's type allows no other.
 
 ## What's only tested
 Whole clusters are compared with a slow day-by-day model (src/model.tests), under loss, repeats, delays, splits and crashes. The model has no pieces and no version vectors, but it asks the cluster which entries an office holds. That tests that entries reach every office.
 
 Random scenarios are also played from their text, and every line that `show`, `issue`, `rerun` and `explain` print is compared with the model's (src/driver.tests). That covers the rows and where they're cut, the sides of each dispute, the incomplete counts and the "because of" column, for three offices, two sources, six days and small values.
+
+Random values and reasons test that a value in thousands is never cut short, and that no other reason is refused for its digits (src/scenario.tests).
 
 Examples test the rest: the padding of tables, large numbers, mistakes in a scenario, the spellings of names, line endings, the rates of faults, which side of a split an office is on, the time between syncs, the generator and the audit. No scenario can break a rule, so the audit is tested on disks that have been tampered with, and the exit code 1 isn't tested.

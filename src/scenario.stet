@@ -1,7 +1,7 @@
 // Reads a scenario, which names the offices and then has one action on each line.
 import unicode
 import ./calendar { Span }
-import ./entries { Quantity, Revision, Series }
+import ./entries { Quantity, Reason, Revision, Series }
 import ./knowledge { Office }
 import ./network { Delay, Faults, LossPercent, RepeatPercent }
 import ./timeline { Amount }
@@ -120,7 +120,7 @@ fn parse_request(words: [Str], offices: [Text]) -> Request {
         series: Series { source: parse_name(source), quantity },
         span: parse_days(days),
         value: parse_number(value),
-        reason: words[4..].join(" "),
+        reason: parse_reason(words[4..]),
       }
     )
     ["show", days] => :show(parse_days(days))
@@ -210,4 +210,11 @@ fn parse_days(word: Str) -> Span {
 fn parse_number(word: Str) -> Amount {
   if word.parse_digits(10) is some(number) and Amount.of(number) is some(amount) { return amount }
   fail BadLine { message: "{word} isn't a whole number from 0 to {Int.max_value()}" }
+}
+
+fn parse_reason(words: [Str]) -> Reason {
+  Reason.of(words.join(" ")) else fail BadLine {
+    message: "a reason can't begin with three digits: "
+      + "write the value without spaces, or reword the reason",
+  }
 }

@@ -135,6 +135,12 @@ test "a reason is a mistake exactly when it begins with three digits and no more
   }
 }
 
+test "other groupings are still read as a value and a reason" {
+  expect action("hq: use gas 2026-01-01 12 34 567") is :ask(_, :revise(revision))
+    and revision.value == 12
+    and revision.reason == "34 567"
+}
+
 test "other mistakes are named" {
   expect complaint("hq: use gas 2026-02-01..2026-01-01 5")
     .starts_with("2026-02-01..2026-01-01 isn't a date")
