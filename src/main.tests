@@ -257,3 +257,177 @@ test "a reason may have a number in it, or begin with one that isn't three digit
         south#1 says 400: average of 365 days
     """)
 }
+
+test "a correction to a misspelt source is flagged, but not in the earlier report's rerun"
+    with scenarios {
+  script = """
+    offices hq north
+    hq: use gas 2026-01-01..2026-01-31 100
+    hq: factor gas 2026-01-01..2026-01-31 400
+    hq: issue Jan 2026-01-01..2026-01-31
+    wait 5
+    north: factor Gas 2026-01-10..2026-01-31 420 audited
+    wait 5
+    hq: show 2026-01-01..2026-01-31
+    hq: explain hq/Jan
+    hq: rerun hq/Jan
+    """
+  expect_output(script, """
+    hq#1 sets gas use to 100 on 2026-01-01..2026-01-31
+    hq#2 sets gas factor to 400 on 2026-01-01..2026-01-31
+    hq#3 issues hq/Jan for 2026-01-01..2026-01-31, knowing up to hq#2
+      source  days                    daily use  factor        low       high
+      gas     2026-01-01..2026-01-31        100     400  1,240,000  1,240,000
+      total                                              1,240,000  1,240,000
+    waited 5 ticks
+    north#1 sets Gas factor to 420 on 2026-01-10..2026-01-31
+    waited 5 ticks
+    hq shows 2026-01-01..2026-01-31
+      source  days                    daily use  factor        low       high
+      Gas     2026-01-10..2026-01-31       none     420          0          0
+      gas     2026-01-01..2026-01-31        100     400  1,240,000  1,240,000
+      total                                              1,240,000  1,240,000
+      unused: Gas has a factor but no use in this period
+    hq explains hq/Jan for 2026-01-01..2026-01-31
+      source  days                    daily use       factor        low       high  because of
+      issued                                                  1,240,000  1,240,000
+      Gas     2026-01-10..2026-01-31       none  none -> 420          0          0  north#1
+      today                                                   1,240,000  1,240,000
+      restated by:
+        north#1 says 420: audited
+      unused: Gas has a factor but no use in this period
+    hq reruns hq/Jan for 2026-01-01..2026-01-31, knowing up to hq#2
+      source  days                    daily use  factor        low       high
+      gas     2026-01-01..2026-01-31        100     400  1,240,000  1,240,000
+      total                                              1,240,000  1,240,000
+      same totals as issued
+    """)
+}
+
+test "a source is unused if the period has a factor for it and no use, not even 0" with scenarios {
+  script = """
+    offices hq
+    hq: factor oil 2026-03-01..2026-03-31 300
+    hq: use oil 2026-02-28 50
+    hq: factor coal 2026-03-05 900
+    hq: factor gas 2026-03-01..2026-03-31 200
+    hq: use gas 2026-03-31 0
+    hq: factor steam 2026-03-01 70
+    hq: use steam 2026-03-02 5
+    hq: factor wood 2026-04-01 30
+    hq: show 2026-03-01..2026-03-31
+    hq: show 2026-02-28..2026-03-01
+    """
+  expect_output(script, """
+    hq#1 sets oil factor to 300 on 2026-03-01..2026-03-31
+    hq#2 sets oil use to 50 on 2026-02-28
+    hq#3 sets coal factor to 900 on 2026-03-05
+    hq#4 sets gas factor to 200 on 2026-03-01..2026-03-31
+    hq#5 sets gas use to 0 on 2026-03-31
+    hq#6 sets steam factor to 70 on 2026-03-01
+    hq#7 sets steam use to 5 on 2026-03-02
+    hq#8 sets wood factor to 30 on 2026-04-01
+    hq shows 2026-03-01..2026-03-31
+      source  days                    daily use  factor  low  high
+      coal    2026-03-05                   none     900    0     0
+      gas     2026-03-01..2026-03-30       none     200    0     0
+      gas     2026-03-31                      0     200    0     0
+      oil     2026-03-01..2026-03-31       none     300    0     0
+      steam   2026-03-01                   none      70    0     0
+      steam   2026-03-02                      5    none    0     0  left out
+      total                                                0     0
+      incomplete: steam has use but no factor on 1 day
+      unused: coal has a factor but no use in this period
+      unused: oil has a factor but no use in this period
+    hq shows 2026-02-28..2026-03-01
+      source  days        daily use  factor  low  high
+      gas     2026-03-01       none     200    0     0
+      oil     2026-02-28         50    none    0     0  left out
+      oil     2026-03-01       none     300    0     0
+      steam   2026-03-01       none      70    0     0
+      total                                    0     0
+      incomplete: oil has use but no factor on 1 day
+      unused: gas has a factor but no use in this period
+      unused: steam has a factor but no use in this period
+    """)
+}
+
+test "a rerun still calls a source unused once its use has arrived, and explain doesn't"
+    with scenarios {
+  script = """
+    offices hq north
+    hq: factor grid 2026-01-01..2026-01-10 400
+    hq: issue Early 2026-01-01..2026-01-10
+    hq: explain hq/Early
+    north: use grid 2026-01-03..2026-01-04 25 late readings
+    wait 5
+    north: rerun hq/Early
+    north: explain hq/Early
+    """
+  expect_output(script, """
+    hq#1 sets grid factor to 400 on 2026-01-01..2026-01-10
+    hq#2 issues hq/Early for 2026-01-01..2026-01-10, knowing up to hq#1
+      source  days                    daily use  factor  low  high
+      grid    2026-01-01..2026-01-10       none     400    0     0
+      total                                                0     0
+      unused: grid has a factor but no use in this period
+    hq explains hq/Early for 2026-01-01..2026-01-10
+      source  days  daily use  factor  low  high  because of
+      issued                             0     0
+      today                              0     0
+      nothing is restated
+      unused: grid has a factor but no use in this period
+    north#1 sets grid use to 25 on 2026-01-03..2026-01-04
+    waited 5 ticks
+    north reruns hq/Early for 2026-01-01..2026-01-10, knowing up to hq#1
+      source  days                    daily use  factor  low  high
+      grid    2026-01-01..2026-01-10       none     400    0     0
+      total                                                0     0
+      unused: grid has a factor but no use in this period
+      same totals as issued
+    north explains hq/Early for 2026-01-01..2026-01-10
+      source  days                     daily use  factor      low     high  because of
+      issued                                                    0        0
+      grid    2026-01-03..2026-01-04  none -> 25     400  +20,000  +20,000  north#1
+      today                                                20,000   20,000
+      restated by:
+        north#1 says 25: late readings
+    """)
+}
+
+test "a disputed use is a use, and a disputed factor can be unused" with scenarios {
+  script = """
+    offices hq north
+    hq: factor oil 2026-01-01..2026-01-04 300
+    north: factor oil 2026-01-03..2026-01-06 310 new blend
+    hq: factor gas 2026-01-01..2026-01-06 2
+    hq: use gas 2026-01-02 10
+    north: use gas 2026-01-02 12
+    wait 5
+    north: show 2026-01-01..2026-01-06
+    """
+  expect_output(script, """
+    hq#1 sets oil factor to 300 on 2026-01-01..2026-01-04
+    north#1 sets oil factor to 310 on 2026-01-03..2026-01-06
+    hq#2 sets gas factor to 2 on 2026-01-01..2026-01-06
+    hq#3 sets gas use to 10 on 2026-01-02
+    north#2 sets gas use to 12 on 2026-01-02
+    waited 5 ticks
+    north shows 2026-01-01..2026-01-06
+      source  days                    daily use      factor  low  high
+      gas     2026-01-01                   none           2    0     0
+      gas     2026-01-02               10 to 12           2   20    24  disputed
+      gas     2026-01-03..2026-01-06       none           2    0     0
+      oil     2026-01-01..2026-01-02       none         300    0     0
+      oil     2026-01-03..2026-01-04       none  300 to 310    0     0  disputed
+      oil     2026-01-05..2026-01-06       none         310    0     0
+      total                                                   20    24
+      disputed: gas use on 2026-01-02 (1 day)
+        hq#3 says 10
+        north#2 says 12
+      disputed: oil factor on 2026-01-03..2026-01-04 (2 days)
+        hq#1 says 300
+        north#1 says 310: new blend
+      unused: oil has a factor but no use in this period
+    """)
+}
