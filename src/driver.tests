@@ -90,6 +90,20 @@ fn Oracle.incomplete_notes(self, held: [Int], period: Span) -> List<Text> {
   })
 }
 
+fn Oracle.unused_notes(self, held: [Int], period: Span) -> List<Text> {
+  Source.all.filter_map(source => {
+    var has_use = false, has_factor = false
+    for day in period.first..=period.last {
+      both = @both(held, source, day)
+      if not both[0].is_empty() { has_use = true }
+      if not both[1].is_empty() { has_factor = true }
+    }
+
+    if has_use or not has_factor { return none }
+    "unused: {source.name} has a factor but no use in this period"
+  })
+}
+
 fn Oracle.dispute_notes(self, held: [Int], source: Source, period: Span) -> List<Text> {
   var lines = List<Text>()
   for quantity in Quantity.all {
@@ -126,7 +140,7 @@ fn Oracle.statement(self, held: [Int], period: Span) -> List<Text> {
 
   lines.push(@total_row("total", held, period))
   for source in Source.all { lines.append(@dispute_notes(held, source, period)) }
-  lines + @incomplete_notes(held, period)
+  lines + @incomplete_notes(held, period) + @unused_notes(held, period)
 }
 
 fn Oracle.explanation(self, held: [Int], report: Filed) -> List<Text> {
@@ -163,7 +177,8 @@ fn Oracle.explanation(self, held: [Int], report: Filed) -> List<Text> {
 
   lines.push(@total_row("today", held, report.period))
   lines.push(if named.is_empty() { "nothing is restated" } else { "restated by:" })
-  lines + @says(named.keys()) + @incomplete_notes(held, report.period)
+  lines.append(@says(named.keys()))
+  lines + @incomplete_notes(held, report.period) + @unused_notes(held, report.period)
 }
 
 // Carries out one line of a scenario, and returns what it prints with a bar between table cells.
