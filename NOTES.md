@@ -1,17 +1,18 @@
 # Notes
 
 ## Open questions about the spec
-- **Should a factor for a source that has no use be flagged?** It isn't, since a factor may arrive first. So a correction to `Gas`, where the readings are for `gas`, gets a row of its own and changes no total. The alternative is to declare the sources, as the offices are.
+None.
 
 ## Rules that must always hold
 1. A revision changes only the days that it covers.
 2. A day is disputed only where concurrent revisions both cover it and their values differ. Neither is dropped until a revision that had seen it replaces it.
 3. The low and high totals are exact, and however the disputes are settled among the rival values, the total lies between them.
-4. Rerunning an issued report gives exactly the totals that it was issued with, at any office, whatever has arrived since.
+4. Rerunning an issued report prints exactly the totals, table and notes that it was issued with, at any office, whatever has arrived since.
 5. Offices that know the same revisions show the same figures, in whatever order those arrived.
 6. A revision or report that an office has confirmed survives every crash, and reaches every office once the network lets it.
 7. The changes listed for a restatement add up to the difference between the issued totals and today's.
 8. A scenario with a reason that begins with exactly three digits never runs.
+9. A source is called unused exactly when the period has a factor for it and no use.
 
 ## Other rules
 - Daily use is recorded, replicated and disputed in the same way as a factor.
@@ -24,6 +25,7 @@
 - An office syncs when it writes, and every 20 ticks. If a crash makes it forget a revision that it had received, its next revision counts as not having seen that one.
 - A report may be issued while days are disputed or incomplete. It covers every source that its office knows.
 - A day with a factor and no use adds nothing, and isn't called incomplete.
+- The `unused:` lines come after any `incomplete:` lines, in the table's order of sources, and before `same totals as issued`. They change no row or total, and nothing is refused.
 - A day whose figure is disputed is listed as disputed even if its low and high totals are equal, as when the use is 0.
 - `explain` lists the days on which a figure's low or high value has changed, so a revision that only repeats the old value lists none. The causes of a listed day are all the revisions of a changed figure that stand there and that the report didn't know, even one that keeps the old value in a new dispute.
 - `network` turns off any fault that it doesn't name. `split` replaces the previous split, keeps the offices that it doesn't name together, and stops messages that are already on their way.

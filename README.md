@@ -41,6 +41,12 @@ A scenario has one action on each line, and a line that starts with `#` is a com
 
 Write a value without commas or spaces. So that `12 500` isn't read as 12 with the reason "500", a reason that begins with exactly three digits (0 to 9, with no fourth straight after them) is a mistake, whatever the value is. So `1 250kg` and `420 365 day average` are mistakes too, while `420 2025 audit` and `420 average of 365 days` aren't. The rule goes no further: other groupings, such as `12 34 567`, are still read as a value and a reason.
 
+Names are case-sensitive, and sources needn't be declared, so a correction to `Gas` changes no total if the readings are for `gas`. To catch that, `show`, `issue`, `rerun` and `explain` print a line for each source that has a factor on some day of the period, and a use on none of its days:
+
+      unused: Gas has a factor but no use in this period
+
+A use of 0 is a use, and a disputed figure counts like any other. `rerun` goes by what the report knew, and `explain` by what its office knows today.
+
 The exit code is 1 if a rerun or an audit finds a broken rule, and 2 if the options or the scenario can't be read.
 
 ## How it works
@@ -59,6 +65,7 @@ These hold for any number of offices, after any run of revisions, reports, netwo
 - The revisions on each day's piece are exactly those that stand. A day is listed as disputed, once, exactly when two of them have different values. Its sides are the revisions that stand, and none of them had seen another.
 - The low and high totals are exactly the day-by-day sums of use times factor. Any choice among the rival values gives a total between them.
 - A source's rows have each of the period's days that has a figure, once, and add up to that source's totals. Its incomplete count is exactly the number of days with a use and no factor.
+- A source is found to be unused exactly when it has a factor on some day of the period, and a use on none.
 
 **Offices**
 - An office that's up accepts any revision, and any report whose name it hasn't used. The entry records exactly what the office knew.
@@ -84,7 +91,7 @@ These hold for any number of offices, after any run of revisions, reports, netwo
 ## What's only tested
 Whole clusters are compared with a slow day-by-day model (src/model.tests), under loss, repeats, delays, splits and crashes. The model has no pieces and no version vectors, but it asks the cluster which entries an office holds. That tests that entries reach every office.
 
-Random scenarios are also played from their text, and every line that `show`, `issue`, `rerun` and `explain` print is compared with the model's (src/driver.tests). That covers the rows and where they're cut, the sides of each dispute, the incomplete counts and the "because of" column, for three offices, two sources, six days and small values.
+Random scenarios are also played from their text, and every line that `show`, `issue`, `rerun` and `explain` print is compared with the model's (src/driver.tests). That covers the rows and where they're cut, the sides of each dispute, the incomplete counts, the unused sources and the "because of" column, for three offices, two sources, six days and small values.
 
 Random values and reasons test that a value in thousands is never cut short, and that no other reason is refused for its digits (src/scenario.tests).
 

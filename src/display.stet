@@ -6,7 +6,7 @@ import ./entries { Quantity, Report, Series }
 import ./figures { Figures, bounds_of }
 import ./knowledge { EntryId, Knowledge }
 import ./restatement { Restatement }
-import ./statement { are_disputed, disputes_of, incomplete_days, stretches_of }
+import ./statement { are_disputed, disputes_of, incomplete_days, stretches_of, unused_sources }
 import ./timeline { Candidate }
 import ./totals { Stretch, Totals }
 
@@ -74,11 +74,15 @@ fn table_lines(rows: [List<Text>]) -> List<Text> {
 }
 
 fn gap_notes(figures: Figures, sources: [Text], period: Span) -> List<Text> {
-  sources.filter_map(source => {
+  incomplete = sources.filter_map(source => {
     days = incomplete_days(figures, source, period)
     if days == 0 { return none }
     "  incomplete: {source} has use but no factor on {days.with_noun("day", "days")}"
   })
+
+  unused = unused_sources(figures, sources, period)
+    .map(source => "  unused: {source} has a factor but no use in this period")
+  incomplete + unused
 }
 
 // Returns a table of the period's stretches and totals, followed by each dispute and its sides.

@@ -93,6 +93,7 @@ test "show isolates the disputed days, and says what it left out" with scenarios
         north#2 says 20: old meter
         south#2 says 30
       incomplete: gas has use but no factor on 2 days
+      unused: coal has a factor but no use in this period
     """)
 }
 

@@ -69,6 +69,40 @@ pub fn incomplete_days(figures: Figures, source: Text, period: Span) -> Int {
   count
 }
 
+fn has_value_in(figures: Figures, series: Series, period: Span) -> Bool {
+  claim result == any day: Day { period.has(day) and not figures.on(series, day).is_empty() }
+
+  var next: Int = period.first
+  while next <= period.last {
+    if not figures.on(series, next).is_empty() { return true }
+    next = figures.piece_end(series, next) + 1
+  }
+
+  false
+}
+
+pub spec fn is_unused(figures: Figures, source: Text, period: Span) -> Bool {
+  (any day: Day {
+    period.has(day) and not figures.on(factor_of(source), day).is_empty()
+  })
+    and every day: Day {
+      not period.has(day) or figures.on(use_of(source), day).is_empty()
+    }
+}
+
+// Returns the sources whose factors change no total, since the period has no use for them at all.
+pub fn unused_sources(figures: Figures, sources: [Text], period: Span) -> List<Text> {
+  claim result == sources.filter(source => is_unused(figures, source, period))
+  claim if figures.are_listed_in(sources) {
+    every source: Text { result.has(source) == is_unused(figures, source, period) }
+  }
+
+  sources.filter(source => {
+    has_value_in(figures, factor_of(source), period)
+      and not has_value_in(figures, use_of(source), period)
+  })
+}
+
 pub fn are_disputed(candidates: [Candidate]) -> Bool {
   claim result == any one in candidates, other in candidates { one.value != other.value }
 
