@@ -4,6 +4,7 @@ import ./entries { Report, Series, SharedEntry, is_closed }
 import ./figures { End, Figures, stands }
 import ./knowledge { EntryId, Knowledge, Office }
 import ./ledger { Ledger }
+import ./statement { incomplete_days, is_incomplete, is_unused, unused_sources }
 import ./timeline { Candidate }
 import ./totals { Totals, day_total, grand_total, source_total, totals_of }
 
@@ -96,6 +97,23 @@ pub proof fn rerun_is_exact(issuer: Ledger, later: Ledger, issued: Issued) {
   }
 }
 
+// What a report knew leaves the same sources unused, and as many days incomplete, in any ledger
+// that has caught up with its issuer.
+pub proof fn rerun_has_same_gaps(issuer: Ledger, later: Ledger, sources: [Text], period: Span) {
+  require agree(issuer, later), later.known.includes(issuer.known)
+
+  spec then = later.as_of(issuer.known)
+  claim unused_sources(then, sources, period) == unused_sources(issuer.figures, sources, period)
+  claim every source: Text {
+    incomplete_days(then, source, period) == incomplete_days(issuer.figures, source, period)
+  }
+
+  spec recorded = later.entries.filter(entry => issuer.known.has(entry.id()))
+  entries_reach(issuer, later)
+  same_figures(issuer.figures, issuer.entries, then, recorded)
+  same_gaps(then, issuer.figures, sources, period)
+}
+
 // Offices that know the same entries have the same revisions standing, and the same totals.
 pub proof fn order_is_ignored(one: Ledger, other: Ledger, sources: [Text], period: Span) {
   require agree(one, other), one.known.includes(other.known), other.known.includes(one.known)
@@ -171,6 +189,27 @@ proof fn same_grand_totals(one: Figures, other: Figures, sources: [Text], period
 proof fn same_bounds(one: Figures, other: Figures) {
   require match_up(one, other)
   claim every series: Series, day: Day { one.bounds(series, day) == other.bounds(series, day) }
+}
+
+proof fn same_gaps(one: Figures, other: Figures, sources: [Text], period: Span) {
+  require match_up(one, other)
+  claim unused_sources(one, sources, period) == unused_sources(other, sources, period)
+  claim every source: Text {
+    incomplete_days(one, source, period) == incomplete_days(other, source, period)
+  }
+
+  same_bounds(one, other)
+  prove every series: Series, day: Day {
+    one.on(series, day).is_empty() == other.on(series, day).is_empty()
+  }
+
+  prove every source: Text {
+    is_unused(one, source, period) == is_unused(other, source, period)
+  }
+
+  prove every source: Text, day: Int {
+    is_incomplete(one, source, day) == is_incomplete(other, source, day)
+  }
 }
 
 proof fn follows_from_both(report: Report, one: Figures, other: Figures) {
