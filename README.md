@@ -96,4 +96,4 @@ Random scenarios are also played from their text, and every line that `show`, `i
 
 Random values and reasons test that a value in thousands is never cut short, and that no other reason is refused for its digits (src/scenario.tests).
 
-Examples test the rest: the padding of tables, large numbers, mistakes in a scenario, the spellings of names, line endings, the rates of faults, which side of a split an office is on, the time between syncs, the generator and the audit. No scenario can break a rule, so the audit is tested on disks that have been tampered with, and the exit code 1 isn't tested.
+Examples test the rest: the padding of tables, large numbers, mistakes in a scenario, the spellings of names, line endings, the rates of faults, which side of a split an office is on, the time between syncs, the generator and the audit. No scenario can break a rule, so the audit, and the exit code 1 after a rerun or an audit, are tested on disks that have been tampered with. It's proved that `run` passes that code on.

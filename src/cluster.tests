@@ -1,5 +1,24 @@
-import ./helpers { gas }
+import big
+import ./entries { Report }
+import ./helpers { gas, write }
 import ./network { Faults }
+import ./reports { draft }
+import ./totals { Totals }
+
+// Returns a cluster of one office, whose disk has been tampered with: its report Q1 has a total
+// that none of its entries gives.
+pub fn cluster_with_forged_report() -> Cluster {
+  var ledger = Ledger(), cluster = Cluster(1, 1)
+  honest = draft(ledger, "Q1", Span { first: 0, last: 0 })
+  write(edit ledger, 0, :report(Report {
+    ..honest,
+    totals: Totals { ..honest.totals, high: big.Integer.from_int(5) },
+  }))
+
+  cluster.machines[0] = :up(Node.start(0, ledger.entries))
+  cluster.confirmed = ledger.entries
+  cluster
+}
 
 fn Cluster.set_factor(edit self, office: Office) {
   _ = @revise(office, Revision { series: gas(:factor), span: Span { first: 1, last: 9 }, value: 5 })

@@ -1,5 +1,6 @@
 // Plays random scenarios under every kind of fault, and compares all that show, issue, rerun and
 // explain print with text that's worked out from the model. Only the padding of tables is ignored.
+import ./cluster { cluster_with_forged_report }
 import ./entries { Quantity }
 import ./model {
   Correction, Model, Source, Step, Written, busy_steps, days_between, held_by, office_count,
@@ -340,6 +341,11 @@ test "an office that's down refuses everything, and confirms nothing" {
     "hq: explain hq/Q1",
   )
   expect driver.play(line) == ["refused: hq is down"] and driver.cluster.confirmed.size == 1
+}
+
+// Its only office is hq, whose report Q1 doesn't rerun to the totals that it records.
+pub fn tampered_driver() -> Driver {
+  Driver { ..Driver(["hq"], 1), cluster: cluster_with_forged_report() }
 }
 
 // No scenario can break a rule, so this test makes its findings up.

@@ -4,7 +4,7 @@ import io
 import system
 import ./driver { Driver }
 import ./generator { OfficeCount, generate }
-import ./scenario
+import ./scenario { Action }
 
 // Merges backdated figures from many offices, on a simulated network.
 data Options { command: Command }
@@ -31,7 +31,17 @@ fn report_error(exit_code: u8, message: Str) -> u8 {
   io.report(exit_code, "backdated: {system.unquoted_line(message)}")
 }
 
+// Prints what each action does, and returns the exit code.
+fn play(take driver: Driver, actions: [Action]) -> u8 {
+  for action in actions { Console.print(driver.perform(action)) }
+  if driver.has_broken_rule { 1 } else { 0 }
+}
+
 fn run(options: Run) -> u8 {
+  // No scenario can break a rule, so no test of `run` would notice if it dropped that exit code.
+  claim result == 2 or play called
+  claim every play(_, _) returned exit_code { result == exit_code }
+
   input = io.reader_or_stdin(options.file?.path()).read_all() catch e {
     return report_error(2, "{e}")
   }
@@ -41,9 +51,7 @@ fn run(options: Run) -> u8 {
     return report_error(2, "line {mistake.line_number}: {mistake.message}")
   }
 
-  var driver = Driver(script.offices, options.seed)
-  for action in script.actions { Console.print(driver.perform(action)) }
-  if driver.has_broken_rule { 1 } else { 0 }
+  play(Driver(script.offices, options.seed), script.actions)
 }
 
 fn main() -> u8 {

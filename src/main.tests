@@ -1,5 +1,6 @@
 // These tests run the real main on a simulated machine.
 import server/scenarios { CommandResult, run_command, write_file }
+import ./driver { tampered_driver }
 
 fn with_tool(scene: fn()) { scenarios.run(main, autostart: false, scene) }
 
@@ -431,4 +432,17 @@ test "a disputed use is a use, and a disputed factor can be unused" with scenari
         north#1 says 310: new blend
       unused: oil has a factor but no use in this period
     """)
+}
+
+// No scenario can break a rule, so this test starts from a disk that has been tampered with.
+test "the exit code is 1 once a rerun or an audit has found a broken rule, and the run goes on" {
+  (line, exit_code, verdict) = each(
+    ("audit", 1, "BROKEN: hq reruns hq/Q1 to different totals"),
+    ("hq: rerun hq/Q1", 1, "  BROKEN: these aren't the totals that were issued"),
+    ("heal", 0, "healed"),
+  )
+  actions = scenario.parse("offices hq\n{line}\nwait 1").actions
+  expect play(tampered_driver(), actions) == exit_code
+  printed = Console.print.calls.map(call => call.args.t)
+  expect printed.size == 2 and printed[0].ends_with(verdict) and printed[1] == "waited 1 tick"
 }
