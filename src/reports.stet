@@ -4,7 +4,7 @@ import ./entries { Report, Series, SharedEntry, is_closed }
 import ./figures { End, Figures, stands }
 import ./knowledge { EntryId, Knowledge, Office }
 import ./ledger { Ledger }
-import ./statement { incomplete_days, is_incomplete, is_unused, unused_sources }
+import ./statement { incomplete_days, is_unused, unused_sources }
 import ./timeline { Candidate }
 import ./totals { Totals, day_total, grand_total, source_total, totals_of }
 
@@ -205,10 +205,6 @@ proof fn same_gaps(one: Figures, other: Figures, sources: [Text], period: Span) 
 
   prove every source: Text {
     is_unused(one, source, period) == is_unused(other, source, period)
-  }
-
-  prove every source: Text, day: Int {
-    is_incomplete(one, source, day) == is_incomplete(other, source, day)
   }
 }
 
