@@ -1,7 +1,7 @@
 # Notes
 
 ## Open questions about the spec
-None.
+- **Should the three-digit rule look past characters that can't be seen?** It doesn't, since a reason is taken as it was typed. `12 500` is a mistake with a plain space or a no-break space. But with a plain space and then a no-break or zero-width one, it's read as 12 with a reason.
 
 ## Rules that must always hold
 1. A revision changes only the days that it covers.

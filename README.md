@@ -39,7 +39,7 @@ A scenario has one action on each line, and a line that starts with `#` is a com
 | `wait TICKS`, `settle` | Lets time pass, or waits until offices that can reach each other know the same. |
 | `audit` | Checks that no confirmed entry is lost or altered, that every report reruns exactly, and that offices that know the same have the same totals. |
 
-Write a value without commas or spaces. So that `12 500` isn't read as 12 with the reason "500", a reason that begins with exactly three digits (0 to 9, with no fourth straight after them) is a mistake, whatever the value is. So `1 250kg` and `420 365 day average` are mistakes too, while `420 2025 audit` and `420 average of 365 days` aren't. The rule goes no further: other groupings, such as `12 34 567`, are still read as a value and a reason.
+Write a value without commas or spaces. So that `12 500` isn't read as 12 with the reason "500", a reason that begins with exactly three digits (0 to 9, with no fourth straight after them) is a mistake, whatever the value is. So `1 250kg` and `420 365 day average` are mistakes too, while `420 2025 audit` and `420 average of 365 days` aren't. The rule goes no further: other groupings, such as `12 34 567`, are still read as a value and a reason, and so is a reason that has an invisible character or a no-break space before its digits.
 
 Names are case-sensitive, and sources needn't be declared, so a correction to `Gas` changes no total if the readings are for `gas`. To catch that, `show`, `issue`, `rerun` and `explain` print a line for each source that has a factor on some day of the period, and a use on none of its days:
 
@@ -94,6 +94,6 @@ Whole clusters are compared with a slow day-by-day model (src/model.tests), unde
 
 Random scenarios are also played from their text, and every line that `show`, `issue`, `rerun` and `explain` print is compared with the model's (src/driver.tests). That covers the rows and where they're cut, the sides of each dispute, the incomplete counts, the unused sources and the "because of" column, for three offices, two sources, six days and small values.
 
-Random values and reasons test that a value in thousands is never cut short, and that no other reason is refused for its digits (src/scenario.tests).
+Random values and reasons test that a value in thousands, with one kind of separator, is recorded whole or refused, and that no other reason is refused for its digits (src/scenario.tests).
 
 Examples test the rest: the padding of tables, large numbers, mistakes in a scenario, the spellings of names, line endings, the rates of faults, which side of a split an office is on, the time between syncs, the generator and the audit. No scenario can break a rule, so the audit, and the exit code 1 after a rerun or an audit, are tested on disks that have been tampered with. It's proved that `run` passes that code on.
