@@ -1,7 +1,7 @@
 # Notes
 
 ## Open questions about the spec
-- **Should the three-digit rule look past characters that can't be seen?** It doesn't, since a reason is taken as it was typed. `12 500` is a mistake with a plain space or a no-break space. But with a plain space and then a no-break or zero-width one, it's read as 12 with a reason.
+None.
 
 ## Rules that must always hold
 1. A revision changes only the days that it covers.
@@ -10,15 +10,18 @@
 4. Rerunning an issued report prints exactly the totals, table and notes that it was issued with, at any office, whatever has arrived since.
 5. Offices that know the same revisions show the same figures, in whatever order those arrived.
 6. A revision or report that an office has confirmed survives every crash, and reaches every office once the network lets it.
-7. The changes listed for a restatement add up to the difference between the issued totals and today's.
+7. The changes that `explain` lists add up to the difference between the issued totals and today's.
 8. A scenario with a reason that begins with exactly three digits never runs.
 9. A source is called unused exactly when the period has a factor for it and no use.
+10. A note's rows add up exactly from the named report's totals to the restatement's, and every rerun prints the same note, whatever has arrived since.
+11. A report is replaced only by a restatement whose office held it, so concurrent restatements both stand until one that had seen them replaces them.
+12. Offices that know the same entries print the same list of reports, in whatever order those arrived.
 
 ## Other rules
 - Daily use is recorded, replicated and disputed in the same way as a factor.
 - A day with use and no factor is left out of the totals, and the output says that they're incomplete. No factor is guessed.
 - Any office can settle a dispute, by revising the days after it has seen the rival revisions. No office outranks another, and the later of two concurrent revisions doesn't win.
-- An action that can't be done prints `refused:` and why. The run goes on, and the exit code stays 0. That covers an office that's down or already up, a report that hasn't arrived, and a report name that its office has used. A refused revision isn't tried again.
+- An action that can't be done prints `refused:` and why. The run goes on, and the exit code stays 0. That covers an office that's down or already up, a report that hasn't arrived, restating a report that the office knows to be replaced, and a report name that its office has used. A refused revision isn't tried again.
 - A scenario with a mistake in any line doesn't run at all. Lines end with LF or CR LF, and any other line ending inside a comment is a mistake. So is a text direction mark in an action, or any control character there but a tab.
 - Time passes only in `wait` and `settle`, so revisions at different offices with neither between them are concurrent.
 - Concurrent revisions that agree both stand. Replacing one without having seen the other starts a dispute.
@@ -28,6 +31,10 @@
 - The `unused:` lines come after any `incomplete:` lines, in the table's order of sources, and before `same totals as issued`. They change no row or total, and nothing is refused.
 - A day whose figure is disputed is listed as disputed even if its low and high totals are equal, as when the use is 0.
 - `explain` lists the days on which a figure's low or high value has changed, so a revision that only repeats the old value lists none. The causes of a listed day are all the revisions of a changed figure that stand there and that the report didn't know, even one that keeps the old value in a new dispute.
+- What a restatement replaces is fixed when it's issued. A rival that arrives later stays a rival, and isn't added to the note.
+- Two reports that were each issued with `issue` are never rivals, even if they have the same period.
+- `reports` judges only the two totals, so a report whose corrections cancel out is `unchanged`. A total that hasn't moved is never material, even at 0% or if it's 0.
+- A reason is taken as it was typed, so the three-digit rule doesn't look past invisible characters. `12 500` with a plain space and then a no-break or zero-width one is 12 with a reason.
 - `network` turns off any fault that it doesn't name. `split` replaces the previous split, keeps the offices that it doesn't name together, and stops messages that are already on their way.
 - No figure is negative. A use or a factor is a whole number from 0 to 2^63 - 1, and totals have no limit.
 - A run has no limit on its size, so `generate --offices` with billions runs out of memory, and `wait` simulates every tick. The slow cases that README.md lists may stay slow.
