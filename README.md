@@ -77,7 +77,7 @@ These hold for any number of offices, after any run of revisions, reports, netwo
 **Reports**
 - At any office that holds a report, its name finds that very report, and `rerun` gives the totals that it was issued with, whatever has arrived since.
 - What a report knew leaves the same sources unused, and as many days incomplete, as when it was issued. That the rest of a rerun's table and notes are the same is only tested.
-- A restatement's changes lead exactly from the issued totals to today's, even if a source has appeared since.
+- The changes that `explain` lists lead exactly from the issued totals to today's, even if a source has appeared since.
 - It lists exactly the period's days on which a figure's low or high value has changed, each once, with the old and new figures.
 - Each change names at least one cause. Its causes are exactly the revisions that stand there for a changed figure, and that the report didn't know.
 

@@ -3,9 +3,9 @@ import big
 import unicode { Align }
 import ./calendar { Span }
 import ./entries { Quantity, Report, Series }
+import ./explanation { Explanation }
 import ./figures { Figures, bounds_of }
 import ./knowledge { EntryId, Knowledge }
-import ./restatement { Restatement }
 import ./statement { are_disputed, disputes_of, incomplete_days, stretches_of, unused_sources }
 import ./timeline { Candidate }
 import ./totals { Stretch, Totals }
@@ -133,20 +133,20 @@ fn movement_text(was: [Candidate], now: [Candidate]) -> Text {
 }
 
 // Returns a table that leads from the issued totals to today's, followed by the revisions it names.
-pub fn restatement_text(
+pub fn explanation_text(
   labels: Labels,
   today: Figures,
   report: Report,
-  restatement: Restatement,
+  explanation: Explanation,
 ) -> Text {
-  proved require restatement.leads_from(report.totals)
+  proved require explanation.leads_from(report.totals)
 
   var rows: List<List<Text>> = [
     ["source", "days", "daily use", "factor", "low", "high", "because of"],
     totals_row("issued", report.totals),
   ]
   var causes = Set<Candidate>()
-  for change in restatement.changes {
+  for change in explanation.changes {
     causes.extend(change.causes())
     rows.push([
       change.source,
@@ -159,7 +159,7 @@ pub fn restatement_text(
     ])
   }
 
-  rows.push(totals_row("today", restatement.totals))
+  rows.push(totals_row("today", explanation.totals))
   heading = if causes.is_empty() { "  nothing is restated" } else { "  restated by:" }
   gaps = gap_notes(today, today.sources(), report.period)
   (table_lines(rows) + [heading] + labels.describe(causes.keys()) + gaps).join("\n")

@@ -2,11 +2,11 @@
 import ./audit { Finding, audit }
 import ./calendar { Span }
 import ./cluster { Cluster, OfficeDown, OfficeUp }
-import ./display { Labels, id_text, knowledge_text, restatement_text, statement_text }
+import ./display { Labels, explanation_text, id_text, knowledge_text, statement_text }
+import ./explanation { explain }
 import ./knowledge { Office }
 import ./node { NameInUse }
 import ./reports { Issued, rerun, supports }
-import ./restatement { restate }
 import ./scenario { Action, ReportName, Request }
 import ./totals { totals_of }
 
@@ -178,5 +178,5 @@ fn Driver.explain(self, office: Office, name: ReportName) -> Text {
   issued = @find(office, name)
   ledger = @cluster.ledger(office)
   "{@offices[office]} explains {@title(name)} for {issued.report.period}\n"
-    + restatement_text(@labels, ledger.figures, issued.report, restate(ledger, issued))
+    + explanation_text(@labels, ledger.figures, issued.report, explain(ledger, issued))
 }

@@ -6,10 +6,10 @@ import ./audit { audit }
 import ./calendar { Span }
 import ./cluster { Cluster }
 import ./entries { Quantity, Revision, Series }
+import ./explanation { explain }
 import ./ledger { Ledger }
 import ./network { Faults }
 import ./reports { draft, issued_in, rerun }
-import ./restatement { restate }
 import ./statement { disputes_of, stretches_of }
 import ./totals { Totals }
 
@@ -160,7 +160,7 @@ fn expect_match(ledger: Ledger, model: Model) {
     expect pair(issued.report.totals) == (low, high)
     expect pair(rerun(ledger, issued)) == (low, high)
 
-    restated = restate(ledger, issued)
+    restated = explain(ledger, issued)
     for change in restated.changes {
       expect not change.causes().is_empty()
       expect change.causes().all(cause => not issued.known.has(cause.id))

@@ -12,7 +12,7 @@ fn reported() -> Ledger {
 }
 
 fn effects(ledger: Ledger) -> List<Text> {
-  restate(ledger, issued_in(ledger)[0]).changes.map(change => {
+  explain(ledger, issued_in(ledger)[0]).changes.map(change => {
     span = change.now.span
     "{change.source} {span.first}-{span.last} {change.effect(:low)} {change.effect(:high)}"
   })
@@ -38,7 +38,7 @@ test "a source that the report had never heard of is part of the restatement" {
   write(edit ledger, 0, revision_of(Series { source: "coal", quantity: :use }, 9, 12, 5))
   write(edit ledger, 0, revision_of(Series { source: "coal", quantity: :factor }, 9, 12, 7))
   expect effects(ledger) == ["coal 9-10 70 70"]
-  expect restate(ledger, issued_in(ledger)[0]).totals.low.to_int() == 2070
+  expect explain(ledger, issued_in(ledger)[0]).totals.low.to_int() == 2070
 }
 
 test "a revision that repeats the old value is a cause, if it's one side of a new dispute" {
@@ -47,6 +47,6 @@ test "a revision that repeats the old value is a cause, if it's one side of a ne
   raised = write(edit south, 1, revision_of(gas(:factor), 5, 6, 3))
   merge(edit north, south)
   expect effects(north) == ["gas 5-6 0 200"]
-  causes = restate(north, issued_in(north)[0]).changes[0].causes()
+  causes = explain(north, issued_in(north)[0]).changes[0].causes()
   expect causes.map(cause => cause.id) == [repeated.id(), raised.id()]
 }

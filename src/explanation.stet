@@ -15,7 +15,7 @@ import ./totals {
 // The same days of one source, as they were and as they are.
 pub data Change { source: Text, was: Stretch, now: Stretch }
 
-pub data Restatement { changes: List<Change>, totals: Totals }
+pub data Explanation { changes: List<Change>, totals: Totals }
 
 pub spec fn Change.exact_effect(self, end: End) -> Int {
   @now.span.day_count() * @now.daily(end) - @was.span.day_count() * @was.daily(end)
@@ -49,7 +49,7 @@ pub spec fn are_in_order(changes: [Change]) -> Bool {
 }
 
 // The changes make up the whole difference between the issued totals and today's.
-pub spec fn Restatement.leads_from(self, issued: Totals) -> Bool {
+pub spec fn Explanation.leads_from(self, issued: Totals) -> Bool {
   issued.low.value() + @changes.sum(change => change.exact_effect(:low)) == @totals.low.value()
     and issued.high.value() + @changes.sum(change => change.exact_effect(:high))
       == @totals.high.value()
@@ -160,7 +160,7 @@ pub fn changes_between(
 }
 
 // Covers every source that's known today, including any that the report had never heard of.
-pub fn restate(ledger: Ledger, issued: Issued) -> Restatement {
+pub fn explain(ledger: Ledger, issued: Issued) -> Explanation {
   require ledger.known.includes(issued.known)
   claim result.totals == totals_of(ledger.figures, ledger.figures.sources(), issued.report.period)
   claim if supports(ledger, issued) { result.leads_from(issued.report.totals) }
@@ -195,7 +195,7 @@ pub fn restate(ledger: Ledger, issued: Issued) -> Restatement {
     spare_sources_add_nothing(then, sources, issued.report.sources, period, end)
   }
 
-  Restatement {
+  Explanation {
     changes: changes_between(then, ledger.figures, sources, period),
     totals: totals_of(ledger.figures, sources, period),
   }
@@ -218,7 +218,7 @@ pub spec fn is_cause(
 // Each change names exactly the causes of each of its days, and there's always at least one.
 pub proof fn causes_are_exact(ledger: Ledger, issued: Issued, change: Change, day: Day) {
   require supports(ledger, issued)
-  require restate(ledger, issued).changes.has(change), change.now.span.has(day)
+  require explain(ledger, issued).changes.has(change), change.now.span.has(day)
 
   spec then = ledger.as_of(issued.known)
   claim not change.causes().is_empty()
@@ -228,7 +228,7 @@ pub proof fn causes_are_exact(ledger: Ledger, issued: Issued, change: Change, da
         or is_cause(ledger, issued.known, then, factor_of(change.source), day, candidate))
   }
 
-  prove lists_day(restate(ledger, issued).changes, change.source, day)
+  prove lists_day(explain(ledger, issued).changes, change.source, day)
   newcomers_are_causes(ledger, issued.known, then, use_of(change.source), day)
   newcomers_are_causes(ledger, issued.known, then, factor_of(change.source), day)
 }
