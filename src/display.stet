@@ -2,10 +2,11 @@
 import big
 import unicode { Align }
 import ./calendar { Span }
-import ./entries { Quantity, Report, Series }
+import ./entries { Quantity, Report, ReportName, Series }
 import ./explanation { Explanation }
 import ./figures { Figures, bounds_of }
 import ./knowledge { EntryId, Knowledge }
+import ./listing { Listed }
 import ./statement { are_disputed, disputes_of, incomplete_days, stretches_of, unused_sources }
 import ./timeline { Candidate }
 import ./totals { Stretch, Totals }
@@ -19,6 +20,10 @@ pub fn Labels.new(offices: [Text]) -> Labels { Labels { offices } }
 pub fn Labels.add(edit self, id: EntryId, reason: Str) { @reasons[id] = reason }
 
 pub fn id_text(offices: [Text], id: EntryId) -> Text { "{offices[id.office]}#{id.number}" }
+
+pub fn title_text(offices: [Text], title: ReportName) -> Text {
+  "{offices[title.issuer]}/{title.name}"
+}
 
 // Names the last entry that's known from each office.
 pub fn knowledge_text(offices: [Text], known: Knowledge) -> Text {
@@ -163,4 +168,25 @@ pub fn explanation_text(
   heading = if causes.is_empty() { "  nothing is restated" } else { "  restated by:" }
   gaps = gap_notes(today, today.sources(), report.period)
   (table_lines(rows) + [heading] + labels.describe(causes.keys()) + gaps).join("\n")
+}
+
+// Returns a table with a row for each report.
+pub fn listing_text(offices: [Text], listing: [Listed]) -> Text {
+  if listing.is_empty() { return "  no reports" }
+  var rows: List<List<Text>> = [
+    ["report", "days", "low", "high", "low change", "high change", "status"],
+  ]
+  for listed in listing {
+    rows.push([
+      title_text(offices, listed.title),
+      "{listed.period}",
+      number_text(listed.totals.low),
+      number_text(listed.totals.high),
+      signed_text(listed.change.low),
+      signed_text(listed.change.high),
+      listed.status.name,
+    ])
+  }
+
+  table_lines(rows).join("\n")
 }

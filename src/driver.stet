@@ -2,12 +2,16 @@
 import ./audit { Finding, audit }
 import ./calendar { Span }
 import ./cluster { Cluster, OfficeDown, OfficeUp }
-import ./display { Labels, explanation_text, id_text, knowledge_text, statement_text }
+import ./display {
+  Labels, explanation_text, id_text, knowledge_text, listing_text, statement_text, title_text,
+}
+import ./entries { ReportName }
 import ./explanation { explain }
 import ./knowledge { Office }
+import ./listing { Percent, list_reports }
 import ./node { NameInUse }
 import ./reports { Issued, rerun, supports }
-import ./scenario { Action, ReportName, Request }
+import ./scenario { Action, Request }
 import ./totals { totals_of }
 
 pub type Driver {
@@ -122,6 +126,7 @@ fn Driver.answer(edit self, office: Office, request: Request) -> Text {
     :issue(name, period) => @issue(office, name, period)
     :rerun(report) => @rerun(office, report)
     :explain(report) => @explain(office, report)
+    :reports(percent) => @reports(office, percent)
   }
 }
 
@@ -133,7 +138,7 @@ fn Driver.show(self, office: Office, period: Span) -> Text {
     + statement_text(@labels, ledger.figures, sources, period, totals)
 }
 
-fn Driver.title(self, report: ReportName) -> Text { "{@offices[report.issuer]}/{report.name}" }
+fn Driver.title(self, report: ReportName) -> Text { title_text(@offices, report) }
 
 fn Driver.find(self, office: Office, report: ReportName) -> Issued {
   claim if succeeds { supports(@cluster.ledger(office), result) }
@@ -179,4 +184,9 @@ fn Driver.explain(self, office: Office, name: ReportName) -> Text {
   ledger = @cluster.ledger(office)
   "{@offices[office]} explains {@title(name)} for {issued.report.period}\n"
     + explanation_text(@labels, ledger.figures, issued.report, explain(ledger, issued))
+}
+
+fn Driver.reports(self, office: Office, percent: Percent) -> Text {
+  "{@offices[office]} checks reports at {percent}%\n"
+    + listing_text(@offices, list_reports(@cluster.ledger(office), percent))
 }

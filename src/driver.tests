@@ -339,6 +339,7 @@ test "an office that's down refuses everything, and confirms nothing" {
     "hq: issue Q2 2026-01-01",
     "hq: rerun hq/Q1",
     "hq: explain hq/Q1",
+    "hq: reports 5",
   )
   expect driver.play(line) == ["refused: hq is down"] and driver.cluster.confirmed.size == 1
 }

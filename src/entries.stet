@@ -19,6 +19,9 @@ fn begins_with_three_digits(text: Str) -> Bool {
 // Gives one value to every day of a span. The first figure for a day is a revision like any other.
 pub data Revision { series: Series, span: Span, value: Amount, reason: Reason = "" }
 
+// It's written as hq/Q1.
+pub data ReportName { issuer: Office, name: Text }
+
 // A report is an entry too, so it spreads like a revision, and its entry's `seen` records the
 // knowledge that it was worked out from.
 pub data Report { name: Text, period: Span, sources: List<Text>, totals: Totals }

@@ -9,7 +9,8 @@ pub type Ledger {
   pub readonly entries: List<SharedEntry>,  // in the order that they were accepted
   pub readonly known: Knowledge,
   pub readonly figures: Figures,
-  reports: Map<(Office, Text), SharedEntry> = Map(),  // by their issuers and names
+  pub readonly report_entries: List<SharedEntry> = [],  // so that a list needn't search the rest
+  reports: Map<(Office, Text), SharedEntry> = Map(),    // by their issuers and names
 }
   claim every id: EntryId {
     @known.has(id) == any entry in @entries { entry.id() == id }
@@ -21,6 +22,7 @@ pub type Ledger {
   claim every other: Knowledge {
     @known.exact_lead_over(other) == @entries.count(entry => not other.has(entry.id()))
   }
+  claim @report_entries == @entries.filter(entry => entry.body is :report(_))
   claim every issuer: Office, name: Text {
     match @reports.get((issuer, name)) {
       some(entry) => @entries.has(entry) and entry.issues(issuer, name)
@@ -49,7 +51,11 @@ pub fn Ledger.accept(edit self, entry: SharedEntry) -> Bool {
   @figures.apply(entry, proof_only(@entries))
   @known.add_next(entry.office)
   @entries.push(entry)
-  if entry.body is :report(report) { @reports[(entry.office, report.name)] = entry }
+  if entry.body is :report(report) {
+    @report_entries.push(entry)
+    @reports[(entry.office, report.name)] = entry
+  }
+
   true
 }
 

@@ -1,6 +1,6 @@
 // Works out a report, and later works it out again from what was known when it was issued.
 import ./calendar { Day, Span }
-import ./entries { Report, Series, SharedEntry, is_closed }
+import ./entries { Report, ReportName, Series, SharedEntry, is_closed }
 import ./figures { End, Figures, stands }
 import ./knowledge { EntryId, Knowledge, Office }
 import ./ledger { Ledger }
@@ -10,6 +10,8 @@ import ./totals { Totals, day_total, grand_total, source_total, totals_of }
 
 // A report with the knowledge that its entry recorded.
 pub data Issued { office: Office, known: Knowledge, report: Report }
+
+pub fn Issued.title(self) -> ReportName { ReportName { issuer: @office, name: @report.name } }
 
 pub spec fn Issued.comes_from(self, entry: SharedEntry) -> Bool {
   @office == entry.office
@@ -46,10 +48,17 @@ pub fn draft(ledger: Ledger, name: Str, period: Span) -> Report {
 
 // Returns the reports that a ledger holds.
 pub fn issued_in(ledger: Ledger) -> List<Issued> {
-  ledger.entries.filter_map(entry => {
+  ledger.report_entries.filter_map(entry => {
     :report(report) = entry.body else return none
     Issued { office: entry.office, known: entry.seen, report }
   })
+}
+
+// Returns them by issuer, and then oldest first, which doesn't depend on how they arrived.
+pub fn sorted_reports(ledger: Ledger) -> List<Issued> {
+  var reports = issued_in(ledger)
+  reports.sort_by(issued => (issued.office, issued.known.count(issued.office)))
+  reports
 }
 
 pub fn find_report(ledger: Ledger, issuer: Office, name: Str) -> Issued? {

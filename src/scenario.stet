@@ -1,8 +1,9 @@
 // Reads a scenario, which names the offices and then has one action on each line.
 import unicode
 import ./calendar { Span }
-import ./entries { Quantity, Reason, Revision, Series }
+import ./entries { Quantity, Reason, ReportName, Revision, Series }
 import ./knowledge { Office }
+import ./listing { Percent }
 import ./network { Delay, Faults, LossPercent, RepeatPercent }
 import ./timeline { Amount }
 
@@ -26,9 +27,7 @@ pub type Request =
   | issue(name: Text, period: Span)
   | rerun(ReportName)
   | explain(ReportName)
-
-// It's written as hq/Q1.
-pub data ReportName { issuer: Office, name: Text }
+  | reports(Percent)
 
 pub data Mistake { line_number: Int, message: Text }
 
@@ -127,9 +126,10 @@ fn parse_request(words: [Str], offices: [Text]) -> Request {
     ["issue", name, days] => :issue(parse_name(name), parse_days(days))
     ["rerun", report] => :rerun(parse_report_name(report, offices))
     ["explain", report] => :explain(parse_report_name(report, offices))
+    ["reports", percent] => :reports(parse_percent(percent))
     else => fail BadLine {
       message: "expected use SOURCE DAYS VALUE, factor SOURCE DAYS VALUE, show DAYS, "
-        + "issue NAME DAYS, rerun OFFICE/NAME or explain OFFICE/NAME",
+        + "issue NAME DAYS, rerun OFFICE/NAME, explain OFFICE/NAME or reports PERCENT",
     }
   }
 }
@@ -210,6 +210,14 @@ fn parse_days(word: Str) -> Span {
 fn parse_number(word: Str) -> Amount {
   if word.parse_digits(10) is some(number) and Amount.of(number) is some(amount) { return amount }
   fail BadLine { message: "{word} isn't a whole number from 0 to {Int.max_value()}" }
+}
+
+fn parse_percent(word: Str) -> Percent {
+  if word.parse_digits(10) is some(number) and Percent.of(number) is some(percent) {
+    return percent
+  }
+
+  fail BadLine { message: "{word} isn't a whole number from 0 to 100" }
 }
 
 fn parse_reason(words: [Str]) -> Reason {

@@ -95,6 +95,16 @@ test "a number has to be in its range" {
   expect complaint("network delay 0") == "delay is from 1 to 1000 ticks"
 }
 
+test "a percentage is a whole number from 0 to 100" {
+  for percent in 0..=100 {
+    expect action("hq: reports {percent}") == :ask(0, :reports(percent))
+  }
+
+  word = each("101", "-1", "+5", "5%", "2.5", "five", "99999999999999999999")
+  expect complaint("hq: reports {word}") == "{word} isn't a whole number from 0 to 100"
+  expect complaint(each("hq: reports", "hq: reports 5 10")).starts_with("expected")
+}
+
 test "a value that's written in thousands is recorded whole, or else is a mistake" (
   quantity: Quantity,
   value: Amount,
