@@ -3,7 +3,7 @@ part cluster_proofs
 
 import random
 import ./calendar { Span }
-import ./entries { Revision, SharedEntry, is_history, rest_builds_on }
+import ./entries { ReportName, Revision, SharedEntry, is_history, rest_builds_on }
 import ./knowledge { EntryId, Knowledge, Office }
 import ./ledger { Ledger }
 import ./network { Faults, Network, Packet }
@@ -153,6 +153,16 @@ pub fn Cluster.issue(edit self, office: Office, name: Str, period: Span) -> Shar
   :up(node) = edit @machines[office] else fail OfficeDown { office }
   spec before = node
   entry = node.issue(name, period)
+  proof extends_history(@confirmed, before, entry)
+  @confirmed.push(entry)
+  @announce(entry)
+  entry
+}
+
+pub fn Cluster.restate(edit self, office: Office, title: ReportName, name: Str) -> SharedEntry {
+  :up(node) = edit @machines[office] else fail OfficeDown { office }
+  spec before = node
+  entry = node.restate(title, name)
   proof extends_history(@confirmed, before, entry)
   @confirmed.push(entry)
   @announce(entry)

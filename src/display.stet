@@ -2,7 +2,7 @@
 import big
 import unicode { Align }
 import ./calendar { Span }
-import ./entries { Quantity, Report, ReportName, Series }
+import ./entries { Quantity, Replaced, Report, ReportName, Series }
 import ./explanation { Explanation }
 import ./figures { Figures, bounds_of }
 import ./knowledge { EntryId, Knowledge }
@@ -23,6 +23,10 @@ pub fn id_text(offices: [Text], id: EntryId) -> Text { "{offices[id.office]}#{id
 
 pub fn title_text(offices: [Text], title: ReportName) -> Text {
   "{offices[title.issuer]}/{title.name}"
+}
+
+pub fn titles_text(offices: [Text], titles: [ReportName]) -> Text {
+  titles.map(title => title_text(offices, title)).join(", ")
 }
 
 // Names the last entry that's known from each office.
@@ -168,6 +172,10 @@ pub fn explanation_text(
   heading = if causes.is_empty() { "  nothing is restated" } else { "  restated by:" }
   gaps = gap_notes(today, today.sources(), report.period)
   (table_lines(rows) + [heading] + labels.describe(causes.keys()) + gaps).join("\n")
+}
+
+pub fn note_text(offices: [Text], replaced: Replaced) -> Text {
+  "  replaces {titles_text(offices, replaced.titles())}"
 }
 
 // Returns a table with a row for each report.

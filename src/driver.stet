@@ -3,13 +3,15 @@ import ./audit { Finding, audit }
 import ./calendar { Span }
 import ./cluster { Cluster, OfficeDown, OfficeUp }
 import ./display {
-  Labels, explanation_text, id_text, knowledge_text, listing_text, statement_text, title_text,
+  Labels, explanation_text, id_text, knowledge_text, listing_text, note_text, statement_text,
+  title_text, titles_text,
 }
-import ./entries { ReportName }
+import ./entries { Report, ReportName, SharedEntry }
 import ./explanation { explain }
 import ./knowledge { Office }
+import ./lineage { AlreadyReplaced }
 import ./listing { Percent, list_reports }
-import ./node { NameInUse }
+import ./node { NameInUse, UnknownReport }
 import ./reports { Issued, rerun, supports }
 import ./scenario { Action, Request }
 import ./totals { totals_of }
@@ -20,8 +22,6 @@ pub type Driver {
   labels: Labels,
   pub readonly has_broken_rule: Bool = false,
 }
-
-data UnknownReport { office: Office, report: ReportName }
 
 pub fn Driver.new(take offices: List<Text>, seed: Int) -> Driver {
   Driver { cluster: Cluster(offices.size, seed), labels: Labels(offices), offices }
@@ -36,6 +36,8 @@ pub fn Driver.perform(edit self, action: Action) -> Text {
       OfficeUp(up) => "{@offices[up.office]} is already up"
       NameInUse(used) => "{@offices[used.office]} has already issued a report named {used.name}"
       UnknownReport(unknown) => "{@offices[unknown.office]} has no report {@title(unknown.report)}"
+      AlreadyReplaced(replaced) => "{@title(replaced.report)} has been replaced by "
+        + titles_text(@offices, replaced.replacements)
     }
 
     "refused: {reason}"
@@ -123,7 +125,8 @@ fn Driver.answer(edit self, office: Office, request: Request) -> Text {
         + "to {revision.value.with_commas()} on {revision.span}"
     }
     :show(period) => @show(office, period)
-    :issue(name, period) => @issue(office, name, period)
+    :issue(name, period) => @issued_text(@cluster.issue(office, name, period))
+    :restate(report, name) => @issued_text(@cluster.restate(office, report, name))
     :rerun(report) => @rerun(office, report)
     :explain(report) => @explain(office, report)
     :reports(percent) => @reports(office, percent)
@@ -149,13 +152,21 @@ fn Driver.find(self, office: Office, report: ReportName) -> Issued {
   @cluster.report(office, report.issuer, report.name) else fail UnknownReport { office, report }
 }
 
-fn Driver.issue(edit self, office: Office, name: Text, period: Span) -> Text {
-  entry = @cluster.issue(office, name, period)
+// Describes a report that its office has just issued.
+fn Driver.issued_text(self, entry: SharedEntry) -> Text {
   :report(report) = entry.body else panic("an issued entry holds a report")
-  ledger = @cluster.ledger(office)
-  "{id_text(@offices, entry.id())} issues {@title(ReportName { issuer: office, name })} "
-    + "for {period}, knowing {knowledge_text(@offices, entry.seen)}\n"
-    + statement_text(@labels, ledger.figures, report.sources, period, report.totals)
+  ledger = @cluster.ledger(entry.office)
+  title = @title(ReportName { issuer: entry.office, name: report.name })
+  "{id_text(@offices, entry.id())} issues {title} "
+    + "for {report.period}, knowing {knowledge_text(@offices, entry.seen)}\n"
+    + statement_text(@labels, ledger.figures, report.sources, report.period, report.totals)
+    + @note(report)
+}
+
+// Returns the lines that follow a restatement's totals. Any other report has none.
+fn Driver.note(self, report: Report) -> Text {
+  replaced = report.replaced else return ""
+  "\n" + note_text(@offices, replaced)
 }
 
 fn Driver.rerun(edit self, office: Office, name: ReportName) -> Text {
@@ -171,7 +182,7 @@ fn Driver.rerun(edit self, office: Office, name: ReportName) -> Text {
   is_same = totals == report.totals
   if not is_same { @has_broken_rule = true }
   "{@offices[office]} reruns {@title(name)} for {report.period}, "
-    + "knowing {knowledge_text(@offices, issued.known)}\n{statement}\n"
+    + "knowing {knowledge_text(@offices, issued.known)}\n{statement}{@note(report)}\n"
     + if is_same {
       "  same totals as issued"
     } else {

@@ -339,9 +339,43 @@ test "an office that's down refuses everything, and confirms nothing" {
     "hq: issue Q2 2026-01-01",
     "hq: rerun hq/Q1",
     "hq: explain hq/Q1",
+    "hq: restate hq/Q1 Q2",
+    "hq: restate north/Q1 Q1",
     "hq: reports 5",
   )
   expect driver.play(line) == ["refused: hq is down"] and driver.cluster.confirmed.size == 1
+}
+
+test "restate refuses a missing report, then a replaced one, and then a name that's in use" {
+  var driver = Driver(names, 1)
+  for line in ["hq: issue A 2026-01-01", "hq: restate hq/A B"] { driver.play(line) }
+  (line, reason) = each(
+    ("north: restate hq/A C", "north has no report hq/A"),
+    ("hq: restate hq/C A", "hq has no report hq/C"),
+    ("hq: restate hq/A B", "hq/A has been replaced by hq/B"),
+    ("hq: restate hq/B A", "hq has already issued a report named A"),
+  )
+  expect driver.play(line) == ["refused: {reason}"] and driver.cluster.confirmed.size == 2
+}
+
+test "a restatement replaces the rivals that its office holds, and its rerun names no others" {
+  var driver = Driver(names, 1)
+  for line in ["hq: issue A 2026-01-01", "hq: issue Other 2026-01-01", "settle", "split south"] {
+    driver.play(line)
+  }
+
+  for name in names {
+    expect driver.play("{name}: restate hq/A B").has("replaces hq/A")
+  }
+
+  driver.play("settle")
+  expect driver.play("north: restate north/B C").has("replaces north/B, hq/B")
+
+  for line in ["heal", "settle"] { driver.play(line) }
+  expect driver.play("south: rerun north/C").has("replaces north/B, hq/B")
+  expect driver.play("south: restate hq/A D")
+    == ["refused: hq/A has been replaced by hq/B, north/B, south/B"]
+  expect driver.play("south: restate south/B D").has("replaces south/B, north/C")
 }
 
 // Its only office is hq, whose report Q1 doesn't rerun to the totals that it records.

@@ -22,9 +22,21 @@ pub data Revision { series: Series, span: Span, value: Amount, reason: Reason = 
 // It's written as hq/Q1.
 pub data ReportName { issuer: Office, name: Text }
 
+// What a restatement replaces: the report that it named, and the rivals of it that its office held.
+// They all go back to one original, and so does the restatement.
+pub data Replaced { named: ReportName, rivals: List<ReportName>, original: ReportName }
+
+pub fn Replaced.titles(self) -> List<ReportName> { [@named] + @rivals }
+
 // A report is an entry too, so it spreads like a revision, and its entry's `seen` records the
 // knowledge that it was worked out from.
-pub data Report { name: Text, period: Span, sources: List<Text>, totals: Totals }
+pub data Report {
+  name: Text,
+  period: Span,
+  sources: List<Text>,
+  totals: Totals,
+  replaced: Replaced? = none,
+}
 
 pub type Body = revision(Revision) | report(Report)
 

@@ -1,9 +1,10 @@
 // The rules that each office follows. A node uses no clock and no network: it's handed messages,
 // and returns those that it wants sent.
 import ./calendar { Span }
-import ./entries { Body, Entry, Revision, SharedEntry, builds_on, is_history }
+import ./entries { Body, Entry, ReportName, Revision, SharedEntry, builds_on, is_history }
 import ./knowledge { Knowledge, Office }
 import ./ledger { Ledger }
+import ./lineage { draft_restatement }
 import ./reports { draft, find_report, follows_from }
 
 // Any message may be lost, repeated or late. Nodes keep sending summaries, so nothing needs an
@@ -33,6 +34,7 @@ pub type Node {
   claim every method { @office == old @office }
 
 pub data NameInUse { office: Office, name: Text }
+pub data UnknownReport { office: Office, report: ReportName }
 
 // Starts a node from what its disk holds, which is nothing the first time.
 pub fn Node.start(office: Office, disk: [SharedEntry]) -> Node {
@@ -85,6 +87,10 @@ pub fn Node.revise(edit self, take revision: Revision) -> SharedEntry {
 }
 
 // Names only have to be unique within an office, since no office can check with the others.
+fn Node.check_name(self, name: Str) {
+  if find_report(@ledger, @office, name) is not none { fail NameInUse { office: @office, name } }
+}
+
 pub fn Node.issue(edit self, name: Str, period: Span) -> SharedEntry {
   claim fails == any entry in old @ledger.entries { entry.issues(@office, name) }
   claim if succeeds {
@@ -100,8 +106,16 @@ pub fn Node.issue(edit self, name: Str, period: Span) -> SharedEntry {
       and follows_from(report, old @ledger.figures)
   }
 
-  if find_report(@ledger, @office, name) is not none { fail NameInUse { office: @office, name } }
+  @check_name(name)
   @write(:report(draft(@ledger, name, period)))
+}
+
+pub fn Node.restate(edit self, title: ReportName, name: Str) -> SharedEntry {
+  named = find_report(@ledger, title.issuer, title.name)
+    else fail UnknownReport { office: @office, report: title }
+  report = draft_restatement(@ledger, named, name)
+  @check_name(name)  // This is the last of the refusals.
+  @write(:report(report))
 }
 
 pub fn Node.summary(self) -> Message {

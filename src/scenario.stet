@@ -27,6 +27,7 @@ pub type Request =
   | issue(name: Text, period: Span)
   | rerun(ReportName)
   | explain(ReportName)
+  | restate(ReportName, name: Text)
   | reports(Percent)
 
 pub data Mistake { line_number: Int, message: Text }
@@ -126,10 +127,12 @@ fn parse_request(words: [Str], offices: [Text]) -> Request {
     ["issue", name, days] => :issue(parse_name(name), parse_days(days))
     ["rerun", report] => :rerun(parse_report_name(report, offices))
     ["explain", report] => :explain(parse_report_name(report, offices))
+    ["restate", report, name] => :restate(parse_report_name(report, offices), parse_name(name))
     ["reports", percent] => :reports(parse_percent(percent))
     else => fail BadLine {
       message: "expected use SOURCE DAYS VALUE, factor SOURCE DAYS VALUE, show DAYS, "
-        + "issue NAME DAYS, rerun OFFICE/NAME, explain OFFICE/NAME or reports PERCENT",
+        + "issue NAME DAYS, rerun OFFICE/NAME, explain OFFICE/NAME, "
+        + "restate OFFICE/NAME NAME or reports PERCENT",
     }
   }
 }

@@ -155,7 +155,8 @@ test "other mistakes are named" {
   expect complaint("hq: use gas 2026-02-01..2026-01-01 5")
     .starts_with("2026-02-01..2026-01-01 isn't a date")
   expect complaint("hq: use gas 2026-01-01 5 \u{1b}[2J") == "the line has a control character"
-  expect complaint("hq: rerun Q1") == "a report is named with its office, as in hq/Q1"
+  expect complaint(each("hq: rerun Q1", "hq: restate Q1 Q2"))
+    == "a report is named with its office, as in hq/Q1"
   expect complaint("split hq / hq") == "hq is named twice"
   expect complaint("split hq /") == "a side of the split has no offices"
   expect complaint(each("network loss", "heal now", "hq:", "hq: use gas", "dance"))
@@ -188,6 +189,7 @@ const name_places = """
   hq: issue @ 2026-01-01
   hq: rerun @/@
   hq: explain @/@
+  hq: restate @/@ @
   split hq / @
   crash @
   restart @
