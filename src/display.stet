@@ -2,11 +2,12 @@
 import big
 import unicode { Align }
 import ./calendar { Span }
-import ./entries { Quantity, Replaced, Report, ReportName, Series }
+import ./entries { Quantity, Report, ReportName, Series }
 import ./explanation { Explanation }
 import ./figures { Figures, bounds_of }
 import ./knowledge { EntryId, Knowledge }
 import ./listing { Listed }
+import ./note { Note }
 import ./statement { are_disputed, disputes_of, incomplete_days, stretches_of, unused_sources }
 import ./timeline { Candidate }
 import ./totals { Stretch, Totals }
@@ -174,8 +175,23 @@ pub fn explanation_text(
   (table_lines(rows) + [heading] + labels.describe(causes.keys()) + gaps).join("\n")
 }
 
-pub fn note_text(offices: [Text], replaced: Replaced) -> Text {
-  "  replaces {titles_text(offices, replaced.titles())}"
+fn report_row(offices: [Text], title: ReportName, totals: Totals) -> List<Text> {
+  [title_text(offices, title), "", number_text(totals.low), number_text(totals.high)]
+}
+
+// Says what a restatement replaces, with a table from the named report's totals to its own.
+pub fn note_text(offices: [Text], note: Note) -> Text {
+  var rows: List<List<Text>> = [
+    ["source", "cause", "low", "high"],
+    report_row(offices, note.replaced.named, note.before),
+  ]
+  for row in note.rows {
+    change = row.change
+    rows.push([row.source, row.cause.name, signed_text(change.low), signed_text(change.high)])
+  }
+
+  rows.push(report_row(offices, note.title, note.after))
+  "  replaces {titles_text(offices, note.replaced.titles())}\n" + table_lines(rows).join("\n")
 }
 
 // Returns a table with a row for each report.

@@ -6,12 +6,13 @@ import ./display {
   Labels, explanation_text, id_text, knowledge_text, listing_text, note_text, statement_text,
   title_text, titles_text,
 }
-import ./entries { Report, ReportName, SharedEntry }
+import ./entries { ReportName, SharedEntry }
 import ./explanation { explain }
 import ./knowledge { Office }
 import ./lineage { AlreadyReplaced }
 import ./listing { Percent, list_reports }
 import ./node { NameInUse, UnknownReport }
+import ./note { note_of }
 import ./reports { Issued, rerun, supports }
 import ./scenario { Action, Request }
 import ./totals { totals_of }
@@ -126,7 +127,7 @@ fn Driver.answer(edit self, office: Office, request: Request) -> Text {
     }
     :show(period) => @show(office, period)
     :issue(name, period) => @issued_text(@cluster.issue(office, name, period))
-    :restate(report, name) => @issued_text(@cluster.restate(office, report, name))
+    :restate(report, name) => @restate(office, report, name)
     :rerun(report) => @rerun(office, report)
     :explain(report) => @explain(office, report)
     :reports(percent) => @reports(office, percent)
@@ -160,13 +161,17 @@ fn Driver.issued_text(self, entry: SharedEntry) -> Text {
   "{id_text(@offices, entry.id())} issues {title} "
     + "for {report.period}, knowing {knowledge_text(@offices, entry.seen)}\n"
     + statement_text(@labels, ledger.figures, report.sources, report.period, report.totals)
-    + @note(report)
 }
 
 // Returns the lines that follow a restatement's totals. Any other report has none.
-fn Driver.note(self, report: Report) -> Text {
-  replaced = report.replaced else return ""
-  "\n" + note_text(@offices, replaced)
+fn Driver.note(self, office: Office, issued: Issued) -> Text {
+  note = note_of(@cluster.ledger(office), issued) else return ""
+  "\n" + note_text(@offices, note)
+}
+
+fn Driver.restate(edit self, office: Office, named: ReportName, name: Text) -> Text {
+  entry = @cluster.restate(office, named, name)
+  @issued_text(entry) + @note(office, @find(office, ReportName { issuer: office, name }))
 }
 
 fn Driver.rerun(edit self, office: Office, name: ReportName) -> Text {
@@ -182,7 +187,7 @@ fn Driver.rerun(edit self, office: Office, name: ReportName) -> Text {
   is_same = totals == report.totals
   if not is_same { @has_broken_rule = true }
   "{@offices[office]} reruns {@title(name)} for {report.period}, "
-    + "knowing {knowledge_text(@offices, issued.known)}\n{statement}{@note(report)}\n"
+    + "knowing {knowledge_text(@offices, issued.known)}\n{statement}{@note(office, issued)}\n"
     + if is_same {
       "  same totals as issued"
     } else {

@@ -22,7 +22,7 @@ fn status_of(issued: Totals, change: Totals, percent: Percent) -> Status {
   if is_material(issued.low, change.low, percent)
       or is_material(issued.high, change.high, percent) {
     :material
-  } else if change.low.is_zero() and change.high.is_zero() {
+  } else if change.is_zero() {
     :unchanged
   } else {
     :changed

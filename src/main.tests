@@ -549,3 +549,104 @@ test "a percentage above 100 is a mistake, and nothing runs" with scenarios {
       }
   })
 }
+
+test "a note splits each source's change into days added, use and factor" with scenarios {
+  script = """
+    offices hq north
+    hq: use gas 2026-01-01..2026-01-04 10
+    hq: factor gas 2026-01-01..2026-01-02 5
+    hq: factor oil 2026-01-01..2026-01-04 7
+    hq: use oil 2026-01-01 0
+    hq: use wood 2026-01-01..2026-01-02 4
+    hq: factor wood 2026-01-01..2026-01-02 3
+    hq: issue Jan 2026-01-01..2026-01-04
+    hq: use gas 2026-01-02..2026-01-04 12
+    hq: factor gas 2026-01-02..2026-01-03 6
+    hq: use oil 2026-01-01..2026-01-02 2
+    hq: use coal 2026-01-04..2026-01-09 3
+    hq: factor coal 2026-01-01..2026-01-09 100
+    hq: use wood 2026-01-01 5
+    hq: use wood 2026-01-02 3
+    hq: factor Gas 2026-01-01 9
+    hq: restate hq/Jan Jan2
+    wait 5
+    north: rerun hq/Jan2
+    """
+  expect_output(script, """
+    hq#1 sets gas use to 10 on 2026-01-01..2026-01-04
+    hq#2 sets gas factor to 5 on 2026-01-01..2026-01-02
+    hq#3 sets oil factor to 7 on 2026-01-01..2026-01-04
+    hq#4 sets oil use to 0 on 2026-01-01
+    hq#5 sets wood use to 4 on 2026-01-01..2026-01-02
+    hq#6 sets wood factor to 3 on 2026-01-01..2026-01-02
+    hq#7 issues hq/Jan for 2026-01-01..2026-01-04, knowing up to hq#6
+      source  days                    daily use  factor  low  high
+      gas     2026-01-01..2026-01-02         10       5  100   100
+      gas     2026-01-03..2026-01-04         10    none    0     0  left out
+      oil     2026-01-01                      0       7    0     0
+      oil     2026-01-02..2026-01-04       none       7    0     0
+      wood    2026-01-01..2026-01-02          4       3   24    24
+      total                                              124   124
+      incomplete: gas has use but no factor on 2 days
+    hq#8 sets gas use to 12 on 2026-01-02..2026-01-04
+    hq#9 sets gas factor to 6 on 2026-01-02..2026-01-03
+    hq#10 sets oil use to 2 on 2026-01-01..2026-01-02
+    hq#11 sets coal use to 3 on 2026-01-04..2026-01-09
+    hq#12 sets coal factor to 100 on 2026-01-01..2026-01-09
+    hq#13 sets wood use to 5 on 2026-01-01
+    hq#14 sets wood use to 3 on 2026-01-02
+    hq#15 sets Gas factor to 9 on 2026-01-01
+    hq#16 issues hq/Jan2 for 2026-01-01..2026-01-04, knowing up to hq#15
+      source  days                    daily use  factor  low  high
+      Gas     2026-01-01                   none       9    0     0
+      coal    2026-01-01..2026-01-03       none     100    0     0
+      coal    2026-01-04                      3     100  300   300
+      gas     2026-01-01                     10       5   50    50
+      gas     2026-01-02..2026-01-03         12       6  144   144
+      gas     2026-01-04                     12    none    0     0  left out
+      oil     2026-01-01..2026-01-02          2       7   28    28
+      oil     2026-01-03..2026-01-04       none       7    0     0
+      wood    2026-01-01                      5       3   15    15
+      wood    2026-01-02                      3       3    9     9
+      total                                              546   546
+      incomplete: gas has use but no factor on 1 day
+      unused: Gas has a factor but no use in this period
+      replaces hq/Jan
+      source   cause    low  high
+      hq/Jan            124   124
+      coal     added   +300  +300
+      gas      added    +72   +72
+      gas      use      +10   +10
+      gas      factor   +12   +12
+      oil      added    +14   +14
+      oil      use      +14   +14
+      hq/Jan2           546   546
+    waited 5 ticks
+    north reruns hq/Jan2 for 2026-01-01..2026-01-04, knowing up to hq#15
+      source  days                    daily use  factor  low  high
+      Gas     2026-01-01                   none       9    0     0
+      coal    2026-01-01..2026-01-03       none     100    0     0
+      coal    2026-01-04                      3     100  300   300
+      gas     2026-01-01                     10       5   50    50
+      gas     2026-01-02..2026-01-03         12       6  144   144
+      gas     2026-01-04                     12    none    0     0  left out
+      oil     2026-01-01..2026-01-02          2       7   28    28
+      oil     2026-01-03..2026-01-04       none       7    0     0
+      wood    2026-01-01                      5       3   15    15
+      wood    2026-01-02                      3       3    9     9
+      total                                              546   546
+      incomplete: gas has use but no factor on 1 day
+      unused: Gas has a factor but no use in this period
+      replaces hq/Jan
+      source   cause    low  high
+      hq/Jan            124   124
+      coal     added   +300  +300
+      gas      added    +72   +72
+      gas      use      +10   +10
+      gas      factor   +12   +12
+      oil      added    +14   +14
+      oil      use      +14   +14
+      hq/Jan2           546   546
+      same totals as issued
+    """)
+}

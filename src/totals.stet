@@ -8,6 +8,8 @@ import ./timeline { Amount, Candidate }
 // They're equal unless a dispute affects them. Big integers keep them exact at any size.
 pub data Totals { low: big.Integer, high: big.Integer }
 
+pub fn Totals.is_zero(self) -> Bool { @low.is_zero() and @high.is_zero() }
+
 // Days of one source on which the same revisions stand.
 pub data Stretch { span: Span, use: List<Candidate>, factor: List<Candidate> }
 
