@@ -194,6 +194,21 @@ pub fn note_text(offices: [Text], note: Note) -> Text {
   "  replaces {titles_text(offices, note.replaced.titles())}\n" + table_lines(rows).join("\n")
 }
 
+fn status_text(offices: [Text], listed: Listed) -> Text {
+  status: Text = match listed.status {
+    :replaced(replacements) => "replaced by {titles_text(offices, replacements)}"
+    :material => "material"
+    :changed => "changed"
+    :unchanged => "unchanged"
+  }
+
+  if listed.rivals.is_empty() {
+    status
+  } else {
+    "{status}, rival of {titles_text(offices, listed.rivals)}"
+  }
+}
+
 // Returns a table with a row for each report.
 pub fn listing_text(offices: [Text], listing: [Listed]) -> Text {
   if listing.is_empty() { return "  no reports" }
@@ -208,7 +223,7 @@ pub fn listing_text(offices: [Text], listing: [Listed]) -> Text {
       number_text(listed.totals.high),
       signed_text(listed.change.low),
       signed_text(listed.change.high),
-      listed.status.name,
+      status_text(offices, listed),
     ])
   }
 

@@ -3,15 +3,23 @@ import big
 import ./calendar { Span }
 import ./entries { ReportName }
 import ./ledger { Ledger }
+import ./lineage { Lineage }
 import ./reports { Issued, sorted_reports }
 import ./totals { Totals, totals_of }
 
 pub type Percent = Int where 0 <= it <= 100
 
-pub type Status = material | changed | unchanged
+pub type Status = replaced(by: List<ReportName>) | material | changed | unchanged
 
 // `totals` are as issued, and `change` leads from them to today's.
-pub data Listed { title: ReportName, period: Span, totals: Totals, change: Totals, status: Status }
+pub data Listed {
+  title: ReportName,
+  period: Span,
+  totals: Totals,
+  change: Totals,
+  status: Status,
+  rivals: List<ReportName>,
+}
 
 // Multiplying both sides keeps the comparison exact, and makes any move from 0 material.
 fn is_material(issued: big.Integer, change: big.Integer, percent: Percent) -> Bool {
@@ -29,22 +37,30 @@ fn status_of(issued: Totals, change: Totals, percent: Percent) -> Status {
   }
 }
 
-fn check_report(issued: Issued, today: Totals, percent: Percent) -> Listed {
+fn check_report(lineage: Lineage, issued: Issued, today: Totals, percent: Percent) -> Listed {
   totals = issued.report.totals
   change = Totals { low: today.low.sub(totals.low), high: today.high.sub(totals.high) }
+  replacements = lineage.replacements_of(issued.title())
   Listed {
     title: issued.title(),
     period: issued.report.period,
     totals,
     change,
-    status: status_of(totals, change, percent),
+    status: if replacements.is_empty() {
+      status_of(totals, change, percent)
+    } else {
+      :replaced(replacements)
+    },
+    rivals: lineage.rivals_of(issued),
   }
 }
 
 // A report records its totals, so no history has to be replayed.
 pub fn list_reports(ledger: Ledger, percent: Percent) -> List<Listed> {
   sources = ledger.figures.sources()
-  sorted_reports(ledger).map(issued => {
-    check_report(issued, totals_of(ledger.figures, sources, issued.report.period), percent)
+  reports = sorted_reports(ledger)
+  lineage = Lineage(reports)
+  reports.map(issued => {
+    check_report(lineage, issued, totals_of(ledger.figures, sources, issued.report.period), percent)
   })
 }

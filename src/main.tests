@@ -650,3 +650,422 @@ test "a note splits each source's change into days added, use and factor" with s
       same totals as issued
     """)
 }
+
+test "a material report is restated, and both rerun as they were issued" with scenarios {
+  script = """
+    offices hq north
+    hq: use grid 2026-01-01..2026-03-31 1000
+    hq: factor grid 2026-01-01..2026-03-31 400
+    hq: issue Q1 2026-01-01..2026-03-31
+    wait 5
+    north: use grid 2026-02-01..2026-02-28 1200 meter reread
+    north: factor grid 2026-02-01..2026-03-31 450 new mix
+    north: reports 5
+    north: restate hq/Q1 Q1b
+    wait 5
+    hq: reports 5
+    hq: factor grid 2026-03-31 350 late notice
+    hq: rerun north/Q1b
+    hq: rerun hq/Q1
+    hq: explain north/Q1b
+    hq: reports 5
+    audit
+    """
+  expect_output(script, """
+    hq#1 sets grid use to 1,000 on 2026-01-01..2026-03-31
+    hq#2 sets grid factor to 400 on 2026-01-01..2026-03-31
+    hq#3 issues hq/Q1 for 2026-01-01..2026-03-31, knowing up to hq#2
+      source  days                    daily use  factor         low        high
+      grid    2026-01-01..2026-03-31      1,000     400  36,000,000  36,000,000
+      total                                              36,000,000  36,000,000
+    waited 5 ticks
+    north#1 sets grid use to 1,200 on 2026-02-01..2026-02-28
+    north#2 sets grid factor to 450 on 2026-02-01..2026-03-31
+    north checks reports at 5%
+      report  days                           low        high  low change  high change  status
+      hq/Q1   2026-01-01..2026-03-31  36,000,000  36,000,000  +5,470,000   +5,470,000  material
+    north#3 issues north/Q1b for 2026-01-01..2026-03-31, knowing up to hq#3, north#2
+      source  days                    daily use  factor         low        high
+      grid    2026-01-01..2026-01-31      1,000     400  12,400,000  12,400,000
+      grid    2026-02-01..2026-02-28      1,200     450  15,120,000  15,120,000
+      grid    2026-03-01..2026-03-31      1,000     450  13,950,000  13,950,000
+      total                                              41,470,000  41,470,000
+      replaces hq/Q1
+      source     cause          low        high
+      hq/Q1              36,000,000  36,000,000
+      grid       use     +2,240,000  +2,240,000
+      grid       factor  +3,230,000  +3,230,000
+      north/Q1b          41,470,000  41,470,000
+    waited 5 ticks
+    hq checks reports at 5%
+      report     days                           low        high  low change  high change  status
+      hq/Q1      2026-01-01..2026-03-31  36,000,000  36,000,000  +5,470,000   +5,470,000  replaced by north/Q1b
+      north/Q1b  2026-01-01..2026-03-31  41,470,000  41,470,000           0            0  unchanged
+    hq#4 sets grid factor to 350 on 2026-03-31
+    hq reruns north/Q1b for 2026-01-01..2026-03-31, knowing up to hq#3, north#2
+      source  days                    daily use  factor         low        high
+      grid    2026-01-01..2026-01-31      1,000     400  12,400,000  12,400,000
+      grid    2026-02-01..2026-02-28      1,200     450  15,120,000  15,120,000
+      grid    2026-03-01..2026-03-31      1,000     450  13,950,000  13,950,000
+      total                                              41,470,000  41,470,000
+      replaces hq/Q1
+      source     cause          low        high
+      hq/Q1              36,000,000  36,000,000
+      grid       use     +2,240,000  +2,240,000
+      grid       factor  +3,230,000  +3,230,000
+      north/Q1b          41,470,000  41,470,000
+      same totals as issued
+    hq reruns hq/Q1 for 2026-01-01..2026-03-31, knowing up to hq#2
+      source  days                    daily use  factor         low        high
+      grid    2026-01-01..2026-03-31      1,000     400  36,000,000  36,000,000
+      total                                              36,000,000  36,000,000
+      same totals as issued
+    hq explains north/Q1b for 2026-01-01..2026-03-31
+      source  days        daily use      factor         low        high  because of
+      issued                                     41,470,000  41,470,000
+      grid    2026-03-31      1,000  450 -> 350    -100,000    -100,000  hq#4
+      today                                      41,370,000  41,370,000
+      restated by:
+        hq#4 says 350: late notice
+    hq checks reports at 5%
+      report     days                           low        high  low change  high change  status
+      hq/Q1      2026-01-01..2026-03-31  36,000,000  36,000,000  +5,370,000   +5,370,000  replaced by north/Q1b
+      north/Q1b  2026-01-01..2026-03-31  41,470,000  41,470,000    -100,000     -100,000  changed
+    audit passed, over 7 entries
+    """)
+}
+
+test "a note's low and high columns each take their own end of a dispute" with scenarios {
+  script = """
+    offices hq north
+    hq: use gas 2026-01-01..2026-01-02 10
+    hq: factor gas 2026-01-01..2026-01-02 4
+    north: factor gas 2026-01-02 6 audited
+    wait 5
+    hq: issue Jan 2026-01-01..2026-01-02
+    hq: factor gas 2026-01-02 6 audit accepted
+    hq: use gas 2026-01-01 8 estimate
+    north: use gas 2026-01-01 13 meter
+    wait 5
+    north: reports 15
+    north: restate hq/Jan Jan
+    hq: use gas 2026-01-01 13 meter accepted
+    wait 5
+    hq: rerun north/Jan
+    hq: explain hq/Jan
+    hq: reports 15
+    """
+  expect_output(script, """
+    hq#1 sets gas use to 10 on 2026-01-01..2026-01-02
+    hq#2 sets gas factor to 4 on 2026-01-01..2026-01-02
+    north#1 sets gas factor to 6 on 2026-01-02
+    waited 5 ticks
+    hq#3 issues hq/Jan for 2026-01-01..2026-01-02, knowing up to hq#2, north#1
+      source  days        daily use  factor  low  high
+      gas     2026-01-01         10       4   40    40
+      gas     2026-01-02         10  4 to 6   40    60  disputed
+      total                                   80   100
+      disputed: gas factor on 2026-01-02 (1 day)
+        hq#2 says 4
+        north#1 says 6: audited
+    hq#4 sets gas factor to 6 on 2026-01-02
+    hq#5 sets gas use to 8 on 2026-01-01
+    north#2 sets gas use to 13 on 2026-01-01
+    waited 5 ticks
+    north checks reports at 15%
+      report  days                    low  high  low change  high change  status
+      hq/Jan  2026-01-01..2026-01-02   80   100         +12          +12  material
+    north#3 issues north/Jan for 2026-01-01..2026-01-02, knowing up to hq#5, north#2
+      source  days        daily use  factor  low  high
+      gas     2026-01-01    8 to 13       4   32    52  disputed
+      gas     2026-01-02         10       6   60    60
+      total                                   92   112
+      disputed: gas use on 2026-01-01 (1 day)
+        hq#5 says 8: estimate
+        north#2 says 13: meter
+      replaces hq/Jan
+      source     cause   low  high
+      hq/Jan              80   100
+      gas        use      -8   +12
+      gas        factor  +20     0
+      north/Jan           92   112
+    hq#6 sets gas use to 13 on 2026-01-01
+    waited 5 ticks
+    hq reruns north/Jan for 2026-01-01..2026-01-02, knowing up to hq#5, north#2
+      source  days        daily use  factor  low  high
+      gas     2026-01-01    8 to 13       4   32    52  disputed
+      gas     2026-01-02         10       6   60    60
+      total                                   92   112
+      disputed: gas use on 2026-01-01 (1 day)
+        hq#5 says 8: estimate
+        north#2 says 13: meter
+      replaces hq/Jan
+      source     cause   low  high
+      hq/Jan              80   100
+      gas        use      -8   +12
+      gas        factor  +20     0
+      north/Jan           92   112
+      same totals as issued
+    hq explains hq/Jan for 2026-01-01..2026-01-02
+      source  days        daily use       factor  low  high  because of
+      issued                                       80   100
+      gas     2026-01-01   10 -> 13            4  +12   +12  hq#6
+      gas     2026-01-02         10  4 to 6 -> 6  +20     0  hq#4
+      today                                       112   112
+      restated by:
+        hq#4 says 6: audit accepted
+        hq#6 says 13: meter accepted
+    hq checks reports at 15%
+      report     days                    low  high  low change  high change  status
+      hq/Jan     2026-01-01..2026-01-02   80   100         +32          +12  replaced by north/Jan
+      north/Jan  2026-01-01..2026-01-02   92   112         +20            0  material
+    """)
+}
+
+test "concurrent restatements are rivals, until one that had seen them replaces them all"
+    with scenarios {
+  script = """
+    offices hq north south
+    hq: use gas 2026-01-01 10
+    hq: factor gas 2026-01-01 100
+    hq: issue A 2026-01-01
+    hq: issue Other 2026-01-01
+    wait 5
+    south: factor gas 2026-01-01 102
+    south: restate hq/A S
+    south: restate south/S S2
+    north: use gas 2026-01-01 12
+    north: restate hq/A N
+    hq: restate hq/A H
+    wait 5
+    north: reports 5
+    hq: restate hq/A Again
+    hq: restate south/S2 Final
+    wait 5
+    south: reports 5
+    south: restate north/N Late
+    north: rerun hq/Final
+    audit
+    """
+  expect_output(script, """
+    hq#1 sets gas use to 10 on 2026-01-01
+    hq#2 sets gas factor to 100 on 2026-01-01
+    hq#3 issues hq/A for 2026-01-01, knowing up to hq#2
+      source  days        daily use  factor    low   high
+      gas     2026-01-01         10     100  1,000  1,000
+      total                                  1,000  1,000
+    hq#4 issues hq/Other for 2026-01-01, knowing up to hq#3
+      source  days        daily use  factor    low   high
+      gas     2026-01-01         10     100  1,000  1,000
+      total                                  1,000  1,000
+    waited 5 ticks
+    south#1 sets gas factor to 102 on 2026-01-01
+    south#2 issues south/S for 2026-01-01, knowing up to hq#4, south#1
+      source  days        daily use  factor    low   high
+      gas     2026-01-01         10     102  1,020  1,020
+      total                                  1,020  1,020
+      replaces hq/A
+      source   cause     low   high
+      hq/A             1,000  1,000
+      gas      factor    +20    +20
+      south/S          1,020  1,020
+    south#3 issues south/S2 for 2026-01-01, knowing up to hq#4, south#2
+      source  days        daily use  factor    low   high
+      gas     2026-01-01         10     102  1,020  1,020
+      total                                  1,020  1,020
+      replaces south/S
+      source    cause    low   high
+      south/S          1,020  1,020
+      south/S2         1,020  1,020
+    north#1 sets gas use to 12 on 2026-01-01
+    north#2 issues north/N for 2026-01-01, knowing up to hq#4, north#1
+      source  days        daily use  factor    low   high
+      gas     2026-01-01         12     100  1,200  1,200
+      total                                  1,200  1,200
+      replaces hq/A
+      source   cause    low   high
+      hq/A            1,000  1,000
+      gas      use     +200   +200
+      north/N         1,200  1,200
+    hq#5 issues hq/H for 2026-01-01, knowing up to hq#4
+      source  days        daily use  factor    low   high
+      gas     2026-01-01         10     100  1,000  1,000
+      total                                  1,000  1,000
+      replaces hq/A
+      source  cause    low   high
+      hq/A           1,000  1,000
+      hq/H           1,000  1,000
+    waited 5 ticks
+    north checks reports at 5%
+      report    days          low   high  low change  high change  status
+      hq/A      2026-01-01  1,000  1,000        +224         +224  replaced by hq/H, north/N, south/S
+      hq/Other  2026-01-01  1,000  1,000        +224         +224  material
+      hq/H      2026-01-01  1,000  1,000        +224         +224  material, rival of north/N, south/S2
+      north/N   2026-01-01  1,200  1,200         +24          +24  changed, rival of hq/H, south/S2
+      south/S   2026-01-01  1,020  1,020        +204         +204  replaced by south/S2
+      south/S2  2026-01-01  1,020  1,020        +204         +204  material, rival of hq/H, north/N
+    refused: hq/A has been replaced by hq/H, north/N, south/S
+    hq#6 issues hq/Final for 2026-01-01, knowing up to hq#5, north#2, south#3
+      source  days        daily use  factor    low   high
+      gas     2026-01-01         12     102  1,224  1,224
+      total                                  1,224  1,224
+      replaces south/S2, hq/H, north/N
+      source    cause    low   high
+      south/S2         1,020  1,020
+      gas       use     +204   +204
+      hq/Final         1,224  1,224
+    waited 5 ticks
+    south checks reports at 5%
+      report    days          low   high  low change  high change  status
+      hq/A      2026-01-01  1,000  1,000        +224         +224  replaced by hq/H, north/N, south/S
+      hq/Other  2026-01-01  1,000  1,000        +224         +224  material
+      hq/H      2026-01-01  1,000  1,000        +224         +224  replaced by hq/Final
+      hq/Final  2026-01-01  1,224  1,224           0            0  unchanged
+      north/N   2026-01-01  1,200  1,200         +24          +24  replaced by hq/Final
+      south/S   2026-01-01  1,020  1,020        +204         +204  replaced by south/S2
+      south/S2  2026-01-01  1,020  1,020        +204         +204  replaced by hq/Final
+    refused: north/N has been replaced by hq/Final
+    north reruns hq/Final for 2026-01-01, knowing up to hq#5, north#2, south#3
+      source  days        daily use  factor    low   high
+      gas     2026-01-01         12     102  1,224  1,224
+      total                                  1,224  1,224
+      replaces south/S2, hq/H, north/N
+      source    cause    low   high
+      south/S2         1,020  1,020
+      gas       use     +204   +204
+      hq/Final         1,224  1,224
+      same totals as issued
+    audit passed, over 11 entries
+    """)
+}
+
+test "rivals that are replaced concurrently leave new rivals" with scenarios {
+  script = """
+    offices hq north south
+    hq: issue A 2026-01-01
+    wait 5
+    north: restate hq/A N
+    south: restate hq/A S
+    wait 5
+    south: restate north/N S2
+    north: restate north/N N2
+    wait 5
+    hq: reports 0
+    """
+  expect_output(script, """
+    hq#1 issues hq/A for 2026-01-01, knowing nothing
+      source  days  daily use  factor  low  high
+      total                              0     0
+    waited 5 ticks
+    north#1 issues north/N for 2026-01-01, knowing up to hq#1
+      source  days  daily use  factor  low  high
+      total                              0     0
+      replaces hq/A
+      source   cause  low  high
+      hq/A              0     0
+      north/N           0     0
+    south#1 issues south/S for 2026-01-01, knowing up to hq#1
+      source  days  daily use  factor  low  high
+      total                              0     0
+      replaces hq/A
+      source   cause  low  high
+      hq/A              0     0
+      south/S           0     0
+    waited 5 ticks
+    south#2 issues south/S2 for 2026-01-01, knowing up to hq#1, north#1, south#1
+      source  days  daily use  factor  low  high
+      total                              0     0
+      replaces north/N, south/S
+      source    cause  low  high
+      north/N            0     0
+      south/S2           0     0
+    north#2 issues north/N2 for 2026-01-01, knowing up to hq#1, north#1, south#1
+      source  days  daily use  factor  low  high
+      total                              0     0
+      replaces north/N, south/S
+      source    cause  low  high
+      north/N            0     0
+      north/N2           0     0
+    waited 5 ticks
+    hq checks reports at 0%
+      report    days        low  high  low change  high change  status
+      hq/A      2026-01-01    0     0           0            0  replaced by north/N, south/S
+      north/N   2026-01-01    0     0           0            0  replaced by north/N2, south/S2
+      north/N2  2026-01-01    0     0           0            0  unchanged, rival of south/S2
+      south/S   2026-01-01    0     0           0            0  replaced by north/N2, south/S2
+      south/S2  2026-01-01    0     0           0            0  unchanged, rival of north/N2
+    """)
+}
+
+test "huge totals are compared exactly, and a restatement survives a crash" with scenarios {
+  script = """
+    offices hq north
+    hq: use gas 2026-01-01 9223372036854775807
+    hq: factor gas 2026-01-01 20
+    hq: issue Big 2026-01-01
+    north: restate hq/Big Early
+    hq: restate hq/Nothing Big
+    hq: restate hq/Big Big
+    hq: factor gas 2026-01-01 21
+    hq: reports 5
+    hq: use gas 2026-01-01 9223372036854775806
+    hq: reports 5
+    hq: restate hq/Big Big2
+    crash hq
+    hq: restate hq/Nothing X
+    hq: reports 5
+    restart hq
+    hq: restate hq/Big Big2
+    hq: rerun hq/Big2
+    hq: reports 5
+    """
+  expect_output(script, """
+    hq#1 sets gas use to 9,223,372,036,854,775,807 on 2026-01-01
+    hq#2 sets gas factor to 20 on 2026-01-01
+    hq#3 issues hq/Big for 2026-01-01, knowing up to hq#2
+      source  days                        daily use  factor                          low                         high
+      gas     2026-01-01  9,223,372,036,854,775,807      20  184,467,440,737,095,516,140  184,467,440,737,095,516,140
+      total                                                  184,467,440,737,095,516,140  184,467,440,737,095,516,140
+    refused: north has no report hq/Big
+    refused: hq has no report hq/Nothing
+    refused: hq has already issued a report named Big
+    hq#4 sets gas factor to 21 on 2026-01-01
+    hq checks reports at 5%
+      report  days                                low                         high                  low change                 high change  status
+      hq/Big  2026-01-01  184,467,440,737,095,516,140  184,467,440,737,095,516,140  +9,223,372,036,854,775,807  +9,223,372,036,854,775,807  material
+    hq#5 sets gas use to 9,223,372,036,854,775,806 on 2026-01-01
+    hq checks reports at 5%
+      report  days                                low                         high                  low change                 high change  status
+      hq/Big  2026-01-01  184,467,440,737,095,516,140  184,467,440,737,095,516,140  +9,223,372,036,854,775,786  +9,223,372,036,854,775,786  changed
+    hq#6 issues hq/Big2 for 2026-01-01, knowing up to hq#5
+      source  days                        daily use  factor                          low                         high
+      gas     2026-01-01  9,223,372,036,854,775,806      21  193,690,812,773,950,291,926  193,690,812,773,950,291,926
+      total                                                  193,690,812,773,950,291,926  193,690,812,773,950,291,926
+      replaces hq/Big
+      source   cause                           low                         high
+      hq/Big           184,467,440,737,095,516,140  184,467,440,737,095,516,140
+      gas      use                             -20                          -20
+      gas      factor   +9,223,372,036,854,775,806   +9,223,372,036,854,775,806
+      hq/Big2          193,690,812,773,950,291,926  193,690,812,773,950,291,926
+    hq crashes, and loses 0 unsynced entries
+    refused: hq is down
+    refused: hq is down
+    hq restarts with 6 entries
+    refused: hq/Big has been replaced by hq/Big2
+    hq reruns hq/Big2 for 2026-01-01, knowing up to hq#5
+      source  days                        daily use  factor                          low                         high
+      gas     2026-01-01  9,223,372,036,854,775,806      21  193,690,812,773,950,291,926  193,690,812,773,950,291,926
+      total                                                  193,690,812,773,950,291,926  193,690,812,773,950,291,926
+      replaces hq/Big
+      source   cause                           low                         high
+      hq/Big           184,467,440,737,095,516,140  184,467,440,737,095,516,140
+      gas      use                             -20                          -20
+      gas      factor   +9,223,372,036,854,775,806   +9,223,372,036,854,775,806
+      hq/Big2          193,690,812,773,950,291,926  193,690,812,773,950,291,926
+      same totals as issued
+    hq checks reports at 5%
+      report   days                                low                         high                  low change                 high change  status
+      hq/Big   2026-01-01  184,467,440,737,095,516,140  184,467,440,737,095,516,140  +9,223,372,036,854,775,786  +9,223,372,036,854,775,786  replaced by hq/Big2
+      hq/Big2  2026-01-01  193,690,812,773,950,291,926  193,690,812,773,950,291,926                           0                           0  unchanged
+    """)
+}
