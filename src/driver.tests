@@ -1,9 +1,10 @@
-// Plays random scenarios under every kind of fault, and compares all that show, issue, rerun and
-// explain print with text that's worked out from the model. Only the padding of tables is ignored.
+// Plays random scenarios under every kind of fault, and compares all that an office's requests
+// print with text that's worked out from the model. Only the padding of tables is ignored.
 import ./cluster { cluster_with_forged_report }
 import ./entries { Quantity }
 import ./model {
   Correction, Model, Source, Step, Written, busy_steps, days_between, held_by, office_count,
+  restating_steps,
 }
 import ./knowledge { EntryId }
 import ./network { Faults }
@@ -15,7 +16,15 @@ const every_day = Span { first: 0, last: 5 }
 data Author { office: Office, number: Int }
 
 // `held` is the revisions that the issuer had, by their positions in the model.
-data Filed { title: Text, author: Author, period: Span, held: List<Int>, knowing: Text }
+data Filed {
+  title: Text,
+  author: Author,
+  period: Span,
+  held: List<Int>,
+  knowing: Text,
+  held_reports: List<Int>,  // by their positions in the oracle
+  replaces: List<Int>,      // the named report and then its rivals, if this is a restatement
+}
 
 // Works out what should be printed. Its `authors` are in the same order as the model's revisions.
 type Oracle { model: Model = Model {}, authors: List<Author> = [], reports: List<Filed> = [] }
@@ -182,6 +191,107 @@ fn Oracle.explanation(self, held: [Int], report: Filed) -> List<Text> {
   lines + @incomplete_notes(held, report.period) + @unused_notes(held, report.period)
 }
 
+fn Oracle.titles(self, reports: [Int]) -> Text { reports.map(at => @reports[at].title).join(", ") }
+
+fn Oracle.original(self, at: Int) -> Int {
+  named = @reports[at].replaces.first() else return at
+  @original(named)
+}
+
+fn Oracle.replacements(self, held_reports: [Int], at: Int) -> List<Int> {
+  held_reports.filter(other => @reports[other].replaces.has(at))
+}
+
+// This doesn't look at what each restatement says it replaces. A report stands until one that goes
+// back to the same original has seen it.
+fn Oracle.stands(self, held_reports: [Int], at: Int) -> Bool {
+  not held_reports.any(
+    other => @original(other) == @original(at) and @reports[other].held_reports.has(at)
+  )
+}
+
+fn Oracle.rivals(self, held_reports: [Int], at: Int) -> List<Int> {
+  if not @stands(held_reports, at) { return [] }
+  held_reports.filter(other => {
+    other != at and @original(other) == @original(at) and @stands(held_reports, other)
+  })
+}
+
+// Returns a day's use and then its factor, each at its lowest or its highest.
+fn Oracle.amounts(self, held: [Int], source: Source, day: Int, is_high: Bool) -> List<Int?> {
+  @both(held, source, day).map(standing => {
+    values = standing.map(at => @value(at))
+    if is_high { values.max() } else { values.min() }
+  })
+}
+
+// Returns the sums for added, use and factor.
+fn Oracle.shares(self, named: Filed, report: Filed, source: Source, is_high: Bool) -> List<Int> {
+  var added = 0, use = 0, factor = 0
+  for day in named.period.first..=named.period.last {
+    now = @amounts(report.held, source, day, is_high).map(amount => amount else 0)
+    if @amounts(named.held, source, day, is_high) is [some(old_use), some(old_factor)] {
+      use += (now[0] - old_use) * old_factor
+      factor += now[0] * (now[1] - old_factor)
+    } else {
+      added += now[0] * now[1]
+    }
+  }
+
+  [added, use, factor]
+}
+
+fn Oracle.note(self, report: Filed) -> List<Text> {
+  named = @reports[report.replaces.first() else return []]
+  var lines: List<Text> = [
+    "replaces {@titles(report.replaces)}",
+    "source|cause|low|high",
+    @total_row(named.title, named.held, named.period),
+  ]
+  for source in Source.all {
+    low = @shares(named, report, source, is_high: false)
+    high = @shares(named, report, source, is_high: true)
+    for at, cause in ["added", "use", "factor"] {
+      if low[at] != 0 or high[at] != 0 {
+        lines.push("{source.name}|{cause}|{signed(low[at])}|{signed(high[at])}")
+      }
+    }
+  }
+
+  lines + [@total_row(report.title, report.held, report.period)]
+}
+
+fn has_moved_by(percent: Int, issued: Int, today: Int) -> Bool {
+  today != issued
+    and (today * 100 >= issued * (100 + percent) or today * 100 <= issued * (100 - percent))
+}
+
+fn Oracle.listing(self, held: [Int], held_reports: [Int], percent: Int) -> List<Text> {
+  if held_reports.is_empty() { return ["no reports"] }
+  var lines: List<Text> = ["report|days|low|high|low change|high change|status"]
+  for at in held_reports {
+    report = @reports[at]
+    (old_low, old_high) = @model.totals(report.held, report.period)
+    (low, high) = @model.totals(held, report.period)
+    var status: Text = if not @stands(held_reports, at) {
+      "replaced by {@titles(@replacements(held_reports, at))}"
+    } else if has_moved_by(percent, old_low, low) or has_moved_by(percent, old_high, high) {
+      "material"
+    } else if low != old_low or high != old_high {
+      "changed"
+    } else {
+      "unchanged"
+    }
+
+    rivals = @rivals(held_reports, at)
+    if not rivals.is_empty() { status.add(", rival of {@titles(rivals)}") }
+    changes = "{signed(low - old_low)}|{signed(high - old_high)}"
+    lines.push("{report.title}|{report.period}|{old_low}|{old_high}|{changes}|{status}")
+  }
+
+  lines
+}
+
 // Carries out one line of a scenario, and returns what it prints with a bar between table cells.
 fn Driver.play(edit self, line: Str) -> ignorable List<Text> {
   output = @perform(parse("offices {names.join(" ")}\n{line}").actions[0])
@@ -192,6 +302,14 @@ fn Driver.play(edit self, line: Str) -> ignorable List<Text> {
 
 fn Driver.holds(self, office: Office, author: Author) -> Bool {
   author.number <= @cluster.ledger(office).entries.count(entry => entry.office == author.office)
+}
+
+// Returns their positions in the oracle, by issuer and then oldest first.
+fn Driver.held_reports(self, oracle: Oracle, office: Office) -> List<Int> {
+  List
+    .filled_by(oracle.reports.size, at => at)
+    .filter(at => @holds(office, oracle.reports[at].author))
+    .sorted_by(at => oracle.reports[at].author.office)
 }
 
 fn Driver.knowing(self, office: Office) -> Text {
@@ -212,6 +330,12 @@ fn expect_answers(edit driver: Driver, oracle: Oracle, office: Office, period: S
   expect driver.play("{name}: show {period}")
     == ["{name} shows {period}"] + oracle.statement(held, period)
 
+  for percent in [0, 25, 100] {
+    expect driver.play("{name}: reports {percent}")
+      == ["{name} checks reports at {percent}%"]
+        + oracle.listing(held, driver.held_reports(oracle, office), percent)
+  }
+
   for report in oracle.reports {
     reran = driver.play("{name}: rerun {report.title}")
     explained = driver.play("{name}: explain {report.title}")
@@ -220,6 +344,7 @@ fn expect_answers(edit driver: Driver, oracle: Oracle, office: Office, period: S
       expect reran
         == ["{name} reruns {subject}, {report.knowing}"]
           + oracle.statement(report.held, report.period)
+          + oracle.note(report)
           + ["same totals as issued"]
       expect explained == ["{name} explains {subject}"] + oracle.explanation(held, report)
     } else {
@@ -241,20 +366,54 @@ fn revise(edit driver: Driver, edit oracle: Oracle, office: Office, correction: 
 }
 
 // Every office calls its first report r0, so a name alone never says which one is meant.
-fn issue(edit driver: Driver, edit oracle: Oracle, office: Office, period: Span) {
-  name = "r{oracle.reports.count(report => report.author.office == office)}"
+fn Oracle.next_name(self, office: Office) -> Text {
+  "r{@reports.count(report => report.author.office == office)}"
+}
+
+// Plays a line that should issue the office's next report.
+fn expect_report(
+  edit driver: Driver,
+  edit oracle: Oracle,
+  office: Office,
+  line: Str,
+  period: Span,
+  replaces: [Int],
+) {
   report = Filed {
-    title: "{names[office]}/{name}",
+    title: "{names[office]}/{oracle.next_name(office)}",
     author: oracle.next_author(office),
     period,
     held: held_by(driver.cluster.ledger(office)),
     knowing: driver.knowing(office),
+    held_reports: driver.held_reports(oracle, office),
+    replaces,
   }
 
-  expect driver.play("{names[office]}: issue {name} {period}")
+  expect driver.play(line)
     == ["{report.author.id()} issues {report.title} for {period}, {report.knowing}"]
       + oracle.statement(report.held, period)
+      + oracle.note(report)
   oracle.reports.push(report)
+}
+
+fn issue(edit driver: Driver, edit oracle: Oracle, office: Office, period: Span) {
+  line = "{names[office]}: issue {oracle.next_name(office)} {period}"
+  expect_report(edit driver, edit oracle, office, line, period, [])
+}
+
+fn restate(edit driver: Driver, edit oracle: Oracle, office: Office, at: Int) {
+  named = oracle.reports.get(at) else return
+  held_reports = driver.held_reports(oracle, office)
+  line = "{names[office]}: restate {named.title} {oracle.next_name(office)}"
+  if not held_reports.has(at) {
+    expect driver.play(line) == ["refused: {names[office]} has no report {named.title}"]
+  } else if not oracle.stands(held_reports, at) {
+    replacements = oracle.titles(oracle.replacements(held_reports, at))
+    expect driver.play(line) == ["refused: {named.title} has been replaced by {replacements}"]
+  } else {
+    replaces: List<Int> = [at] + oracle.rivals(held_reports, at)
+    expect_report(edit driver, edit oracle, office, line, named.period, replaces)
+  }
 }
 
 fn expect_text_to_match(seed: Int, steps: [Step]) {
@@ -269,6 +428,9 @@ fn expect_text_to_match(seed: Int, steps: [Step]) {
         period = days_between(one_end, other_end)
         expect_answers(edit driver, oracle, office, period)
         issue(edit driver, edit oracle, office, period)
+      }
+      :restate(office, age) => if driver.is_up(office) {
+        restate(edit driver, edit oracle, office, oracle.reports.size - 1 - age)
       }
       :crash_or_restart(office) => if driver.is_up(office) {
         driver.play("crash {names[office]}")
@@ -304,6 +466,12 @@ test "what's printed in busy runs matches the model" {
   set_time_limit(120s)
   seed = each(0..12)
   expect_text_to_match(seed, busy_steps(seed, each(30, 120)))
+}
+
+test "what's printed while offices restate at the same time matches the model" {
+  set_time_limit(120s)
+  seed = each(0..16)
+  expect_text_to_match(seed, restating_steps(seed))
 }
 
 test "time passes only as a scenario asks, and a network line replaces every fault" {

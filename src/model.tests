@@ -8,6 +8,7 @@ import ./cluster { Cluster }
 import ./entries { Quantity, Revision, Series }
 import ./explanation { explain }
 import ./ledger { Ledger }
+import ./lineage { AlreadyReplaced }
 import ./network { Faults }
 import ./reports { draft, issued_in, rerun }
 import ./statement { disputes_of, stretches_of }
@@ -33,6 +34,7 @@ pub data Correction {
 pub type Step =
   | revise(SmallOffice, Correction)
   | issue(SmallOffice, one_end: SmallDay, other_end: SmallDay)
+  | restate(SmallOffice, age: SmallValue)  // 0 names the latest report, and 1 the one before it
   | crash_or_restart(SmallOffice)
   | isolate(SmallOffice)
   | heal
@@ -118,6 +120,17 @@ fn take_step(edit cluster: Cluster, edit model: Model, step: Step) {
       _ = cluster.issue(office, "{model.reports.size}", period)
       model.reports.push(model.totals(held, period))
     }
+    :restate(office, age) => {
+      ledger = cluster.ledger(office) catch _ { return }
+      reports = issued_in(ledger)
+      named = reports.get(reports.size - 1 - age) else return
+      totals = model.totals(held_by(ledger), named.report.period)
+      _ = cluster.restate(office, named.title(), "{model.reports.size}") catch AlreadyReplaced(_) {
+        return
+      }
+
+      model.reports.push(totals)
+    }
     :crash_or_restart(office) => if cluster.machines[office] is :up(_) {
       _ = cluster.crash(office)
     } else {
@@ -180,7 +193,7 @@ fn expect_run_to_match(seed: Int, steps: [Step]) {
   cluster.set_faults(Faults { loss: 30, repeat: 30, delay: 4 })
   for step in steps {
     take_step(edit cluster, edit model, step)
-    if step is :issue(office, _, _) | :crash_or_restart(office)
+    if step is :issue(office, _, _) | :restate(office, _) | :crash_or_restart(office)
         and cluster.machines[office] is :up(node) {
       expect_match(node.ledger, model)
     }
@@ -227,6 +240,18 @@ pub fn busy_steps(seed: Int, count: Size) -> List<Step> {
       })
     }
   })
+}
+
+// Two reports are restated again and again, often by offices that haven't heard from each other.
+pub fn restating_steps(seed: Int) -> List<Step> {
+  var rng = random.new(seed), steps = List<Step>()
+  for at, step in busy_steps(seed, 70) {
+    steps.push(step)
+    if at == 10 { steps.append([:issue(0, 0, 5), :issue(1, 1, 4), :settle]) }
+    if at > 10 and rng.below(3) == 0 { steps.push(:restate(rng.below(office_count), rng.below(4))) }
+  }
+
+  steps
 }
 
 test "long runs match the model" {
