@@ -248,6 +248,12 @@ pub fn restating_steps(seed: Int) -> List<Step> {
   for at, step in busy_steps(seed, 70) {
     steps.push(step)
     if at == 10 { steps.append([:issue(0, 0, 5), :issue(1, 1, 4), :settle]) }
+
+    // Each office restates what was the latest report, which can leave three rivals.
+    if at == 30 {
+      steps.append([:heal, :settle, :restate(2, 0), :restate(0, 1), :restate(1, 2)])
+    }
+
     if at > 10 and rng.below(3) == 0 { steps.push(:restate(rng.below(office_count), rng.below(4))) }
   }
 
