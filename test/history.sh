@@ -1,7 +1,7 @@
 #!/bin/sh
 # Work on one day mustn't get slower as the history grows. Each run takes a few seconds at most, and
-# would take minutes if every line copied or replayed the history, as restart, rerun, explain and
-# audit do.
+# would take minutes if every line copied or replayed the history, as restart, rerun, explain,
+# restate and audit do.
 set -eu
 
 # Ten years of daily readings for 20 sources.
@@ -14,7 +14,9 @@ awk 'BEGIN {
           printf "hq: use s%d %d-%02d-%02d %d meter reading\n", source, year, month, day, day
   print "hq: factor s1 2026-01-05 4 national average"
   print "north: factor s1 2026-01-05 5 supplier"
+  print "hq: issue first 2026-01-06"
   print "settle"
+  print "hq: restate hq/first second"
 }' > history
 
 # Plays the history and then a line 30,000 times, which has to print the wanted text each time. An &
@@ -27,6 +29,12 @@ expect_quick() {
 
 expect_quick 'hq: show 2026-01-05' '^    north#1 says 5: supplier$'
 expect_quick 'hq: issue r& 2026-01-05' '^    north#1 says 5: supplier$'
+expect_quick 'hq: reports 5' '^  hq/first .*  replaced by hq/second$'
 expect_quick 'hq: use s1 2016-01-05 &' 'sets s1 use to .* on 2016-01-05'
 expect_quick 'north: factor s1 2017-01-05 &' 'sets s1 factor to .* on 2017-01-05'
 expect_quick 'wait 1' '^waited'
+
+# Nor may the list compare every report with every other.
+{ echo 'offices hq'; seq 200000 | sed 's|.*|hq: issue r& 2026-01-05|'; echo 'hq: reports 5'; } > in
+timeout 60 "$PROGRAM" run in > out || { echo "a long list failed or was too slow"; exit 1; }
+[ "$(grep -c ' unchanged$' out)" = 200000 ] || { echo "a long list left reports out"; exit 1; }

@@ -25,6 +25,7 @@ awk 'BEGIN {
     printf "south: factor s%d 2021-01-01..2026-12-31 5\n", source
   }
   print "heal\nsettle\nnorth: rerun hq/decade\nsouth: explain hq/decade\naudit"
+  print "north: reports 5\nnorth: restate hq/decade again\nsettle\nsouth: rerun north/again"
 }' > decade
 "$PROGRAM" run decade > out
 
@@ -33,3 +34,8 @@ awk 'BEGIN {
 grep -q '^  same totals as issued$' out
 grep -Eq '^  issued +3,897,600 +3,897,600$' out
 grep -Eq '^  today +3,702,720 +4,092,480$' out
+
+# The low total has fallen by exactly 5%. The restatement and its rerun each print the note.
+grep -Eq '^  hq/decade .* -194,880 +\+194,880  material$' out
+[ "$(grep -Ec '^  s[0-9]+ +factor +-9,744 +\+9,744$' out)" = 40 ]
+[ "$(grep -Ec '^  north/again +3,702,720 +4,092,480$' out)" = 2 ]
