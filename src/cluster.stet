@@ -3,7 +3,9 @@ part cluster_proofs
 
 import random
 import ./calendar { Span }
-import ./entries { ReportName, Revision, SharedEntry, is_history, rest_builds_on }
+import ./entries {
+  ReportName, Revision, SharedEntry, is_history, replaces_only_held, rest_builds_on,
+}
 import ./knowledge { EntryId, Knowledge, Office }
 import ./ledger { Ledger }
 import ./network { Faults, Network, Packet }
@@ -61,6 +63,7 @@ pub type Cluster {
   }
 
   claim every entry in @confirmed { is_honest(entry, @confirmed) }
+  claim every entry in @confirmed { replaces_only_held(entry, @confirmed) }
 
   // Nothing that has been confirmed is ever changed or taken back.
   claim every method { (old @confirmed).is_prefix_of(@confirmed) }
@@ -160,6 +163,21 @@ pub fn Cluster.issue(edit self, office: Office, name: Str, period: Span) -> Shar
 }
 
 pub fn Cluster.restate(edit self, office: Office, title: ReportName, name: Str) -> SharedEntry {
+  claim match (old @machines)[office] {
+    :up(node) => if node.can_restate(title, name) {
+      succeeds and result.seen == node.ledger.known
+    } else {
+      fails
+    }
+    :down(_) => fails
+  }
+
+  claim if succeeds {
+    @confirmed == old @confirmed + [result]
+      and result.issues(office, name)
+      and result.replaces(title)
+  }
+
   :up(node) = edit @machines[office] else fail OfficeDown { office }
   spec before = node
   entry = node.restate(title, name)

@@ -55,6 +55,18 @@ pub proof fn Cluster.finds_what_was_issued(self, node: Node, entry: SharedEntry,
   node.ledger.knows_what_it_holds(entry.id())
 }
 
+// No report is replaced by one that hadn't seen it, so concurrent restatements both stand.
+pub proof fn Cluster.only_seen_reports_are_replaced(
+  self,
+  entry: SharedEntry,
+  other: SharedEntry,
+  title: ReportName,
+) {
+  require @confirmed.has(entry), @confirmed.has(other), entry.issues(title.issuer, title.name)
+  require other.replaces(title)
+  claim other.seen.has(entry.id())
+}
+
 proof fn honest_report_is_supported(
   confirmed: [SharedEntry],
   ledger: Ledger,

@@ -38,6 +38,10 @@ pub data Report {
   replaced: Replaced? = none,
 }
 
+pub spec fn Report.replaces(self, title: ReportName) -> Bool {
+  @replaced is some(replaced) and (replaced.named == title or replaced.rivals.has(title))
+}
+
 pub type Body = revision(Revision) | report(Report)
 
 // `seen` is all that the office knew when it wrote the entry.
@@ -50,6 +54,19 @@ pub fn Entry.id(self) -> EntryId { @seen.next_id(@office) }
 
 pub spec fn Entry.issues(self, issuer: Office, name: Str) -> Bool {
   @office == issuer and @body is :report(report) and report.name == name
+}
+
+pub spec fn Entry.replaces(self, title: ReportName) -> Bool {
+  @body is :report(report) and report.replaces(title)
+}
+
+// Each report that the entry replaces is among these, and the entry's office held it at the time.
+pub spec fn replaces_only_held(entry: SharedEntry, entries: [SharedEntry]) -> Bool {
+  every title: ReportName {
+    not entry.replaces(title) or any held in entries {
+      held.issues(title.issuer, title.name) and entry.seen.has(held.id())
+    }
+  }
 }
 
 // No entry comes before one that it had seen.

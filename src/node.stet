@@ -1,11 +1,13 @@
 // The rules that each office follows. A node uses no clock and no network: it's handed messages,
 // and returns those that it wants sent.
 import ./calendar { Span }
-import ./entries { Body, Entry, ReportName, Revision, SharedEntry, builds_on, is_history }
+import ./entries {
+  Body, Entry, ReportName, Revision, SharedEntry, builds_on, is_history, replaces_only_held,
+}
 import ./knowledge { Knowledge, Office }
 import ./ledger { Ledger }
 import ./lineage { draft_restatement }
-import ./reports { draft, find_report, follows_from }
+import ./reports { draft, find_report, follows_from, holds }
 
 // Any message may be lost, repeated or late. Nodes keep sending summaries, so nothing needs an
 // acknowledgment, and an entry that comes too early is dropped and sent again later.
@@ -110,10 +112,43 @@ pub fn Node.issue(edit self, name: Str, period: Span) -> SharedEntry {
   @write(:report(draft(@ledger, name, period)))
 }
 
+// The office holds the report and no replacement for it, and hasn't used the new name.
+pub spec fn Node.can_restate(self, title: ReportName, name: Str) -> Bool {
+  (any entry in @ledger.entries { entry.issues(title.issuer, title.name) })
+    and (every entry in @ledger.entries {
+      not entry.replaces(title) and not entry.issues(@office, name)
+    })
+}
+
 pub fn Node.restate(edit self, title: ReportName, name: Str) -> SharedEntry {
+  claim succeeds == (old self).can_restate(title, name)
+  claim if succeeds {
+    result.issues(@office, name)
+      and result.seen == old @ledger.known
+      and @ledger.entries == old @ledger.entries + [result]
+  } else {
+    identical(self, old self)
+  }
+
+  claim if succeeds {
+    result.body is :report(report)
+      and find_report(old @ledger, title.issuer, title.name) is some(named)
+      and report == draft_restatement(old @ledger, named, name)
+      and follows_from(report, old @ledger.figures)
+  }
+
+  claim if succeeds {
+    result.replaces(title) and replaces_only_held(result, old @ledger.entries)
+  }
+
   named = find_report(@ledger, title.issuer, title.name)
     else fail UnknownReport { office: @office, report: title }
+  prove holds(@ledger, named)
   report = draft_restatement(@ledger, named, name)
+  prove every entry in @ledger.entries { @ledger.known.has(entry.id()) } by {
+    @ledger.knows_what_it_holds(entry.id())
+  }
+
   @check_name(name)  // This is the last of the refusals.
   @write(:report(report))
 }

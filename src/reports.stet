@@ -46,8 +46,21 @@ pub fn draft(ledger: Ledger, name: Str, period: Span) -> Report {
   Report { name, period, sources, totals: totals_of(ledger.figures, sources, period) }
 }
 
+pub spec fn holds(ledger: Ledger, issued: Issued) -> Bool {
+  any entry in ledger.entries { issued.comes_from(entry) }
+}
+
+// These are all the reports in the ledger, and no others.
+pub spec fn are_held_by(reports: [Issued], ledger: Ledger) -> Bool {
+  (every issued in reports { holds(ledger, issued) }) and every entry in ledger.entries {
+    entry.body is not :report(_) or any issued in reports { issued.comes_from(entry) }
+  }
+}
+
 // Returns the reports that a ledger holds.
 pub fn issued_in(ledger: Ledger) -> List<Issued> {
+  claim are_held_by(result, ledger)
+
   ledger.report_entries.filter_map(entry => {
     :report(report) = entry.body else return none
     Issued { office: entry.office, known: entry.seen, report }
@@ -56,6 +69,8 @@ pub fn issued_in(ledger: Ledger) -> List<Issued> {
 
 // Returns them by issuer, and then oldest first, which doesn't depend on how they arrived.
 pub fn sorted_reports(ledger: Ledger) -> List<Issued> {
+  claim are_held_by(result, ledger)
+
   var reports = issued_in(ledger)
   reports.sort_by(issued => (issued.office, issued.known.count(issued.office)))
   reports
