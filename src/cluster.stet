@@ -4,14 +4,17 @@ part cluster_proofs
 import random
 import ./calendar { Span }
 import ./entries {
-  ReportName, Revision, SharedEntry, is_history, replaces_only_held, rest_builds_on,
+  ReportName, Revision, SharedEntry, is_history, keeps_named_period, replaces_only_held,
+  rest_builds_on,
 }
 import ./knowledge { EntryId, Knowledge, Office }
 import ./ledger { Ledger }
 import ./network { Faults, Network, Packet }
 import ./node { Node }
+import ./note { Note, note_of, supports_note }
 import ./reports {
-  Issued, agree, find_report, follows_from, match_up, order_is_ignored, rerun_is_exact, supports,
+  Issued, agree, find_report, follows_from, holds, match_up, order_is_ignored, rerun_is_exact,
+  supports,
 }
 import ./totals { totals_of }
 
@@ -64,6 +67,7 @@ pub type Cluster {
 
   claim every entry in @confirmed { is_honest(entry, @confirmed) }
   claim every entry in @confirmed { replaces_only_held(entry, @confirmed) }
+  claim every entry in @confirmed { keeps_named_period(entry, @confirmed) }
 
   // Nothing that has been confirmed is ever changed or taken back.
   claim every method { (old @confirmed).is_prefix_of(@confirmed) }
@@ -106,6 +110,23 @@ pub fn Cluster.report(self, office: Office, issuer: Office, name: Str) -> Issued
   }
 
   issued
+}
+
+// Returns the note of a report that has reached an office, if it's a restatement.
+pub fn Cluster.note(self, office: Office, issued: Issued) -> Note? {
+  proved require office < @machines.size,
+    @machines[office] is :up(node) and holds(node.ledger, issued)
+  claim succeeds and result == note_of(@ledger(office), issued)
+  claim if succeeds and result is some(note) { note.adds_up() }
+
+  ledger = @ledger(office)
+  prove every entry in ledger.entries {
+    if issued.comes_from(entry) { supports_note(ledger, issued) }
+  } by {
+    @note_is_supported(ledger, entry, issued)
+  }
+
+  note_of(ledger, issued)
 }
 
 pub fn Cluster.set_faults(edit self, faults: Faults) { @network.faults = faults }

@@ -67,6 +67,36 @@ pub proof fn Cluster.only_seen_reports_are_replaced(
   claim other.seen.has(entry.id())
 }
 
+// Whoever holds a restatement also holds the report that it names, and can rerun both.
+proof fn Cluster.note_is_supported(self, ledger: Ledger, entry: SharedEntry, issued: Issued) {
+  require every held in ledger.entries { @confirmed.has(held) }
+  require ledger.entries.has(entry), issued.comes_from(entry)
+  claim supports_note(ledger, issued)
+
+  honest_report_is_supported(@confirmed, ledger, entry, issued)
+  if issued.report.replaced is some(replaced) {
+    spec title = replaced.named
+    prove entry.replaces(title)
+    prove replaces_only_held(entry, @confirmed) and keeps_named_period(entry, @confirmed)
+    prove every held in @confirmed {
+      if held.issues(title.issuer, title.name) {
+        entry.seen.has(held.id()) and ledger.entries.has(held)
+      }
+    } by {
+      @only_seen_reports_are_replaced(held, entry, title)
+      ledger.knows_what_it_holds(held.id())
+    }
+
+    if find_report(ledger, title.issuer, title.name) is some(named) {
+      prove every held in ledger.entries {
+        if named.comes_from(held) { supports(ledger, named) }
+      } by {
+        honest_report_is_supported(@confirmed, ledger, held, named)
+      }
+    }
+  }
+}
+
 proof fn honest_report_is_supported(
   confirmed: [SharedEntry],
   ledger: Ledger,

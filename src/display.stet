@@ -181,6 +181,8 @@ fn report_row(offices: [Text], title: ReportName, totals: Totals) -> List<Text> 
 
 // Says what a restatement replaces, with a table from the named report's totals to its own.
 pub fn note_text(offices: [Text], note: Note) -> Text {
+  proved require note.adds_up()
+
   var rows: List<List<Text>> = [
     ["source", "cause", "low", "high"],
     report_row(offices, note.replaced.named, note.before),

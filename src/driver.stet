@@ -12,8 +12,7 @@ import ./knowledge { Office }
 import ./lineage { AlreadyReplaced }
 import ./listing { Percent, list_reports }
 import ./node { NameInUse, UnknownReport }
-import ./note { note_of }
-import ./reports { Issued, rerun, supports }
+import ./reports { Issued, holds, rerun, supports }
 import ./scenario { Action, Request }
 import ./totals { totals_of }
 
@@ -165,7 +164,10 @@ fn Driver.issued_text(self, entry: SharedEntry) -> Text {
 
 // Returns the lines that follow a restatement's totals. Any other report has none.
 fn Driver.note(self, office: Office, issued: Issued) -> Text {
-  note = note_of(@cluster.ledger(office), issued) else return ""
+  proved require office < @cluster.machines.size,
+    @cluster.machines[office] is :up(node) and holds(node.ledger, issued)
+
+  note = @cluster.note(office, issued) else return ""
   "\n" + note_text(@offices, note)
 }
 

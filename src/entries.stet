@@ -69,6 +69,17 @@ pub spec fn replaces_only_held(entry: SharedEntry, entries: [SharedEntry]) -> Bo
   }
 }
 
+// If the entry is a restatement, it has the period of the report that it names.
+pub spec fn keeps_named_period(entry: SharedEntry, entries: [SharedEntry]) -> Bool {
+  :report(report) = entry.body else return true
+  replaced = report.replaced else return true
+  any held in entries {
+    held.issues(replaced.named.issuer, replaced.named.name)
+      and held.body is :report(named)
+      and named.period == report.period
+  }
+}
+
 // No entry comes before one that it had seen.
 pub spec fn in_causal_order(entries: [SharedEntry]) -> Bool {
   every j in 0..entries.size, i in 0..j { not entries[i].seen.has(entries[j].id()) }

@@ -109,6 +109,42 @@ pub proof fn Ledger.keeps_earlier_values(self, known: Knowledge, series: Series,
   }
 }
 
+// Nor has it lost its value for anyone who knew more.
+pub proof fn Ledger.later_keeps_values(
+  self,
+  earlier: Knowledge,
+  later: Knowledge,
+  series: Series,
+  day: Day,
+) {
+  require later.includes(earlier)
+  claim @as_of(earlier).on(series, day).is_empty() or not @as_of(later).on(series, day).is_empty()
+
+  spec recorded = @entries.filter(entry => later.has(entry.id()))
+  if @as_of(earlier).on(series, day).first() is some(candidate) {
+    prove @as_of(earlier).on(series, day).has(candidate)
+    prove stands(@entries.filter(entry => earlier.has(entry.id())), series, day, candidate)
+    prove every entry in @entries { not earlier.has(entry.id()) or recorded.has(entry) }
+    prove any entry in recorded { covers(entry.value, series, day) }
+    last_cover_stands(recorded, @as_of(later), series, day)
+  }
+}
+
+// Nothing has replaced the last revision to cover a day.
+proof fn last_cover_stands(entries: [SharedEntry], figures: Figures, series: Series, day: Day) {
+  require in_causal_order(entries), figures.reflects(entries)
+  require any entry in entries { covers(entry.value, series, day) }
+  claim not figures.on(series, day).is_empty()
+
+  if entries.find_last_where(entry => covers(entry.value, series, day)) is some(at)
+      and entries[at].body is :revision(revision) {
+    spec last = Candidate { id: entries[at].id(), value: revision.value }
+    prove every i in 0..at { not entries[i].seen.has(last.id) }
+    prove stands(entries, series, day, last)
+    prove figures.on(series, day).has(last)
+  }
+}
+
 // A ledger is ready for an entry that's new to it, if it has all that the entry had seen.
 pub proof fn Ledger.is_ready_once_caught_up(self, entry: SharedEntry) {
   require not @known.has(entry.id())

@@ -2,7 +2,8 @@
 // and returns those that it wants sent.
 import ./calendar { Span }
 import ./entries {
-  Body, Entry, ReportName, Revision, SharedEntry, builds_on, is_history, replaces_only_held,
+  Body, Entry, ReportName, Revision, SharedEntry, builds_on, is_history, keeps_named_period,
+  replaces_only_held,
 }
 import ./knowledge { Knowledge, Office }
 import ./ledger { Ledger }
@@ -140,6 +141,8 @@ pub fn Node.restate(edit self, title: ReportName, name: Str) -> SharedEntry {
   claim if succeeds {
     result.replaces(title) and replaces_only_held(result, old @ledger.entries)
   }
+
+  claim if succeeds { keeps_named_period(result, old @ledger.entries) }
 
   named = find_report(@ledger, title.issuer, title.name)
     else fail UnknownReport { office: @office, report: title }
