@@ -11,7 +11,7 @@ import ./knowledge { EntryId, Knowledge, Office }
 import ./ledger { Ledger }
 import ./network { Faults, Network, Packet }
 import ./node { Node }
-import ./note { Note, note_of, supports_note }
+import ./note { Note, note_of, same_notes, supports_note }
 import ./reports {
   Issued, agree, find_report, follows_from, holds, match_up, order_is_ignored, rerun_is_exact,
   supports,

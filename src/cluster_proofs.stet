@@ -67,6 +67,31 @@ pub proof fn Cluster.only_seen_reports_are_replaced(
   claim other.seen.has(entry.id())
 }
 
+// A report has the same note in any two ledgers that hold it. Nothing that's confirmed is taken
+// back, so either may be one that an office had earlier, such as its issuer's when it was issued.
+pub proof fn Cluster.notes_match(
+  self,
+  one: Ledger,
+  other: Ledger,
+  entry: SharedEntry,
+  issued: Issued,
+) {
+  require every held in one.entries { @confirmed.has(held) }
+  require every held in other.entries { @confirmed.has(held) }
+  require one.entries.has(entry), other.entries.has(entry), issued.comes_from(entry)
+  claim if note_of(one, issued) returns ours and note_of(other, issued) returns theirs {
+    ours == theirs
+  }
+
+  @note_is_supported(one, entry, issued)
+  @note_is_supported(other, entry, issued)
+  prove agree(one, other)
+  if issued.report.replaced is some(replaced)
+      and find_report(one, replaced.named.issuer, replaced.named.name) is some(named) {
+    same_notes(one, other, issued, replaced.named, named)
+  }
+}
+
 // Whoever holds a restatement also holds the report that it names, and can rerun both.
 proof fn Cluster.note_is_supported(self, ledger: Ledger, entry: SharedEntry, issued: Issued) {
   require every held in ledger.entries { @confirmed.has(held) }

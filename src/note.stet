@@ -1,10 +1,12 @@
 // Works out a restatement's note, which splits its change by source and by cause.
+part note_proofs
+
 import big
 import ./calendar { Day, Span }
 import ./entries { Replaced, ReportName, Series }
 import ./figures { End, Figures, bounds_of }
 import ./ledger { Ledger }
-import ./reports { Issued, find_report, supports }
+import ./reports { Issued, agree, find_report, past_is_shared, supports }
 import ./timeline { Amount, Candidate }
 import ./totals {
   Stretch, Totals, day_total, factor_of, first_stretch, grand_total, source_total,
@@ -249,36 +251,4 @@ pub fn note_of(ledger: Ledger, issued: Issued) -> Note? {
 
   rows = rows_between(before, after, report.sources, report.period)
   Note { title: issued.title(), replaced, before: named.report.totals, rows, after: report.totals }
-}
-
-// A run of days with the same share adds that share once for each.
-proof fn shares_add_up(share: fn(Int) -> Int, start: Int, first: Int, stop: Int, daily: Int) {
-  require start <= first <= stop, every day in first..stop { share(day) == daily }
-  decreases stop - first
-  claim range_list(start, stop).sum(share)
-    == range_list(start, first).sum(share) + (stop - first) * daily
-
-  if first < stop { shares_add_up(share, start, first, stop - 1, daily) }
-}
-
-// On any days, the three causes make up a source's whole change.
-proof fn causes_add_up(
-  before: Figures,
-  after: Figures,
-  source: Text,
-  first: Int,
-  stop: Int,
-  end: End,
-) {
-  require first <= stop
-  decreases stop - first
-
-  spec days = range_list(first, stop)
-  claim days.sum(day => day_share(before, after, source, day, :added, end))
-      + days.sum(day => day_share(before, after, source, day, :use, end))
-      + days.sum(day => day_share(before, after, source, day, :factor, end))
-    == days.sum(day => day_total(after, source, day, end))
-      - days.sum(day => day_total(before, source, day, end))
-
-  if first < stop { causes_add_up(before, after, source, first, stop - 1, end) }
 }

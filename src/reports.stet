@@ -151,6 +151,21 @@ pub proof fn order_is_ignored(one: Ledger, other: Ledger, sources: [Text], perio
   same_totals(one.figures, other.figures, sources, period)
 }
 
+// Any two ledgers that have caught up with some knowledge get the same figures from it.
+pub proof fn past_is_shared(one: Ledger, other: Ledger, known: Knowledge) {
+  require agree(one, other), one.known.includes(known), other.known.includes(known)
+  claim every series: Series, day: Day {
+    one.as_of(known).bounds(series, day) == other.as_of(known).bounds(series, day)
+  }
+
+  spec ours = one.entries.filter(entry => known.has(entry.id()))
+  spec theirs = other.entries.filter(entry => known.has(entry.id()))
+  prove every entry in ours { theirs.has(entry) } by { other.knows_what_it_holds(entry.id()) }
+  prove every entry in theirs { ours.has(entry) } by { one.knows_what_it_holds(entry.id()) }
+  same_figures(one.as_of(known), ours, other.as_of(known), theirs)
+  same_bounds(one.as_of(known), other.as_of(known))
+}
+
 pub spec fn match_up(one: Figures, other: Figures) -> Bool {
   every series: Series, day: Day, candidate: Candidate {
     one.on(series, day).has(candidate) == other.on(series, day).has(candidate)
