@@ -9,6 +9,7 @@ import ./entries {
 }
 import ./knowledge { EntryId, Knowledge, Office }
 import ./ledger { Ledger }
+import ./listing { Percent, list_reports, same_lists }
 import ./network { Faults, Network, Packet }
 import ./node { Node }
 import ./note { Note, note_of, same_notes, supports_note }

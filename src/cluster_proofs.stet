@@ -45,6 +45,20 @@ pub proof fn Cluster.offices_match(self, one: Node, other: Node, sources: [Text]
   order_is_ignored(one.ledger, other.ledger, sources, period)
 }
 
+// They also list the same reports, in the same order, with the same changes and statuses.
+pub proof fn Cluster.lists_match(self, one: Node, other: Node, percent: Percent) {
+  require @machines.has(:up(one)), @machines.has(:up(other))
+  require one.ledger.known.is_same_as(other.ledger.known)
+  claim if list_reports(one.ledger, percent) returns ours
+      and list_reports(other.ledger, percent) returns theirs {
+    ours == theirs
+  }
+
+  prove agree(one.ledger, other.ledger)
+
+  same_lists(one.ledger, other.ledger, percent)
+}
+
 // Once a report has reached an office, looking up its name there gives that very report, with the
 // knowledge that it recorded.
 pub proof fn Cluster.finds_what_was_issued(self, node: Node, entry: SharedEntry, name: Text) {

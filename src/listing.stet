@@ -3,9 +3,9 @@ import big
 import ./calendar { Span }
 import ./entries { ReportName }
 import ./ledger { Ledger }
-import ./lineage { Lineage }
-import ./reports { Issued, sorted_reports }
-import ./totals { Totals, totals_of }
+import ./lineage { Lineage, has_replacement, has_rival, is_replaced }
+import ./reports { Issued, agree, same_reports, same_totals_today, sorted_reports }
+import ./totals { Totals, grand_total, totals_of }
 
 pub type Percent = Int where 0 <= it <= 100
 
@@ -21,8 +21,46 @@ pub data Listed {
   rivals: List<ReportName>,
 }
 
+spec fn has_moved_by(percent: Int, issued: Int, today: Int) -> Bool {
+  today != issued
+    and (issued == 0
+      or today * 100 >= issued * (100 + percent)
+      or today * 100 <= issued * (100 - percent))
+}
+
+// The row is right for one of an office's reports, if `low` and `high` are today's totals.
+pub spec fn Listed.describes(
+  self,
+  reports: [Issued],
+  issued: Issued,
+  low: Int,
+  high: Int,
+  percent: Int,
+) -> Bool {
+  old_low = issued.report.totals.low.value()
+  old_high = issued.report.totals.high.value()
+  is_far = has_moved_by(percent, old_low, low) or has_moved_by(percent, old_high, high)
+  @title == issued.title()
+    and @period == issued.report.period
+    and @totals == issued.report.totals
+    and old_low + @change.low.value() == low
+    and old_high + @change.high.value() == high
+    and (every title: ReportName { @rivals.has(title) == has_rival(reports, issued, title) })
+    and (@status is :replaced(_)) == is_replaced(reports, @title)
+    and match @status {
+      :replaced(replacements) => every title: ReportName {
+        replacements.has(title) == has_replacement(reports, @title, title)
+      }
+      :material => is_far
+      :changed => not is_far and (low != old_low or high != old_high)
+      :unchanged => low == old_low and high == old_high
+    }
+}
+
 // Multiplying both sides keeps the comparison exact, and makes any move from 0 material.
 fn is_material(issued: big.Integer, change: big.Integer, percent: Percent) -> Bool {
+  claim result == has_moved_by(percent, issued.value(), issued.value() + change.value())
+
   not change.is_zero() and change.abs().mul_int(100).compare(issued.mul_int(percent)) >= 0
 }
 
@@ -57,10 +95,38 @@ fn check_report(lineage: Lineage, issued: Issued, today: Totals, percent: Percen
 
 // A report records its totals, so no history has to be replayed.
 pub fn list_reports(ledger: Ledger, percent: Percent) -> List<Listed> {
+  spec held = sorted_reports(ledger)
+  claim result.size == held.size
+  claim every at, issued in held {
+    result[at].describes(
+      held,
+      issued,
+      grand_total(ledger.figures, ledger.figures.sources(), issued.report.period, :low),
+      grand_total(ledger.figures, ledger.figures.sources(), issued.report.period, :high),
+      percent,
+    )
+  }
+
   sources = ledger.figures.sources()
   reports = sorted_reports(ledger)
   lineage = Lineage(reports)
   reports.map(issued => {
     check_report(lineage, issued, totals_of(ledger.figures, sources, issued.report.period), percent)
   })
+}
+
+// Ledgers that know the same entries give the same list, in whatever order those arrived.
+pub proof fn same_lists(one: Ledger, other: Ledger, percent: Percent) {
+  require agree(one, other), one.known.includes(other.known), other.known.includes(one.known)
+  claim if list_reports(one, percent) returns ours and list_reports(other, percent) returns theirs {
+    ours == theirs
+  }
+
+  same_reports(one, other)
+  prove every period: Span {
+    totals_of(one.figures, one.figures.sources(), period)
+      == totals_of(other.figures, other.figures.sources(), period)
+  } by {
+    same_totals_today(one, other, period)
+  }
 }

@@ -6,7 +6,9 @@ import ./knowledge { EntryId, Knowledge, Office }
 import ./ledger { Ledger }
 import ./statement { incomplete_days, is_unused, unused_sources }
 import ./timeline { Candidate }
-import ./totals { Totals, day_total, grand_total, source_total, totals_of }
+import ./totals {
+  Totals, day_total, grand_total, source_total, spare_sources_add_nothing, totals_of,
+}
 
 // A report with the knowledge that its entry recorded.
 pub data Issued { office: Office, known: Knowledge, report: Report }
@@ -60,6 +62,13 @@ pub spec fn are_held_by(reports: [Issued], ledger: Ledger) -> Bool {
 // Returns the reports that a ledger holds.
 pub fn issued_in(ledger: Ledger) -> List<Issued> {
   claim are_held_by(result, ledger)
+  claim every j in 0..result.size, i in 0..j {
+    result[i].is_before(result[j]) or result[j].is_before(result[i])
+  }
+
+  prove every j in 0..ledger.report_entries.size, i in 0..j {
+    ledger.report_entries[i].id() != ledger.report_entries[j].id()
+  }
 
   ledger.report_entries.filter_map(entry => {
     :report(report) = entry.body else return none
@@ -67,9 +76,15 @@ pub fn issued_in(ledger: Ledger) -> List<Issued> {
   })
 }
 
-// Returns them by issuer, and then oldest first, which doesn't depend on how they arrived.
+// Reports are listed by issuer, and then oldest first, which doesn't depend on how they arrived.
+pub spec fn Issued.is_before(self, other: Issued) -> Bool {
+  @office < other.office
+    or (@office == other.office and @known.count(@office) < other.known.count(@office))
+}
+
 pub fn sorted_reports(ledger: Ledger) -> List<Issued> {
   claim are_held_by(result, ledger)
+  claim every j in 0..result.size, i in 0..j { result[i].is_before(result[j]) }
 
   var reports = issued_in(ledger)
   reports.sort_by(issued => (issued.office, issued.known.count(issued.office)))
@@ -149,6 +164,48 @@ pub proof fn order_is_ignored(one: Ledger, other: Ledger, sources: [Text], perio
   // Both hold the same entries, and which revisions stand doesn't depend on their order.
   same_figures(one.figures, one.entries, other.figures, other.entries)
   same_totals(one.figures, other.figures, sources, period)
+}
+
+// They have the same totals even if each goes by its own list of sources.
+pub proof fn same_totals_today(one: Ledger, other: Ledger, period: Span) {
+  require agree(one, other), one.known.includes(other.known), other.known.includes(one.known)
+
+  spec ours = totals_of(one.figures, one.figures.sources(), period)
+  spec theirs = totals_of(other.figures, other.figures.sources(), period)
+  claim ours == theirs
+
+  order_is_ignored(one, other, one.figures.sources(), period)
+  same_bounds(one.figures, other.figures)
+  same_grand_totals(one.figures, other.figures, one.figures.sources(), period)
+  prove other.figures.are_listed_in(one.figures.sources())
+  spare_sources_add_nothing(
+    other.figures,
+    one.figures.sources(),
+    other.figures.sources(),
+    period,
+    :low,
+  )
+  spare_sources_add_nothing(
+    other.figures,
+    one.figures.sources(),
+    other.figures.sources(),
+    period,
+    :high,
+  )
+  ours.low.equals_by_value(theirs.low)
+  ours.high.equals_by_value(theirs.high)
+}
+
+// They also hold the same reports, and put them in the same order.
+pub proof fn same_reports(one: Ledger, other: Ledger) {
+  require agree(one, other), one.known.includes(other.known), other.known.includes(one.known)
+  claim identical(sorted_reports(one), sorted_reports(other))
+
+  entries_reach(one, other)
+  entries_reach(other, one)
+  prove every issued in sorted_reports(one) { sorted_reports(other).has(issued) }
+  prove every issued in sorted_reports(other) { sorted_reports(one).has(issued) }
+  same_members_sorted(sorted_reports(one), sorted_reports(other), (a, b) => a.is_before(b))
 }
 
 // Any two ledgers that have caught up with some knowledge get the same figures from it.
