@@ -1,6 +1,6 @@
 # Backdated figures from many offices
 
-Offices record daily energy use and emission factors, and correct past date ranges while they're cut off from each other. `backdated` runs a node for each office on a simulated network that loses, repeats, delays and splits, with crashes. It prints totals, gives low and high figures for disputed days, reruns issued reports and explains restatements. Disks are simulated too, so nothing is kept between runs.
+Offices record daily energy use and emission factors, and correct past date ranges while they're cut off from each other. `backdated` runs a node for each office on a simulated network that loses, repeats, delays and splits, with crashes. It prints totals, gives low and high figures for disputed days, reruns issued reports, explains how they have moved, and finds and restates those that are out of date. Disks are simulated too, so nothing is kept between runs.
 
     stet build                                  # writes tmp/main
     tmp/main run examples/first-quarter.txt     # add --seed N for other faults
@@ -33,6 +33,8 @@ A scenario has one action on each line, and a line that starts with `#` is a com
 | `hq: issue NAME DAYS` | Issues a report, which records what hq knows and spreads like a revision. |
 | `north: rerun hq/NAME` | Works the report out again from that knowledge, and compares the totals. |
 | `north: explain hq/NAME` | Lists the changes from the issued totals to today's, and who made them. |
+| `north: reports PERCENT` | Lists the reports that north holds, and says which have moved by at least that percentage (0 to 100). |
+| `north: restate hq/NAME NEW` | Issues north/NEW for the same period, which replaces that report, with a note of what changed. |
 | `network loss 30 repeat 10 delay 4` | Loses 30% of messages (0 to 99), repeats 10%, and takes 1 to 4 ticks (up to 1,000). |
 | `split north / south`, `heal` | Cuts each group off from the rest, or joins them all again. |
 | `crash north`, `restart north` | Loses north's memory and some of what it hadn't synced, or starts it from its disk. |
@@ -41,7 +43,7 @@ A scenario has one action on each line, and a line that starts with `#` is a com
 
 Write a value without commas or spaces. So that `12 500` isn't read as 12 with the reason "500", a reason that begins with exactly three digits (0 to 9, with no fourth straight after them) is a mistake, whatever the value is. So `1 250kg` and `420 365 day average` are mistakes too, while `420 2025 audit` and `420 average of 365 days` aren't. The rule goes no further: other groupings, such as `12 34 567`, are still read as a value and a reason, and so is a reason that has an invisible character or a no-break space before its digits.
 
-Names are case-sensitive, and sources needn't be declared, so a correction to `Gas` changes no total if the readings are for `gas`. To catch that, `show`, `issue`, `rerun` and `explain` print a line for each source that has a factor on some day of the period, and a use on none of its days:
+Names are case-sensitive, and sources needn't be declared, so a correction to `Gas` changes no total if the readings are for `gas`. To catch that, `show`, `issue`, `restate`, `rerun` and `explain` print a line for each source that has a factor on some day of the period, and a use on none of its days:
 
       unused: Gas has a factor but no use in this period
 
@@ -49,16 +51,49 @@ A use of 0 is a use, and a disputed figure counts like any other. `rerun` goes b
 
 The exit code is 1 if a rerun or an audit finds a broken rule, and 2 if the options or the scenario can't be read.
 
-## How it works
-Each revision or report is an entry, such as `north#1`, which carries a version vector of all that its office had seen. A node (src/node.stet) syncs its own entry before it sends it, accepts an entry only after those it had seen, and sends summaries so that peers fill its gaps. Each figure has a timeline (src/timeline.stet) that's cut at the ends of its revisions. A revision *stands* on a day that it covers, unless a revision that had seen it covers that day too.
+## Restating reports
+`restate` issues a report like any other, even if nothing has changed. It prints what `issue` would and then a note, which every rerun repeats:
 
-Twenty sources with ten years of daily readings and 20,000 corrections take under 2 seconds, and a `show` or an `issue` for one day doesn't get slower as the history grows. Some runs do take much longer:
-- `restart`, `rerun` and `explain` replay the office's entries. A generated run of 100,000 steps, with its thousands of crashes, takes about a minute.
+      replaces hq/Q1
+      source     cause          low        high
+      hq/Q1              36,000,000  36,000,000
+      grid       use     +2,240,000  +2,240,000
+      grid       factor  +3,230,000  +3,230,000
+      north/Q1b          41,470,000  41,470,000
+
+| Cause | What it adds up over the period |
+|-|-|
+| `added` | New use × new factor, on days when the named report lacked the use, the factor or both. A figure that's still missing counts as 0. |
+| `use` | (New use − old use) × old factor, on the other days. |
+| `factor` | New use × (new factor − old factor), on those other days. |
+
+The low column takes each figure's low value, and the high column its high value. A row whose two sums are both 0 is left out.
+
+Unreplaced reports that go back to the same original are *rivals*, as when two offices restate concurrently. A restatement replaces the report that it names, and each rival of it that the office holds. It's refused if the office is down, doesn't hold the report, holds a replacement for it, or has used the new name, in that order. Being replaced changes nothing in a report's `rerun` or `explain`.
+
+`reports` lists them by issuer, as on the `offices` line, and then oldest first. Low and high are as issued, and the changes lead to today's totals:
+
+    hq checks reports at 5%
+      report     days                           low        high  low change  high change  status
+      hq/Q1      2026-01-01..2026-03-31  36,000,000  36,000,000  +5,470,000   +5,470,000  replaced by north/Q1b
+      north/Q1b  2026-01-01..2026-03-31  41,470,000  41,470,000           0            0  unchanged
+
+The status is the first of these that applies, followed by any rivals, as in `changed, rival of south/Q1c`:
+- `replaced by` the reports held here that replace it directly.
+- `material`, if either total has moved, up or down, by at least that percentage of its own issued value. Any move from 0 is material.
+- `changed`, if either total has moved.
+- `unchanged`.
+
+## How it works
+Each revision or report is an entry, such as `north#1`, which carries a version vector of all that its office had seen. A node (src/node.stet) syncs its own entry before it sends it, accepts an entry only after those it had seen, and sends summaries so that peers fill its gaps. Each figure has a timeline (src/timeline.stet) that's cut at the ends of its revisions. A revision *stands* on a day that it covers, unless a revision that had seen it covers that day too. A restatement's entry names the reports that it replaces and their original (src/lineage.stet), and its note is worked out from what it and the named report knew (src/note.stet).
+
+Twenty sources with ten years of daily readings and 20,000 corrections take under 2 seconds, and a `show` or an `issue` for one day doesn't get slower as the history grows. `reports` takes no longer than showing each report's period. Some runs do take much longer:
+- `restart`, `rerun`, `explain` and `restate` replay the office's entries, and `restate` also goes through its reports. A generated run of 100,000 steps, with its thousands of crashes, takes about a minute.
 - `audit` reruns every report at every office. Those ten years, with 20 offices and a report each month, take half a minute for each audit.
 - Every summary is answered with all that its sender lacks, even if that's already on its way. With `delay 1000`, those ten years at 20 offices take up to a minute and 1 GB.
 
 ## What's proved
-These hold for any number of offices, after any run of revisions, reports, network faults, crashes and restarts.
+These hold for any number of offices, after any run of revisions, reports, restatements, network faults, crashes and restarts.
 
 **Revisions and disputes**
 - A revision changes only the days that it covers, and only its own figure. Revisions never cancel out: if an office holds any that covers a day, that day has a value.
@@ -76,23 +111,31 @@ These hold for any number of offices, after any run of revisions, reports, netwo
 
 **Reports**
 - At any office that holds a report, its name finds that very report, and `rerun` gives the totals that it was issued with, whatever has arrived since.
-- What a report knew leaves the same sources unused, and as many days incomplete, as when it was issued. That the rest of a rerun's table and notes are the same is only tested.
+- What a report knew leaves the same sources unused, and as many days incomplete, as when it was issued. That the rest of a rerun's table and its disputes are the same is only tested.
 - The changes that `explain` lists lead exactly from the issued totals to today's, even if a source has appeared since.
 - It lists exactly the period's days on which a figure's low or high value has changed, each once, with the old and new figures.
 - Each change names at least one cause. Its causes are exactly the revisions that stand there for a changed figure, and that the report didn't know.
+
+**Restatements**
+- An office that's up restates a report exactly when it holds that report and no replacement for it, and hasn't used the new name. The restatement has the same period, and replaces exactly that report and the rivals of it that the office holds. Which reason a refusal gives is only tested.
+- A report is replaced only by a restatement whose office held it, so neither of two concurrent restatements replaces the other.
+- A note's rows are exactly the day-by-day sums for each source and cause, without those that are 0 in both columns. They add up from the named report's totals to the restatement's.
+- A restatement has the same note at any office that holds it, whatever has arrived since.
+- `reports` lists each report that the office holds once, by issuer and then oldest first, with the right changes, status, replacements and rivals. The order of several replacements or rivals is only tested.
+- Offices that know the same entries have the same list, in whatever order those arrived.
 
 ### Where the proofs stop
 - They're about the code that works out figures, and not about the text. Reading a scenario, passing its actions to the cluster, and choosing which figures to print are only tested.
 - They're about the simulated disk and network. A crash loses only the unsynced end of a disk, and no entry is ever damaged or forged. That end may hold other offices' revisions and reports, which the office then lacks until they arrive again.
 - They say nothing of a call that panics, runs out of memory or never ends. In particular, it's only tested that summaries and their answers do get through, so that `settle` ends.
-- The claims share a few small definitions with the code, such as an entry's id, whether a version vector has an id, and whether a range has a day. Tests check those.
+- The claims share a few small definitions with the code, such as an entry's id, whether a version vector has an id, whether a range has a day, and which original a report goes back to. Tests check those.
 
 `rerun` and `audit` also check their rules when they run. That no reason begins with three digits is checked as each revision is read, and a revision's type allows no other.
 
 ## What's only tested
 Whole clusters are compared with a slow day-by-day model (src/model.tests), under loss, repeats, delays, splits and crashes. The model has no pieces and no version vectors, but it asks the cluster which entries an office holds. That tests that entries reach every office.
 
-Random scenarios are also played from their text, and every line that `show`, `issue`, `rerun` and `explain` print is compared with the model's (src/driver.tests). That covers the rows and where they're cut, the sides of each dispute, the incomplete counts, the unused sources and the "because of" column, for three offices, two sources, six days and small values.
+Random scenarios are also played from their text, and every line that `show`, `issue`, `restate`, `rerun`, `explain` and `reports` print is compared with the model's (src/driver.tests). That covers the rows and where they're cut, the sides of each dispute, the incomplete counts, the unused sources, the "because of" column, the notes, and the lists of replacements and rivals, for three offices, two sources, six days and small values.
 
 Random values and reasons test that a value in thousands, with one kind of separator, is recorded whole or refused, and that no other reason is refused for its digits (src/scenario.tests).
 
