@@ -54,8 +54,6 @@ pub proof fn Cluster.lists_match(self, one: Node, other: Node, percent: Percent)
     ours == theirs
   }
 
-  prove agree(one.ledger, other.ledger)
-
   same_lists(one.ledger, other.ledger, percent)
 }
 
@@ -99,7 +97,6 @@ pub proof fn Cluster.notes_match(
 
   @note_is_supported(one, entry, issued)
   @note_is_supported(other, entry, issued)
-  prove agree(one, other)
   if issued.report.replaced is some(replaced)
       and find_report(one, replaced.named.issuer, replaced.named.name) is some(named) {
     same_notes(one, other, issued, replaced.named, named)
@@ -115,14 +112,12 @@ proof fn Cluster.note_is_supported(self, ledger: Ledger, entry: SharedEntry, iss
   honest_report_is_supported(@confirmed, ledger, entry, issued)
   if issued.report.replaced is some(replaced) {
     spec title = replaced.named
-    prove entry.replaces(title)
     prove replaces_only_held(entry, @confirmed) and keeps_named_period(entry, @confirmed)
     prove every held in @confirmed {
       if held.issues(title.issuer, title.name) {
         entry.seen.has(held.id()) and ledger.entries.has(held)
       }
     } by {
-      @only_seen_reports_are_replaced(held, entry, title)
       ledger.knows_what_it_holds(held.id())
     }
 

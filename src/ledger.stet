@@ -124,7 +124,6 @@ pub proof fn Ledger.later_keeps_values(
   if @as_of(earlier).on(series, day).first() is some(candidate) {
     prove @as_of(earlier).on(series, day).has(candidate)
     prove stands(@entries.filter(entry => earlier.has(entry.id())), series, day, candidate)
-    prove every entry in @entries { not earlier.has(entry.id()) or recorded.has(entry) }
     prove any entry in recorded { covers(entry.value, series, day) }
     last_cover_stands(recorded, @as_of(later), series, day)
   }

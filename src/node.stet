@@ -8,7 +8,7 @@ import ./entries {
 import ./knowledge { Knowledge, Office }
 import ./ledger { Ledger }
 import ./lineage { draft_restatement }
-import ./reports { draft, find_report, follows_from, holds }
+import ./reports { draft, find_report, follows_from }
 
 // Any message may be lost, repeated or late. Nodes keep sending summaries, so nothing needs an
 // acknowledgment, and an entry that comes too early is dropped and sent again later.
@@ -146,11 +146,8 @@ pub fn Node.restate(edit self, title: ReportName, name: Str) -> SharedEntry {
 
   named = find_report(@ledger, title.issuer, title.name)
     else fail UnknownReport { office: @office, report: title }
-  prove holds(@ledger, named)
   report = draft_restatement(@ledger, named, name)
-  prove every entry in @ledger.entries { @ledger.known.has(entry.id()) } by {
-    @ledger.knows_what_it_holds(entry.id())
-  }
+  prove every entry in @ledger.entries { @ledger.known.has(entry.id()) }
 
   @check_name(name)  // This is the last of the refusals.
   @write(:report(report))

@@ -73,7 +73,6 @@ proof fn same_rows(ours: [Row], theirs: [Row]) {
   claim ours == theirs
 
   prove every at in 0..ours.size { ours[at] == theirs[at] } by {
-    prove ours.map(row => row.exact())[at] == theirs.map(row => row.exact())[at]
     ours[at].change.low.equals_by_value(theirs[at].change.low)
     ours[at].change.high.equals_by_value(theirs[at].change.high)
   }
