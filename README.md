@@ -87,7 +87,7 @@ The status is the first of these that applies, followed by any rivals, as in `ch
 ## How it works
 Each revision or report is an entry, such as `north#1`, which carries a version vector of all that its office had seen. A node (src/node.stet) syncs its own entry before it sends it, accepts an entry only after those it had seen, and sends summaries so that peers fill its gaps. Each figure has a timeline (src/timeline.stet) that's cut at the ends of its revisions. A revision *stands* on a day that it covers, unless a revision that had seen it covers that day too. A restatement's entry names the reports that it replaces and their original (src/lineage.stet), and its note is worked out from what it and the named report knew (src/note.stet).
 
-Twenty sources with ten years of daily readings and 20,000 corrections take under 2 seconds, and a `show` or an `issue` for one day doesn't get slower as the history grows. `reports` takes no longer than showing each report's period. Some runs do take much longer:
+Twenty sources with ten years of daily readings and 20,000 corrections take under 2 seconds, and a `show` or an `issue` for one day doesn't get slower as the history grows. `reports` takes about as long as showing each report's period. Some runs do take much longer:
 - `restart`, `rerun`, `explain` and `restate` replay the office's entries, and `restate` also goes through its reports. A generated run of 100,000 steps, with its thousands of crashes, takes about a minute.
 - `audit` reruns every report at every office. Those ten years, with 20 offices and a report each month, take half a minute for each audit.
 - Every summary is answered with all that its sender lacks, even if that's already on its way. With `delay 1000`, those ten years at 20 offices take up to a minute and 1 GB.
