@@ -19,6 +19,10 @@ fn begins_with_three_digits(text: Str) -> Bool {
 // Gives one value to every day of a span. The first figure for a day is a revision like any other.
 pub data Revision { series: Series, span: Span, value: Amount, reason: Reason = "" }
 
+// Gives a new reason to a revision. It has only the revision's number, since the office is that of
+// its own entry, so there's no way to write one for another office's revision.
+pub data Rewording { number: Int, reason: Reason } where number >= 1
+
 // It's written as hq/Q1.
 pub data ReportName { issuer: Office, name: Text }
 
@@ -42,7 +46,7 @@ pub spec fn Report.replaces(self, title: ReportName) -> Bool {
   @replaced is some(replaced) and (replaced.named == title or replaced.rivals.has(title))
 }
 
-pub type Body = revision(Revision) | report(Report)
+pub type Body = revision(Revision) | report(Report) | rewording(Rewording)
 
 // `seen` is all that the office knew when it wrote the entry.
 pub data Entry { office: Office, seen: Knowledge, body: Body }

@@ -1,14 +1,16 @@
-// One office's copy of the entries, with the figures that follow from them.
+// One office's copy of the entries, with the figures and wordings that follow from them.
 import ./calendar { Day }
 import ./entries { Series, SharedEntry, in_causal_order, is_closed, is_history }
 import ./figures { Figures, covers, stands }
 import ./knowledge { EntryId, Knowledge, Office }
 import ./timeline { Candidate }
+import ./wordings { Wordings }
 
 pub type Ledger {
   pub readonly entries: List<SharedEntry>,  // in the order that they were accepted
   pub readonly known: Knowledge,
   pub readonly figures: Figures,
+  pub readonly wordings: Wordings,
   pub readonly report_entries: List<SharedEntry> = [],  // so that a list needn't search the rest
   reports: Map<(Office, Text), SharedEntry> = Map(),    // by their issuers and names
 }
@@ -33,7 +35,7 @@ pub type Ledger {
 pub fn Ledger.new() -> Ledger {
   claim result.entries.is_empty()
 
-  Ledger { entries: [], known: Knowledge(), figures: Figures() }
+  Ledger { entries: [], known: Knowledge(), figures: Figures(), wordings: Wordings() }
 }
 
 // An entry is ready if it's the next from its office, and all that it had seen is here already.
@@ -49,6 +51,7 @@ pub fn Ledger.accept(edit self, entry: SharedEntry) -> Bool {
 
   if not @is_ready_for(entry) { return false }
   @figures.apply(entry, proof_only(@entries))
+  @wordings.apply(entry)
   @known.add_next(entry.office)
   @entries.push(entry)
   if entry.body is :report(report) {
@@ -93,6 +96,10 @@ pub fn Ledger.as_of(self, known: Knowledge) -> Figures {
   claim @had(known, result)
 
   Figures.of(@entries.filter(entry => known.has(entry.id())))
+}
+
+pub fn Ledger.wordings_as_of(self, known: Knowledge) -> Wordings {
+  Wordings.of(@entries.filter(entry => entry.body is :rewording(_) and known.has(entry.id())))
 }
 
 pub proof fn Ledger.knows_what_it_holds(self, id: EntryId) {

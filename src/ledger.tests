@@ -1,3 +1,4 @@
+import ./entries { Rewording }
 import ./figures { Bounds }
 import ./helpers { gas, merge, revision_of, write }
 
@@ -45,4 +46,31 @@ test "earlier figures come back from the knowledge of that time" {
   then = north.known
   write(edit north, 0, revision_of(gas(:factor), 1, 3, 30))
   expect north.as_of(then).bounds(gas(:factor), 2) == Bounds { low: 20, high: 20 }
+}
+
+test "the latest known wording counts, and only for the office's own revision" {
+  var north = Ledger(), south = Ledger()
+  ours = write(edit north, 0, revision_of(gas(:factor), 1, 3, 20)).id()
+  theirs = write(edit south, 1, revision_of(gas(:factor), 1, 3, 30)).id()
+  first = write(edit north, 0, :rewording(Rewording { number: 1, reason: "invoice" }))
+  second = write(edit north, 0, :rewording(Rewording { number: 1, reason: "" }))
+  expect south.wordings.latest(ours) is none
+
+  merge(edit south, north)
+  expect south.wordings.latest(ours) == "" and south.wordings.latest(theirs) is none
+  expect south.wordings_as_of(second.seen).latest(ours) == "invoice"
+  expect south.wordings_as_of(first.seen).latest(ours) is none
+}
+
+test "a rewording neither settles a dispute nor brings back days that were replaced" {
+  var north = Ledger(), south = Ledger()
+  write(edit north, 0, revision_of(gas(:factor), 1, 6, 20))
+  write(edit south, 1, revision_of(gas(:factor), 5, 8, 30))
+  merge(edit north, south)
+  merge(edit south, north)
+  write(edit south, 1, revision_of(gas(:factor), 1, 2, 40))
+  write(edit north, 0, :rewording(Rewording { number: 1, reason: "invoice" }))
+  merge(edit north, south)
+  expect north.disputed_days() == [5, 6]
+  expect north.figures.bounds(gas(:factor), 1) == Bounds { low: 40, high: 40 }
 }
