@@ -4,7 +4,7 @@ part cluster_proofs
 import random
 import ./calendar { Span }
 import ./entries {
-  ReportName, Revision, SharedEntry, is_history, keeps_named_period, replaces_only_held,
+  Reason, ReportName, Revision, SharedEntry, is_history, keeps_named_period, replaces_only_held,
   rest_builds_on,
 }
 import ./knowledge { EntryId, Knowledge, Office }
@@ -152,6 +152,22 @@ pub fn Cluster.revise(edit self, office: Office, take revision: Revision) -> Sha
   :up(node) = edit @machines[office] else fail OfficeDown { office }
   spec before = node
   entry = node.revise(revision)
+  proof extends_history(@confirmed, before, entry)
+  @confirmed.push(entry)
+  @announce(entry)
+  entry
+}
+
+// Returns none unless the office wrote the revision.
+pub fn Cluster.reword(
+  edit self,
+  office: Office,
+  revision: EntryId,
+  reason: Reason,
+) -> SharedEntry? {
+  :up(node) = edit @machines[office] else fail OfficeDown { office }
+  spec before = node
+  entry = try node.reword(revision, reason)
   proof extends_history(@confirmed, before, entry)
   @confirmed.push(entry)
   @announce(entry)

@@ -89,3 +89,20 @@ test "an office syncs what it has received every 20 ticks" {
 
   expect synced_at == [20, 40]
 }
+
+test "offices that reword at the same time end with each other's latest wordings" (seed: Int) {
+  var cluster = Cluster(3, seed)
+  cluster.set_faults(Faults { loss: 40, repeat: 40, delay: 8 })
+  for office in 0..3 { cluster.set_factor(office) }
+  for draft in ["first", "second", "last"] {
+    for office in 0..3 {
+      expect cluster.reword(office, EntryId { office, number: 1 }, "{draft} {office}") is not none
+    }
+  }
+
+  _ = cluster.settle()
+  wordings = cluster.ledger(each(0..3)).wordings
+  for office in 0..3 {
+    expect wordings.latest(EntryId { office, number: 1 }) == "last {office}"
+  }
+}

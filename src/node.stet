@@ -2,10 +2,10 @@
 // and returns those that it wants sent.
 import ./calendar { Span }
 import ./entries {
-  Body, Entry, ReportName, Revision, SharedEntry, builds_on, is_history, keeps_named_period,
-  replaces_only_held,
+  Body, Entry, Reason, ReportName, Revision, Rewording, SharedEntry, builds_on, is_history,
+  keeps_named_period, replaces_only_held,
 }
-import ./knowledge { Knowledge, Office }
+import ./knowledge { EntryId, Knowledge, Office }
 import ./ledger { Ledger }
 import ./lineage { draft_restatement }
 import ./reports { draft, find_report, follows_from }
@@ -29,6 +29,7 @@ pub type Node {
   pub readonly office: Office,
   pub readonly ledger: Ledger,
   pub readonly synced: Size,
+  own_revisions: Set<EntryId>,  // so that a rewording needn't search the ledger
 }
   claim @synced <= @ledger.entries.size
 
@@ -44,15 +45,16 @@ pub fn Node.start(office: Office, disk: [SharedEntry]) -> Node {
   proved require is_history(disk)
   claim result.office == office and result.ledger.entries == disk
 
-  var ledger = Ledger()
+  var ledger = Ledger(), own_revisions = Set<EntryId>()
   for at, entry in disk {
     invariant ledger.entries == disk[..at]
 
     proof ledger.is_ready_once_caught_up(entry)
     _ = ledger.accept(entry)
+    if entry.office == office and entry.body is :revision(_) { own_revisions.add(entry.id()) }
   }
 
-  Node { office, ledger, synced: disk.size }
+  Node { office, ledger, synced: disk.size, own_revisions }
 }
 
 pub fn Node.unsynced_count(self) -> Size { @ledger.entries.size - @synced }
@@ -77,6 +79,7 @@ fn Node.write(edit self, take body: Body) -> SharedEntry {
   entry = Frozen.of(Entry { office: @office, seen: @ledger.known, body })
   is_accepted = @ledger.accept(entry)
   prove is_accepted
+  if entry.body is :revision(_) { @own_revisions.add(entry.id()) }
   @synced = @ledger.entries.size
   entry
 }
@@ -87,6 +90,12 @@ pub fn Node.revise(edit self, take revision: Revision) -> SharedEntry {
   claim @ledger.entries == old @ledger.entries + [result]
 
   @write(:revision(revision))
+}
+
+// Returns none, and writes nothing, unless this office wrote the revision.
+pub fn Node.reword(edit self, revision: EntryId, reason: Reason) -> SharedEntry? {
+  if not @own_revisions.has(revision) { return none }
+  @write(:rewording(Rewording { number: revision.number, reason }))
 }
 
 // Names only have to be unique within an office, since no office can check with the others.

@@ -55,3 +55,22 @@ test "an office can't use a report's name twice, but another office can" {
   south.catch_up(edit north)
   expect south.issue("Q1", first_days).office == 1
 }
+
+test "an office rewords only its own revisions, before or after a restart" {
+  var north = Node.start(0, []), south = Node.start(1, [])
+  theirs = south.set_factor(1)
+  north.catch_up(edit south)
+  replaced = north.set_factor(2)
+  north.set_factor(3)
+  report = north.issue("Q1", first_days)
+  rewording = north.reword(replaced.id(), "invoice") else panic("north wrote it")
+  if each(false, true) { north = Node.start(0, north.crash(north.unsynced_count())) }
+
+  unused = north.ledger.known.next_id(0)
+  for id in [theirs.id(), report.id(), rewording.id(), unused] {
+    expect north.reword(id, "guess") is none
+  }
+
+  expect north.ledger.wordings.latest(replaced.id()) == "invoice"
+  expect north.reword(replaced.id(), "invoice")?.id() == unused
+}
