@@ -11,9 +11,11 @@ import ./note { Note }
 import ./statement { are_disputed, disputes_of, incomplete_days, stretches_of, unused_sources }
 import ./timeline { Candidate }
 import ./totals { Stretch, Totals }
+import ./wordings { Wordings }
 
 // What it takes to describe a revision from its id. An id means the same revision at every office,
-// so one set of labels serves them all.
+// so one set of labels serves them all. These are the reasons as first written, since offices
+// differ in which rewordings they know.
 pub type Labels { offices: List<Text>, reasons: Map<EntryId, Text> = Map() }
 
 pub fn Labels.new(offices: [Text]) -> Labels { Labels { offices } }
@@ -46,11 +48,17 @@ fn in_order(candidates: [Candidate]) -> List<Candidate> {
   candidates.sorted_by(candidate => (candidate.id.office, candidate.id.number))
 }
 
-fn Labels.describe(self, candidates: [Candidate]) -> List<Text> {
+pub fn with_reason(line: Str, reason: Str) -> Text {
+  if reason.is_empty() { line } else { "{line}: {reason}" }
+}
+
+fn Labels.describe(self, wordings: Wordings, candidates: [Candidate]) -> List<Text> {
   in_order(candidates).map(candidate => {
-    reason = @reasons.get(candidate.id) else panic("every revision is labeled as it's written")
+    reason = wordings.latest(candidate.id)
+      else @reasons.get(candidate.id)
+      else panic("every revision is labeled as it's written")
     says = "    {id_text(@offices, candidate.id)} says {candidate.value.with_commas()}"
-    if reason.is_empty() { says } else { "{says}: {reason}" }
+    with_reason(says, reason)
   })
 }
 
@@ -99,6 +107,7 @@ fn gap_notes(figures: Figures, sources: [Text], period: Span) -> List<Text> {
 pub fn statement_text(
   labels: Labels,
   figures: Figures,
+  wordings: Wordings,
   sources: [Text],
   period: Span,
   totals: Totals,
@@ -121,7 +130,7 @@ pub fn statement_text(
     for quantity in Quantity.all {
       for dispute in disputes_of(figures, Series { source, quantity }, period) {
         notes.push("  disputed: {source} {quantity.name} on {days_text(dispute.span)}")
-        notes.append(labels.describe(dispute.rivals))
+        notes.append(labels.describe(wordings, dispute.rivals))
       }
     }
   }
@@ -146,6 +155,7 @@ fn movement_text(was: [Candidate], now: [Candidate]) -> Text {
 pub fn explanation_text(
   labels: Labels,
   today: Figures,
+  wordings: Wordings,
   report: Report,
   explanation: Explanation,
 ) -> Text {
@@ -172,7 +182,7 @@ pub fn explanation_text(
   rows.push(totals_row("today", explanation.totals))
   heading = if causes.is_empty() { "  nothing is restated" } else { "  restated by:" }
   gaps = gap_notes(today, today.sources(), report.period)
-  (table_lines(rows) + [heading] + labels.describe(causes.keys()) + gaps).join("\n")
+  (table_lines(rows) + [heading] + labels.describe(wordings, causes.keys()) + gaps).join("\n")
 }
 
 fn report_row(offices: [Text], title: ReportName, totals: Totals) -> List<Text> {

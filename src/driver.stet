@@ -4,16 +4,16 @@ import ./calendar { Span }
 import ./cluster { Cluster, OfficeDown, OfficeUp }
 import ./display {
   Labels, explanation_text, id_text, knowledge_text, listing_text, note_text, statement_text,
-  title_text, titles_text,
+  title_text, titles_text, with_reason,
 }
-import ./entries { ReportName, SharedEntry }
+import ./entries { Reason, ReportName, SharedEntry }
 import ./explanation { explain }
 import ./knowledge { Office }
 import ./lineage { AlreadyReplaced }
 import ./listing { Percent, list_reports }
 import ./node { NameInUse, UnknownReport }
 import ./reports { Issued, holds, rerun, supports }
-import ./scenario { Action, Request }
+import ./scenario { Action, NamedId, Request }
 import ./totals { totals_of }
 
 pub type Driver {
@@ -22,6 +22,8 @@ pub type Driver {
   labels: Labels,
   pub readonly has_broken_rule: Bool = false,
 }
+
+data NotOwnRevision { office: Office, id: Text }
 
 pub fn Driver.new(take offices: List<Text>, seed: Int) -> Driver {
   Driver { cluster: Cluster(offices.size, seed), labels: Labels(offices), offices }
@@ -38,6 +40,7 @@ pub fn Driver.perform(edit self, action: Action) -> Text {
       UnknownReport(unknown) => "{@offices[unknown.office]} has no report {@title(unknown.report)}"
       AlreadyReplaced(replaced) => "{@title(replaced.report)} has been replaced by "
         + titles_text(@offices, replaced.replacements)
+      NotOwnRevision(named) => "{@offices[named.office]} has written no revision {named.id}"
     }
 
     "refused: {reason}"
@@ -124,6 +127,7 @@ fn Driver.answer(edit self, office: Office, request: Request) -> Text {
       "{id_text(@offices, id)} sets {series.source} {series.quantity.name} "
         + "to {revision.value.with_commas()} on {revision.span}"
     }
+    :reword(named, reason) => @reword(office, named, reason)
     :show(period) => @show(office, period)
     :issue(name, period) => @issued_text(@cluster.issue(office, name, period))
     :restate(report, name) => @restate(office, report, name)
@@ -133,12 +137,20 @@ fn Driver.answer(edit self, office: Office, request: Request) -> Text {
   }
 }
 
+fn Driver.reword(edit self, office: Office, named: NamedId, reason: Reason) -> Text {
+  _ = @cluster.ledger(office)  // An office that's down says so, whatever the id.
+  id = "{@offices[named.office]}#{named.digits}"
+  revision = named.entry_id() else fail NotOwnRevision { office, id }
+  entry = @cluster.reword(office, revision, reason) else fail NotOwnRevision { office, id }
+  with_reason("{id_text(@offices, entry.id())} rewords {id}", reason)
+}
+
 fn Driver.show(self, office: Office, period: Span) -> Text {
   ledger = @cluster.ledger(office)
   sources = ledger.figures.sources()
   totals = totals_of(ledger.figures, sources, period)
   "{@offices[office]} shows {period}\n"
-    + statement_text(@labels, ledger.figures, sources, period, totals)
+    + statement_text(@labels, ledger.figures, ledger.wordings, sources, period, totals)
 }
 
 fn Driver.title(self, report: ReportName) -> Text { title_text(@offices, report) }
@@ -159,7 +171,9 @@ fn Driver.issued_text(self, entry: SharedEntry) -> Text {
   title = @title(ReportName { issuer: entry.office, name: report.name })
   "{id_text(@offices, entry.id())} issues {title} "
     + "for {report.period}, knowing {knowledge_text(@offices, entry.seen)}\n"
-    + statement_text(@labels, ledger.figures, report.sources, report.period, report.totals)
+    + statement_text(
+      @labels, ledger.figures, ledger.wordings, report.sources, report.period, report.totals,
+    )
 }
 
 // Returns the lines that follow a restatement's totals. Any other report has none.
@@ -184,8 +198,9 @@ fn Driver.rerun(edit self, office: Office, name: ReportName) -> Text {
   report = issued.report
   ledger = @cluster.ledger(office)
   totals = rerun(ledger, issued)
-  statement =
-    statement_text(@labels, ledger.as_of(issued.known), report.sources, report.period, totals)
+  figures = ledger.as_of(issued.known)
+  wordings = ledger.wordings_as_of(issued.known)
+  statement = statement_text(@labels, figures, wordings, report.sources, report.period, totals)
   is_same = totals == report.totals
   if not is_same { @has_broken_rule = true }
   "{@offices[office]} reruns {@title(name)} for {report.period}, "
@@ -200,8 +215,9 @@ fn Driver.rerun(edit self, office: Office, name: ReportName) -> Text {
 fn Driver.explain(self, office: Office, name: ReportName) -> Text {
   issued = @find(office, name)
   ledger = @cluster.ledger(office)
+  explanation = explain(ledger, issued)
   "{@offices[office]} explains {@title(name)} for {issued.report.period}\n"
-    + explanation_text(@labels, ledger.figures, issued.report, explain(ledger, issued))
+    + explanation_text(@labels, ledger.figures, ledger.wordings, issued.report, explanation)
 }
 
 fn Driver.reports(self, office: Office, percent: Percent) -> Text {

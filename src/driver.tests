@@ -503,6 +503,8 @@ test "an office that's down refuses everything, and confirms nothing" {
   line = each(
     "crash hq",
     "hq: use gas 2026-01-01 5",
+    "hq: reword hq#1 invoice",
+    "hq: reword hq#9223372036854775808",
     "hq: show 2026-01-01",
     "hq: issue Q2 2026-01-01",
     "hq: rerun hq/Q1",
@@ -544,6 +546,35 @@ test "a restatement replaces the rivals that its office holds, and its rerun nam
   expect driver.play("south: restate hq/A D")
     == ["refused: hq/A has been replaced by hq/B, north/B, south/B"]
   expect driver.play("south: restate south/B D").has("replaces south/B, north/C")
+}
+
+test "a number that hasn't been used is refused, however large it is" {
+  var driver = Driver(names, 1)
+  driver.play("hq: use gas 2026-01-01 5")
+  number = each("2", "9223372036854775807", "9223372036854775808", "18446744073709551617")
+  expect driver.play("hq: reword hq#{number}")
+    == ["refused: hq has written no revision hq#{number}"]
+}
+
+test "a rerun keeps the wording that its report knew" {
+  var driver = Driver(names, 1)
+  for line in [
+    "hq: use gas 2026-01-01 5 first",
+    "north: use gas 2026-01-01 6",
+    "settle",
+    "hq: reword hq#1 second",
+    "north: issue Unaware 2026-01-01",
+    "hq: issue Aware 2026-01-01",
+    "hq: reword hq#1 third",
+    "settle",
+  ] {
+    driver.play(line)
+  }
+
+  name = each(names)
+  expect driver.play("{name}: rerun north/Unaware").has("hq#1 says 5: first")
+  expect driver.play("{name}: rerun hq/Aware").has("hq#1 says 5: second")
+  expect driver.play("{name}: restate hq/Aware Again").has("hq#1 says 5: third")
 }
 
 // Its only office is hq, whose report Q1 doesn't rerun to the totals that it records.

@@ -1069,3 +1069,222 @@ test "huge totals are compared exactly, and a restatement survives a crash" with
       hq/Big2  2026-01-01  193,690,812,773,950,291,926  193,690,812,773,950,291,926                           0                           0  unchanged
     """)
 }
+
+test "a rewording mends a reason, and leaves its dispute as it was" with scenarios {
+  script = """
+    offices north south
+    north: factor grid 2026-02-01..2026-02-10 420 invoice 1147
+    south: factor grid 2026-02-01..2026-02-10 370 new wind contract
+    south: use grid 2026-02-01..2026-02-10 1000
+    wait 5
+    north: reword north#1 invoice 1174
+    north: show 2026-02-01..2026-02-10
+    """
+  expect_output(script, """
+    north#1 sets grid factor to 420 on 2026-02-01..2026-02-10
+    south#1 sets grid factor to 370 on 2026-02-01..2026-02-10
+    south#2 sets grid use to 1,000 on 2026-02-01..2026-02-10
+    waited 5 ticks
+    north#2 rewords north#1: invoice 1174
+    north shows 2026-02-01..2026-02-10
+      source  days                    daily use      factor        low       high
+      grid    2026-02-01..2026-02-10      1,000  370 to 420  3,700,000  4,200,000  disputed
+      total                                                  3,700,000  4,200,000
+      disputed: grid factor on 2026-02-01..2026-02-10 (10 days)
+        north#1 says 420: invoice 1174
+        south#1 says 370: new wind contract
+    """)
+}
+
+test "an office shows the old reason until the rewording reaches it" with scenarios {
+  script = """
+    offices north south
+    north: factor grid 2026-02-01..2026-02-10 420 invoice 1147
+    south: factor grid 2026-02-01..2026-02-10 370 new wind contract
+    south: use grid 2026-02-01..2026-02-10 1000
+    wait 5
+    split north / south
+    north: reword north#1 invoice 1174
+    wait 5
+    south: show 2026-02-01..2026-02-10
+    heal
+    wait 10
+    south: show 2026-02-01..2026-02-10
+    """
+  expect_output(script, """
+    north#1 sets grid factor to 420 on 2026-02-01..2026-02-10
+    south#1 sets grid factor to 370 on 2026-02-01..2026-02-10
+    south#2 sets grid use to 1,000 on 2026-02-01..2026-02-10
+    waited 5 ticks
+    split: north / south
+    north#2 rewords north#1: invoice 1174
+    waited 5 ticks
+    south shows 2026-02-01..2026-02-10
+      source  days                    daily use      factor        low       high
+      grid    2026-02-01..2026-02-10      1,000  370 to 420  3,700,000  4,200,000  disputed
+      total                                                  3,700,000  4,200,000
+      disputed: grid factor on 2026-02-01..2026-02-10 (10 days)
+        north#1 says 420: invoice 1147
+        south#1 says 370: new wind contract
+    healed
+    waited 10 ticks
+    south shows 2026-02-01..2026-02-10
+      source  days                    daily use      factor        low       high
+      grid    2026-02-01..2026-02-10      1,000  370 to 420  3,700,000  4,200,000  disputed
+      total                                                  3,700,000  4,200,000
+      disputed: grid factor on 2026-02-01..2026-02-10 (10 days)
+        north#1 says 420: invoice 1174
+        south#1 says 370: new wind contract
+    """)
+}
+
+test "the latest wording counts, and may remove or repeat a reason" with scenarios {
+  script = """
+    offices north south
+    north: factor grid 2026-02-01..2026-02-10 420 invoice 1147
+    south: factor grid 2026-02-01..2026-02-10 370 new wind contract
+    south: use grid 2026-02-01..2026-02-10 1000
+    wait 5
+    north: reword north#1 invoice 1174
+    north: reword north#1   invoice  1174,\tpage 2
+    south: reword south#1
+    south: reword south#1
+    wait 5
+    south: show 2026-02-01..2026-02-10
+    """
+  expect_output(script, """
+    north#1 sets grid factor to 420 on 2026-02-01..2026-02-10
+    south#1 sets grid factor to 370 on 2026-02-01..2026-02-10
+    south#2 sets grid use to 1,000 on 2026-02-01..2026-02-10
+    waited 5 ticks
+    north#2 rewords north#1: invoice 1174
+    north#3 rewords north#1: invoice 1174, page 2
+    south#3 rewords south#1
+    south#4 rewords south#1
+    waited 5 ticks
+    south shows 2026-02-01..2026-02-10
+      source  days                    daily use      factor        low       high
+      grid    2026-02-01..2026-02-10      1,000  370 to 420  3,700,000  4,200,000  disputed
+      total                                                  3,700,000  4,200,000
+      disputed: grid factor on 2026-02-01..2026-02-10 (10 days)
+        north#1 says 420: invoice 1174, page 2
+        south#1 says 370
+    """)
+}
+
+test "a rewording survives a crash, and a later report knows it" with scenarios {
+  script = """
+    offices north south
+    north: factor grid 2026-02-01..2026-02-10 420 invoice 1147
+    south: factor grid 2026-02-01..2026-02-10 370 new wind contract
+    south: use grid 2026-02-01..2026-02-10 1000
+    wait 5
+    north: reword north#1 invoice 1174
+    crash north
+    north: reword north#1 invoice 1175
+    north: reword south#1 no contract
+    restart north
+    north: issue Feb 2026-02-01..2026-02-10
+    audit
+    """
+  expect_output(script, """
+    north#1 sets grid factor to 420 on 2026-02-01..2026-02-10
+    south#1 sets grid factor to 370 on 2026-02-01..2026-02-10
+    south#2 sets grid use to 1,000 on 2026-02-01..2026-02-10
+    waited 5 ticks
+    north#2 rewords north#1: invoice 1174
+    north crashes, and loses 0 unsynced entries
+    refused: north is down
+    refused: north is down
+    north restarts with 4 entries
+    north#3 issues north/Feb for 2026-02-01..2026-02-10, knowing up to north#2, south#2
+      source  days                    daily use      factor        low       high
+      grid    2026-02-01..2026-02-10      1,000  370 to 420  3,700,000  4,200,000  disputed
+      total                                                  3,700,000  4,200,000
+      disputed: grid factor on 2026-02-01..2026-02-10 (10 days)
+        north#1 says 420: invoice 1174
+        south#1 says 370: new wind contract
+    audit passed, over 5 entries
+    """)
+}
+
+test "explain gives today's wording, and names no rewording as a cause" with scenarios {
+  script = """
+    offices hq
+    hq: use gas 2026-01-01 10
+    hq: factor gas 2026-01-01 20 estimate
+    hq: issue Jan 2026-01-01
+    hq: factor gas 2026-01-01 25
+    hq: reword hq#4 supplier's notice
+    hq: reword hq#2 first estimate
+    hq: reword hq#1 main meter
+    hq: explain hq/Jan
+    """
+  expect_output(script, """
+    hq#1 sets gas use to 10 on 2026-01-01
+    hq#2 sets gas factor to 20 on 2026-01-01
+    hq#3 issues hq/Jan for 2026-01-01, knowing up to hq#2
+      source  days        daily use  factor  low  high
+      gas     2026-01-01         10      20  200   200
+      total                                  200   200
+    hq#4 sets gas factor to 25 on 2026-01-01
+    hq#5 rewords hq#4: supplier's notice
+    hq#6 rewords hq#2: first estimate
+    hq#7 rewords hq#1: main meter
+    hq explains hq/Jan for 2026-01-01
+      source  days        daily use    factor  low  high  because of
+      issued                                   200   200
+      gas     2026-01-01         10  20 -> 25  +50   +50  hq#4
+      today                                    250   250
+      restated by:
+        hq#4 says 25: supplier's notice
+    """)
+}
+
+test "only an office's own revision can be reworded, and a refusal takes no number" with scenarios {
+  script = """
+    offices hq south
+    hq: use gas 2026-01-01 10
+    hq: factor gas 2026-01-01 20 estimate
+    hq: issue Jan 2026-01-01
+    wait 5
+    south: reword hq#2 a guess
+    hq: reword hq#3 draft
+    hq: reword hq#4 too soon
+    hq: reword hq#2 national average
+    hq: reword hq#4 again
+    hq: reword hq#2 national average
+    """
+  expect_output(script, """
+    hq#1 sets gas use to 10 on 2026-01-01
+    hq#2 sets gas factor to 20 on 2026-01-01
+    hq#3 issues hq/Jan for 2026-01-01, knowing up to hq#2
+      source  days        daily use  factor  low  high
+      gas     2026-01-01         10      20  200   200
+      total                                  200   200
+    waited 5 ticks
+    refused: south has written no revision hq#2
+    refused: hq has written no revision hq#3
+    refused: hq has written no revision hq#4
+    hq#4 rewords hq#2: national average
+    refused: hq has written no revision hq#4
+    hq#5 rewords hq#2: national average
+    """)
+}
+
+test "nothing runs if a rewording has a bad id or a bad reason" with scenarios {
+  (script, message) = each(
+    (
+      "offices hq\nhq: use gas 2026-01-01 10\nhq: reword hq#0 main meter\n",
+      "an id is an office, a # and a whole number from 1, as in hq#1",
+    ),
+    (
+      "offices hq\nhq: factor gas 2026-01-01 20\nhq: reword hq#1 365 day average\n",
+      "a reason can't begin with three digits: write the value without spaces, or reword the reason",
+    ),
+  )
+  with_tool(() => {
+    expect run_command("run", input: script)
+      == CommandResult { exit_code: 2, stderr: "backdated: line 3: {message}\n" }
+  })
+}

@@ -2,7 +2,7 @@
 import unicode
 import ./calendar { Span }
 import ./entries { Quantity, Reason, ReportName, Revision, Series }
-import ./knowledge { Office }
+import ./knowledge { EntryId, Office }
 import ./listing { Percent }
 import ./network { Delay, Faults, LossPercent, RepeatPercent }
 import ./timeline { Amount }
@@ -23,12 +23,21 @@ pub type Action =
 // What someone at an office can ask of its node.
 pub type Request =
   | revise(Revision)
+  | reword(NamedId, Reason)
   | show(period: Span)
   | issue(name: Text, period: Span)
   | rerun(ReportName)
   | explain(ReportName)
   | restate(ReportName, name: Text)
   | reports(Percent)
+
+// An id as a scenario names it, whose number may be of any size. It has no leading zeros.
+pub data NamedId { office: Office, digits: Text }
+
+// Returns none if the number is too large for any entry to have.
+pub fn NamedId.entry_id(self) -> EntryId? {
+  EntryId { office: @office, number: try @digits.to_int() }
+}
 
 pub data Mistake { line_number: Int, message: Text }
 
@@ -123,6 +132,7 @@ fn parse_request(words: [Str], offices: [Text]) -> Request {
         reason: parse_reason(words[4..]),
       }
     )
+    ["reword", id, ..] => :reword(parse_id(id, offices), parse_reason(words[2..]))
     ["show", days] => :show(parse_days(days))
     ["issue", name, days] => :issue(parse_name(name), parse_days(days))
     ["rerun", report] => :rerun(parse_report_name(report, offices))
@@ -130,8 +140,8 @@ fn parse_request(words: [Str], offices: [Text]) -> Request {
     ["restate", report, name] => :restate(parse_report_name(report, offices), parse_name(name))
     ["reports", percent] => :reports(parse_percent(percent))
     else => fail BadLine {
-      message: "expected use SOURCE DAYS VALUE, factor SOURCE DAYS VALUE, show DAYS, "
-        + "issue NAME DAYS, rerun OFFICE/NAME, explain OFFICE/NAME, "
+      message: "expected use SOURCE DAYS VALUE, factor SOURCE DAYS VALUE, reword ID, "
+        + "show DAYS, issue NAME DAYS, rerun OFFICE/NAME, explain OFFICE/NAME, "
         + "restate OFFICE/NAME NAME or reports PERCENT",
     }
   }
@@ -186,6 +196,17 @@ fn parse_report_name(word: Str, offices: [Text]) -> ReportName {
   (issuer, some(name)) = word.cut('/')
     else fail BadLine { message: "a report is named with its office, as in hq/Q1" }
   ReportName { issuer: parse_office(issuer, offices), name: parse_name(name) }
+}
+
+fn parse_id(word: Str, offices: [Text]) -> NamedId {
+  if word.cut('#') is (name, some(number)) and number.bytes.all(byte => byte.is_digit()) {
+    digits = number[number.skip(0, "0")..]
+    if not digits.is_empty() {
+      return NamedId { office: parse_office(name, offices), digits }
+    }
+  }
+
+  fail BadLine { message: "an id is an office, a # and a whole number from 1, as in hq#1" }
 }
 
 // Names are compared as text, so each gets one spelling: with no invisible characters, and with its

@@ -105,6 +105,29 @@ test "a percentage is a whole number from 0 to 100" {
   expect complaint(each("hq: reports", "hq: reports 5 10")).starts_with("expected")
 }
 
+test "an id is an office, a # and a whole number from 1" {
+  expect action(each("hq: reword north#10", "hq: reword north#0010"))
+    == :ask(0, :reword(NamedId { office: 1, digits: "10" }, ""))
+  for id in [
+    "hq",
+    "1",
+    "hq#",
+    "hq#00",
+    "hq#-1",
+    "hq#+1",
+    "hq#1,000",
+    "hq#1:",
+    "hq#1#2",
+    "hq#\u{664}",
+  ] {
+    expect complaint("hq: reword {id} invoice").starts_with("an id is an office")
+  }
+
+  expect complaint("hq: reword west#1") == "no office is named west"
+  expect complaint("hq: reword #1").starts_with("a name can't be empty")
+  expect complaint("hq: reword").starts_with("expected")
+}
+
 test "a value that's written in thousands is recorded whole, or else is a mistake" (
   quantity: Quantity,
   value: Amount,
@@ -134,12 +157,15 @@ test "a reason is a mistake exactly when it begins with three digits and no more
     for rest in after_digits {
       reason = digits[..count].map(digit => "{digit}").join("") + rest
       line = "hq: {quantity.name} gas 2026-01-01 {value} {reason}"
+      rewording = "hq: reword hq#1 {reason}"
       if count == 3 {
         expect complaint(line).starts_with("a reason can't begin with three digits")
+        expect complaint(rewording) == complaint(line)
       } else {
         expect action(line) is :ask(_, :revise(revision))
           and revision.value == value
           and revision.reason == reason.trim()
+        expect action(rewording) is :ask(_, :reword(_, wording)) and wording == reason.trim()
       }
     }
   }
@@ -186,6 +212,7 @@ const name_places = """
   offices hq @
   @: use @ 2026-01-01 5
   hq: factor @ 2026-01-01 5
+  hq: reword @#1
   hq: issue @ 2026-01-01
   hq: rerun @/@
   hq: explain @/@
