@@ -4,7 +4,7 @@ import ./cluster { cluster_with_forged_report }
 import ./entries { Quantity }
 import ./model {
   Correction, Model, Source, Step, Written, busy_steps, days_between, held_by, office_count,
-  restating_steps,
+  restating_steps, rewording_steps,
 }
 import ./knowledge { EntryId }
 import ./network { Faults }
@@ -21,18 +21,27 @@ data Filed {
   author: Author,
   period: Span,
   held: List<Int>,
+  reasons: List<Text>,  // of each revision, as the issuer knew them
   knowing: Text,
   held_reports: List<Int>,  // by their positions in the oracle
   replaces: List<Int>,      // the named report and then its rivals, if this is a restatement
 }
 
+data Reworded { author: Author, revision: Int, reason: Text }
+
 // Works out what should be printed. Its `authors` are in the same order as the model's revisions.
-type Oracle { model: Model = Model {}, authors: List<Author> = [], reports: List<Filed> = [] }
+type Oracle {
+  model: Model = Model {},
+  authors: List<Author> = [],
+  reports: List<Filed> = [],
+  rewordings: List<Reworded> = [],
+}
 
 fn Author.id(self) -> Text { "{names[@office]}#{@number}" }
 
 fn Oracle.next_author(self, office: Office) -> Author {
-  earlier = @authors + @reports.map(report => report.author)
+  earlier =
+    @authors + @reports.map(report => report.author) + @rewordings.map(reworded => reworded.author)
   Author { office, number: earlier.count(author => author.office == office) + 1 }
 }
 
@@ -42,8 +51,12 @@ fn Oracle.by_id(self, revisions: [Int]) -> List<Int> {
   revisions.sorted_by(at => (@authors[at].office, @authors[at].number))
 }
 
-fn Oracle.says(self, revisions: [Int]) -> List<Text> {
-  @by_id(revisions).map(at => "{@authors[at].id()} says {@value(at)}: #{at}")
+fn reason_ending(reason: Str) -> Text {
+  if reason == "" { "" } else { ": {reason}" }
+}
+
+fn Oracle.says(self, revisions: [Int], reasons: [Text]) -> List<Text> {
+  @by_id(revisions).map(at => "{@authors[at].id()} says {@value(at)}{reason_ending(reasons[at])}")
 }
 
 fn Oracle.is_disputed(self, standing: [Int]) -> Bool {
@@ -114,7 +127,13 @@ fn Oracle.unused_notes(self, held: [Int], period: Span) -> List<Text> {
   })
 }
 
-fn Oracle.dispute_notes(self, held: [Int], source: Source, period: Span) -> List<Text> {
+fn Oracle.dispute_notes(
+  self,
+  held: [Int],
+  reasons: [Text],
+  source: Source,
+  period: Span,
+) -> List<Text> {
   var lines = List<Text>()
   for quantity in Quantity.all {
     for span in runs(period, day => [@model.standing(held, source, quantity, day)]) {
@@ -122,14 +141,14 @@ fn Oracle.dispute_notes(self, held: [Int], source: Source, period: Span) -> List
       if not @is_disputed(sides) { continue }
       length = days_text(span.last - span.first + 1)
       lines.push("disputed: {source.name} {quantity.name} on {span} ({length})")
-      lines.append(@says(sides))
+      lines.append(@says(sides, reasons))
     }
   }
 
   lines
 }
 
-fn Oracle.statement(self, held: [Int], period: Span) -> List<Text> {
+fn Oracle.statement(self, held: [Int], reasons: [Text], period: Span) -> List<Text> {
   var lines: List<Text> = ["source|days|daily use|factor|low|high"]
   for source in Source.all {
     for span in runs(period, day => @both(held, source, day)) {
@@ -149,11 +168,11 @@ fn Oracle.statement(self, held: [Int], period: Span) -> List<Text> {
   }
 
   lines.push(@total_row("total", held, period))
-  for source in Source.all { lines.append(@dispute_notes(held, source, period)) }
+  for source in Source.all { lines.append(@dispute_notes(held, reasons, source, period)) }
   lines + @incomplete_notes(held, period) + @unused_notes(held, period)
 }
 
-fn Oracle.explanation(self, held: [Int], report: Filed) -> List<Text> {
+fn Oracle.explanation(self, held: [Int], reasons: [Text], report: Filed) -> List<Text> {
   var lines: List<Text> = [
     "source|days|daily use|factor|low|high|because of",
     @total_row("issued", report.held, report.period),
@@ -187,7 +206,7 @@ fn Oracle.explanation(self, held: [Int], report: Filed) -> List<Text> {
 
   lines.push(@total_row("today", held, report.period))
   lines.push(if named.is_empty() { "nothing is restated" } else { "restated by:" })
-  lines.append(@says(named.keys()))
+  lines.append(@says(named.keys(), reasons))
   lines + @incomplete_notes(held, report.period) + @unused_notes(held, report.period)
 }
 
@@ -312,6 +331,16 @@ fn Driver.held_reports(self, oracle: Oracle, office: Office) -> List<Int> {
     .sorted_by(at => oracle.reports[at].author.office)
 }
 
+// Returns each revision's reason, after the rewordings that an office holds.
+fn Driver.reasons(self, oracle: Oracle, office: Office) -> List<Text> {
+  var reasons = List.filled_by(oracle.authors.size, at => "#{at}")
+  for reworded in oracle.rewordings {
+    if @holds(office, reworded.author) { reasons[reworded.revision] = reworded.reason }
+  }
+
+  reasons
+}
+
 fn Driver.knowing(self, office: Office) -> Text {
   var latest = List<Text>()
   for author in 0..office_count {
@@ -327,8 +356,9 @@ fn Driver.is_up(self, office: Office) -> Bool { @cluster.machines[office] is :up
 fn expect_answers(edit driver: Driver, oracle: Oracle, office: Office, period: Span) {
   name = names[office]
   held = held_by(driver.cluster.ledger(office))
+  reasons = driver.reasons(oracle, office)
   expect driver.play("{name}: show {period}")
-    == ["{name} shows {period}"] + oracle.statement(held, period)
+    == ["{name} shows {period}"] + oracle.statement(held, reasons, period)
 
   for percent in [0, 25, 100] {
     expect driver.play("{name}: reports {percent}")
@@ -343,10 +373,10 @@ fn expect_answers(edit driver: Driver, oracle: Oracle, office: Office, period: S
       subject = "{report.title} for {report.period}"
       expect reran
         == ["{name} reruns {subject}, {report.knowing}"]
-          + oracle.statement(report.held, report.period)
+          + oracle.statement(report.held, report.reasons, report.period)
           + oracle.note(report)
           + ["same totals as issued"]
-      expect explained == ["{name} explains {subject}"] + oracle.explanation(held, report)
+      expect explained == ["{name} explains {subject}"] + oracle.explanation(held, reasons, report)
     } else {
       expect reran == ["refused: {name} has no report {report.title}"] and explained == reran
     }
@@ -363,6 +393,24 @@ fn revise(edit driver: Driver, edit oracle: Oracle, office: Office, correction: 
     == ["{author.id()} sets {source.name} {quantity.name} to {value} on {span}"]
   oracle.authors.push(author)
   oracle.model.revisions.push(Written { correction, had_seen })
+}
+
+fn reword(
+  edit driver: Driver,
+  edit oracle: Oracle,
+  office: Office,
+  named: Author,
+  has_reason: Bool,
+) {
+  author = oracle.next_author(office)
+  reason: Text = if has_reason { "see {author.id()}" } else { "" }
+  printed = driver.play("{names[office]}: reword {named.id()} {reason}")
+  if named.office == office and oracle.authors.find(named) is some(revision) {
+    expect printed == ["{author.id()} rewords {named.id()}{reason_ending(reason)}"]
+    oracle.rewordings.push(Reworded { author, revision, reason })
+  } else {
+    expect printed == ["refused: {names[office]} has written no revision {named.id()}"]
+  }
 }
 
 // Every office calls its first report r0, so a name alone never says which one is meant.
@@ -384,6 +432,7 @@ fn expect_report(
     author: oracle.next_author(office),
     period,
     held: held_by(driver.cluster.ledger(office)),
+    reasons: driver.reasons(oracle, office),
     knowing: driver.knowing(office),
     held_reports: driver.held_reports(oracle, office),
     replaces,
@@ -391,7 +440,7 @@ fn expect_report(
 
   expect driver.play(line)
     == ["{report.author.id()} issues {report.title} for {period}, {report.knowing}"]
-      + oracle.statement(report.held, period)
+      + oracle.statement(report.held, report.reasons, period)
       + oracle.note(report)
   oracle.reports.push(report)
 }
@@ -424,6 +473,9 @@ fn expect_text_to_match(seed: Int, steps: [Step]) {
       :revise(office, correction) => if driver.is_up(office) {
         revise(edit driver, edit oracle, office, correction)
       }
+      :reword(office, author, number, has_reason) => if driver.is_up(office) {
+        reword(edit driver, edit oracle, office, Author { office: author, number }, has_reason)
+      }
       :issue(office, one_end, other_end) => if driver.is_up(office) {
         period = days_between(one_end, other_end)
         expect_answers(edit driver, oracle, office, period)
@@ -450,6 +502,7 @@ fn expect_text_to_match(seed: Int, steps: [Step]) {
   for office in 0..office_count {
     expect held_by(driver.cluster.ledger(office)).size == oracle.authors.size
     expect oracle.reports.all(report => driver.holds(office, report.author))
+    expect oracle.rewordings.all(reworded => driver.holds(office, reworded.author))
     expect_answers(edit driver, oracle, office, every_day)
   }
 
@@ -472,6 +525,12 @@ test "what's printed while offices restate at the same time matches the model" {
   set_time_limit(120s)
   seed = each(0..16)
   expect_text_to_match(seed, restating_steps(seed))
+}
+
+test "what's printed while offices reword at the same time matches the model" {
+  set_time_limit(120s)
+  seed = each(0..16)
+  expect_text_to_match(seed, rewording_steps(seed))
 }
 
 test "time passes only as a scenario asks, and a network line replaces every fault" {

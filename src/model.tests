@@ -7,6 +7,7 @@ import ./calendar { Span }
 import ./cluster { Cluster }
 import ./entries { Quantity, Revision, Series }
 import ./explanation { explain }
+import ./knowledge { EntryId }
 import ./ledger { Ledger }
 import ./lineage { AlreadyReplaced }
 import ./network { Faults }
@@ -21,6 +22,7 @@ const whole = Span { first: 0, last: 5 }
 pub type SmallOffice = Int where 0 <= it < office_count
 pub type SmallDay = Int where 0 <= it <= 5
 pub type SmallValue = Int where 0 <= it <= 3
+pub type SmallNumber = Int where 1 <= it <= 12
 pub type Source = gas | grid
 
 pub data Correction {
@@ -33,6 +35,7 @@ pub data Correction {
 
 pub type Step =
   | revise(SmallOffice, Correction)
+  | reword(SmallOffice, author: SmallOffice, number: SmallNumber, has_reason: Bool)
   | issue(SmallOffice, one_end: SmallDay, other_end: SmallDay)
   | restate(SmallOffice, age: SmallValue)  // 0 names the latest report, and 1 the one before it
   | crash_or_restart(SmallOffice)
@@ -113,6 +116,10 @@ fn take_step(edit cluster: Cluster, edit model: Model, step: Step) {
       })
 
       model.revisions.push(Written { correction, had_seen })
+    }
+    // The model hears nothing of a rewording, so its figures match only if that changes none.
+    :reword(office, author, number, _) => if cluster.machines[office] is :up(_) {
+      _ = cluster.reword(office, EntryId { office: author, number }, "reworded")
     }
     :issue(office, one_end, other_end) => {
       period = days_between(one_end, other_end)
@@ -258,6 +265,25 @@ pub fn restating_steps(seed: Int) -> List<Step> {
   }
 
   steps
+}
+
+// Offices mostly name their own entries, which may be revisions, reports or rewordings.
+pub fn rewording_steps(seed: Int) -> List<Step> {
+  var rng = random.new(seed), steps = List<Step>()
+  for step in restating_steps(seed) {
+    steps.push(step)
+    office = rng.below(office_count)
+    author = if rng.below(5) == 0 { rng.below(office_count) } else { office }
+    steps.push(:reword(office, author, rng.below(12) + 1, rng.below(4) > 0))
+  }
+
+  steps
+}
+
+test "rewordings change no figure, total or dispute" {
+  set_time_limit(120s)
+  seed = each(0..6)
+  expect_run_to_match(seed, rewording_steps(seed))
 }
 
 test "long runs match the model" {
