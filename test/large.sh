@@ -39,3 +39,18 @@ grep -Eq '^  today +3,702,720 +4,092,480$' out
 grep -Eq '^  hq/decade .* -194,880 +\+194,880  material$' out
 [ "$(grep -Ec '^  s[0-9]+ +factor +-9,744 +\+9,744$' out)" = 40 ]
 [ "$(grep -Ec '^  north/again +3,702,720 +4,092,480$' out)" = 2 ]
+
+# Every reading is then reworded, which moves no total, and so is one side of a dispute. Only
+# explain has the new wording, and the rerun is the same as before.
+{
+  cat decade
+  seq 67220 | sed 's|.*|hq: reword hq#& meter &|'
+  printf 'north: reword north#20 new tariff\ncrash hq\nrestart hq\nsettle\n'
+  printf 'south: explain hq/decade\naudit\nsouth: rerun north/again\n'
+} | "$PROGRAM" run > reworded
+[ "$(grep -c ' rewords ' reworded)" = 67221 ]
+[ "$(grep -Ec '^  today +3,702,720 +4,092,480$' reworded)" = 2 ]
+[ "$(grep -c '^    north#20 says 3: new tariff$' reworded)" = 1 ]
+sed -n '/^south reruns north\/again/,$p' out > rerun
+grep -q '^    north#20 says 3$' rerun
+tail -n "$(wc -l < rerun)" reworded | cmp - rerun
