@@ -29,7 +29,7 @@ pub type Node {
   pub readonly office: Office,
   pub readonly ledger: Ledger,
   pub readonly synced: Size,
-  own_revisions: Set<EntryId>,  // so that a rewording needn't search the ledger
+  is_revision: List<Bool>,  // for each of the office's own entries, so that reword needn't search
 }
   claim @synced <= @ledger.entries.size
 
@@ -45,16 +45,16 @@ pub fn Node.start(office: Office, disk: [SharedEntry]) -> Node {
   proved require is_history(disk)
   claim result.office == office and result.ledger.entries == disk
 
-  var ledger = Ledger(), own_revisions = Set<EntryId>()
+  var ledger = Ledger(), is_revision = List<Bool>()
   for at, entry in disk {
     invariant ledger.entries == disk[..at]
 
     proof ledger.is_ready_once_caught_up(entry)
     _ = ledger.accept(entry)
-    if entry.office == office and entry.body is :revision(_) { own_revisions.add(entry.id()) }
+    if entry.office == office { is_revision.push(entry.body is :revision(_)) }
   }
 
-  Node { office, ledger, synced: disk.size, own_revisions }
+  Node { office, ledger, synced: disk.size, is_revision }
 }
 
 pub fn Node.unsynced_count(self) -> Size { @ledger.entries.size - @synced }
@@ -79,7 +79,7 @@ fn Node.write(edit self, take body: Body) -> SharedEntry {
   entry = Frozen.of(Entry { office: @office, seen: @ledger.known, body })
   is_accepted = @ledger.accept(entry)
   prove is_accepted
-  if entry.body is :revision(_) { @own_revisions.add(entry.id()) }
+  @is_revision.push(entry.body is :revision(_))
   @synced = @ledger.entries.size
   entry
 }
@@ -94,7 +94,7 @@ pub fn Node.revise(edit self, take revision: Revision) -> SharedEntry {
 
 // Returns none, and writes nothing, unless this office wrote the revision.
 pub fn Node.reword(edit self, revision: EntryId, reason: Reason) -> SharedEntry? {
-  if not @own_revisions.has(revision) { return none }
+  if revision.office != @office or @is_revision.get(revision.number - 1) != true { return none }
   @write(:rewording(Rewording { number: revision.number, reason }))
 }
 
