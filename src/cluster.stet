@@ -165,6 +165,22 @@ pub fn Cluster.reword(
   revision: EntryId,
   reason: Reason,
 ) -> SharedEntry? {
+  claim succeeds == ((old @machines)[office] is :up(_))
+  claim if succeeds {
+    (result is not none) == any entry in old @confirmed {
+      entry.office == office and entry.id() == revision and entry.body is :revision(_)
+    }
+  }
+
+  claim if succeeds and result is some(entry) {
+    @confirmed == old @confirmed + [entry]
+      and entry.rewords_as(revision, reason)
+      and (old @machines)[office] is :up(node)
+      and entry.seen == node.ledger.known
+  } else {
+    @confirmed == old @confirmed
+  }
+
   :up(node) = edit @machines[office] else fail OfficeDown { office }
   spec before = node
   entry = try node.reword(revision, reason)

@@ -60,6 +60,16 @@ pub spec fn Entry.issues(self, issuer: Office, name: Str) -> Bool {
   @office == issuer and @body is :report(report) and report.name == name
 }
 
+pub spec fn Entry.rewords(self, revision: EntryId) -> Bool {
+  @office == revision.office
+    and @body is :rewording(rewording)
+    and rewording.number == revision.number
+}
+
+pub spec fn Entry.rewords_as(self, revision: EntryId, reason: Text) -> Bool {
+  @rewords(revision) and @body is :rewording(rewording) and rewording.reason == reason
+}
+
 pub spec fn Entry.replaces(self, title: ReportName) -> Bool {
   @body is :report(report) and report.replaces(title)
 }

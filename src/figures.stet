@@ -90,6 +90,8 @@ pub fn Figures.apply(edit self, entry: SharedEntry, earlier: ProofOnly<List<Shar
     covers(entry.value, series, day) or @on(series, day) == (old self).on(series, day)
   }
 
+  claim entry.body is :revision(_) or identical(self, old self)
+
   :revision(revision) = entry.body else return
   edit timeline = @timelines.get_or_insert_by(revision.series, () => Timeline())
   timeline.revise(revision.span, Candidate { id: entry.id(), value: revision.value }, entry.seen)

@@ -49,6 +49,9 @@ pub fn Ledger.accept(edit self, entry: SharedEntry) -> Bool {
   claim if result { @entries == old @entries + [entry] } else { identical(self, old self) }
   claim @known.includes(old @known)
 
+  // Totals and disputes are worked out from the figures alone, so a rewording changes none of them.
+  claim if entry.body is :rewording(_) { identical(@figures, old @figures) }
+
   if not @is_ready_for(entry) { return false }
   @figures.apply(entry, proof_only(@entries))
   @wordings.apply(entry)

@@ -37,6 +37,15 @@ pub type Node {
   claim every i in @synced..@ledger.entries.size { @ledger.entries[i].office != @office }
   claim every method { @office == old @office }
 
+  claim @is_revision.size == @ledger.known.count(@office)
+  claim marks_revisions(@is_revision, @office, @ledger.entries)
+
+spec fn marks_revisions(marks: [Bool], office: Office, entries: [SharedEntry]) -> Bool {
+  every entry in entries {
+    entry.office != office or marks.get(entry.id().number - 1) == (entry.body is :revision(_))
+  }
+}
+
 pub data NameInUse { office: Office, name: Text }
 pub data UnknownReport { office: Office, report: ReportName }
 
@@ -48,6 +57,8 @@ pub fn Node.start(office: Office, disk: [SharedEntry]) -> Node {
   var ledger = Ledger(), is_revision = List<Bool>()
   for at, entry in disk {
     invariant ledger.entries == disk[..at]
+    invariant is_revision.size == ledger.known.count(office)
+    invariant marks_revisions(is_revision, office, ledger.entries)
 
     proof ledger.is_ready_once_caught_up(entry)
     _ = ledger.accept(entry)
@@ -92,8 +103,20 @@ pub fn Node.revise(edit self, take revision: Revision) -> SharedEntry {
   @write(:revision(revision))
 }
 
-// Returns none, and writes nothing, unless this office wrote the revision.
+pub spec fn Node.wrote_revision(self, id: EntryId) -> Bool {
+  id.office == @office
+    and any entry in @ledger.entries { entry.id() == id and entry.body is :revision(_) }
+}
+
 pub fn Node.reword(edit self, revision: EntryId, reason: Reason) -> SharedEntry? {
+  claim (result is not none) == (old self).wrote_revision(revision)
+  claim match result {
+    some(entry) => entry.rewords_as(revision, reason)
+      and entry.seen == old @ledger.known
+      and @ledger.entries == old @ledger.entries + [entry]
+    none => identical(self, old self)
+  }
+
   if revision.office != @office or @is_revision.get(revision.number - 1) != true { return none }
   @write(:rewording(Rewording { number: revision.number, reason }))
 }
