@@ -57,6 +57,15 @@ pub proof fn Cluster.lists_match(self, one: Node, other: Node, percent: Percent)
   same_lists(one.ledger, other.ledger, percent)
 }
 
+// They also have the same wording for each revision.
+pub proof fn Cluster.wordings_match(self, one: Node, other: Node, revision: EntryId) {
+  require @machines.has(:up(one)), @machines.has(:up(other))
+  require one.ledger.known.is_same_as(other.ledger.known)
+  claim one.ledger.wordings.latest(revision) == other.ledger.wordings.latest(revision)
+
+  same_wordings(one.ledger, other.ledger, revision)
+}
+
 // Once a report has reached an office, looking up its name there gives that very report, with the
 // knowledge that it recorded.
 pub proof fn Cluster.finds_what_was_issued(self, node: Node, entry: SharedEntry, name: Text) {

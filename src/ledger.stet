@@ -21,6 +21,7 @@ pub type Ledger {
   claim in_causal_order(@entries)
   claim is_history(@entries)
   claim @figures.reflects(@entries)
+  claim @wordings.reflects(@entries)
   claim every other: Knowledge {
     @known.exact_lead_over(other) == @entries.count(entry => not other.has(entry.id()))
   }
@@ -52,9 +53,14 @@ pub fn Ledger.accept(edit self, entry: SharedEntry) -> Bool {
   // Totals and disputes are worked out from the figures alone, so a rewording changes none of them.
   claim if entry.body is :rewording(_) { identical(@figures, old @figures) }
 
+  // No entry of any kind changes the reason of another office's revision.
+  claim every id: EntryId {
+    id.office == entry.office or @wordings.latest(id) == (old @wordings).latest(id)
+  }
+
   if not @is_ready_for(entry) { return false }
   @figures.apply(entry, proof_only(@entries))
-  @wordings.apply(entry)
+  @wordings.apply(entry, proof_only(@entries))
   @known.add_next(entry.office)
   @entries.push(entry)
   if entry.body is :report(report) {
@@ -102,6 +108,8 @@ pub fn Ledger.as_of(self, known: Knowledge) -> Figures {
 }
 
 pub fn Ledger.wordings_as_of(self, known: Knowledge) -> Wordings {
+  claim result.reflects(@entries.filter(entry => known.has(entry.id())))
+
   Wordings.of(@entries.filter(entry => entry.body is :rewording(_) and known.has(entry.id())))
 }
 

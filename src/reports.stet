@@ -153,6 +153,22 @@ pub proof fn rerun_has_same_gaps(issuer: Ledger, later: Ledger, sources: [Text],
   same_gaps(then, issuer.figures, sources, period)
 }
 
+// It also has the wordings that its issuer had, whatever has been reworded since.
+pub proof fn rerun_has_same_wordings(issuer: Ledger, later: Ledger, revision: EntryId) {
+  require agree(issuer, later), later.known.includes(issuer.known)
+  claim later.wordings_as_of(issuer.known).latest(revision) == issuer.wordings.latest(revision)
+
+  entries_reach(issuer, later)
+}
+
+// Offices that know the same entries have the same wordings, in whatever order those arrived.
+pub proof fn same_wordings(one: Ledger, other: Ledger, revision: EntryId) {
+  require agree(one, other), one.known.includes(other.known), other.known.includes(one.known)
+  claim one.wordings.latest(revision) == other.wordings.latest(revision)
+
+  entries_reach(one, other)
+}
+
 // Offices that know the same entries have the same revisions standing, and the same totals.
 pub proof fn order_is_ignored(one: Ledger, other: Ledger, sources: [Text], period: Span) {
   require agree(one, other), one.known.includes(other.known), other.known.includes(one.known)
