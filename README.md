@@ -29,6 +29,7 @@ A scenario has one action on each line, and a line that starts with `#` is a com
 | `offices hq north south` | Names the offices. It comes first. |
 | `hq: use SOURCE DAYS VALUE [REASON]` | Sets a source's energy use for each of those days. |
 | `hq: factor SOURCE DAYS VALUE [REASON]` | Sets its emission factor for those days. |
+| `hq: reword hq#1 [REASON]` | Gives a new reason, or none, to a revision that hq wrote. |
 | `hq: show DAYS` | Prints the totals that hq can see now, and both sides of each dispute. |
 | `hq: issue NAME DAYS` | Issues a report, which records what hq knows and spreads like a revision. |
 | `north: rerun hq/NAME` | Works the report out again from that knowledge, and compares the totals. |
@@ -50,6 +51,15 @@ Names are case-sensitive, and sources needn't be declared, so a correction to `G
 A use of 0 is a use, and a disputed figure counts like any other. `rerun` goes by what the report knew, and `explain` by what its office knows today.
 
 The exit code is 1 if a rerun or an audit finds a broken rule, and 2 if the options or the scenario can't be read.
+
+## Rewording a reason
+Entering a revision again replaces each rival that its office has seen. To mend only its reason, write `north: reword north#1 invoice 1174`, which prints:
+
+    north#2 rewords north#1: invoice 1174
+
+A rewording takes the office's next number, survives crashes and spreads like any entry. It changes no figure, total or dispute, and `explain` never names it as a cause. A revision can be reworded any number of times, even if it no longer stands, and its `says` line has the latest wording that the office knows. `rerun` keeps the wording that the report knew.
+
+REASON is read like any other, and leaving it out removes the reason. The id is an office's name, `#` and a whole number from 1. It's refused, and takes no number, if the office is down, or else if the id is another office's, a report's, a rewording's or not yet used.
 
 ## Restating reports
 `restate` issues a report like any other, even if nothing has changed. It prints what `issue` would and then a note, which every rerun repeats:
@@ -85,15 +95,15 @@ The status is the first of these that applies, followed by any rivals, as in `ch
 - `unchanged`.
 
 ## How it works
-Each revision or report is an entry, such as `north#1`, which carries a version vector of all that its office had seen. A node (src/node.stet) syncs its own entry before it sends it, accepts an entry only after those it had seen, and sends summaries so that peers fill its gaps. Each figure has a timeline (src/timeline.stet) that's cut at the ends of its revisions. A revision *stands* on a day that it covers, unless a revision that had seen it covers that day too. A restatement's entry names the reports that it replaces and their original (src/lineage.stet), and its note is worked out from what it and the named report knew (src/note.stet).
+Each revision, rewording or report is an entry, such as `north#1`, which carries a version vector of all that its office had seen. A node (src/node.stet) syncs its own entry before it sends it, accepts an entry only after those it had seen, and sends summaries so that peers fill its gaps. Each figure has a timeline (src/timeline.stet) that's cut at the ends of its revisions. A revision *stands* on a day that it covers, unless a revision that had seen it covers that day too. New wordings are kept apart from the figures (src/wordings.stet). A restatement's entry names the reports that it replaces and their original (src/lineage.stet), and its note is worked out from what it and the named report knew (src/note.stet).
 
-Twenty sources with ten years of daily readings and 20,000 corrections take under 2 seconds, and a `show` or an `issue` for one day doesn't get slower as the history grows. `reports` takes about as long as showing each report's period. Some runs do take much longer:
+Twenty sources with ten years of daily readings and 20,000 corrections take under 2 seconds, and a `reword`, or a `show` or an `issue` for one day, doesn't get slower as the history grows. `reports` takes about as long as showing each report's period. Some runs do take much longer:
 - `restart`, `rerun`, `explain` and `restate` replay the office's entries, and `restate` also goes through its reports. A generated run of 100,000 steps, with its thousands of crashes, takes about a minute.
 - `audit` reruns every report at every office. Those ten years, with 20 offices and a report each month, take half a minute for each audit.
 - Every summary is answered with all that its sender lacks, even if that's already on its way. With `delay 1000`, those ten years at 20 offices take up to a minute and 1 GB.
 
 ## What's proved
-These hold for any number of offices, after any run of revisions, reports, restatements, network faults, crashes and restarts.
+These hold for any number of offices, after any run of revisions, rewordings, reports, restatements, network faults, crashes and restarts.
 
 **Revisions and disputes**
 - A revision changes only the days that it covers, and only its own figure. Revisions never cancel out: if an office holds any that covers a day, that day has a value.
@@ -124,18 +134,24 @@ These hold for any number of offices, after any run of revisions, reports, resta
 - `reports` lists each report that the office holds once, by issuer and then oldest first, with the right changes, status, replacements and rivals. The order of several replacements or rivals is only tested.
 - Offices that know the same entries have the same list, in whatever order those arrived.
 
+**Rewordings**
+- Taking in a rewording leaves an office's figures exactly as they were, and so its totals and disputes too.
+- An office that's up accepts a rewording exactly when it wrote that revision, and a refused one takes no number. No entry changes the wording of another office's revision.
+- An office's new wording for a revision is that of the latest rewording that it holds, and it has none if it holds none. Offices that know the same entries have the same wordings, in whatever order those arrived.
+- What a report knew gives the same wordings as when it was issued, whatever has arrived since. That each `says` line prints the right wording, or else the revision's first reason, is only tested.
+
 ### Where the proofs stop
 - They're about the code that works out figures, and not about the text. Reading a scenario, passing its actions to the cluster, and choosing which figures to print are only tested.
-- They're about the simulated disk and network. A crash loses only the unsynced end of a disk, and no entry is ever damaged or forged. That end may hold other offices' revisions and reports, which the office then lacks until they arrive again.
+- They're about the simulated disk and network. A crash loses only the unsynced end of a disk, and no entry is ever damaged or forged. That end may hold other offices' entries, which the office then lacks until they arrive again.
 - They say nothing of a call that panics, runs out of memory or never ends. In particular, it's only tested that summaries and their answers do get through, so that `settle` ends.
 - The claims share a few small definitions with the code, such as an entry's id, whether a version vector has an id, whether a range has a day, and which original a report goes back to. Tests check those.
 
-`rerun` and `audit` also check their rules when they run. That no reason begins with three digits is checked as each revision is read, and a revision's type allows no other.
+`rerun` and `audit` also check their rules when they run. That no reason begins with three digits is checked as each revision or rewording is read, and their types allow no other.
 
 ## What's only tested
 Whole clusters are compared with a slow day-by-day model (src/model.tests), under loss, repeats, delays, splits and crashes. The model has no pieces and no version vectors, but it asks the cluster which entries an office holds. That tests that entries reach every office.
 
-Random scenarios are also played from their text, and every line that `show`, `issue`, `restate`, `rerun`, `explain` and `reports` print is compared with the model's (src/driver.tests). That covers the rows and where they're cut, the sides of each dispute, the incomplete counts, the unused sources, the "because of" column, the notes, and the lists of replacements and rivals, for three offices, two sources, six days and small values.
+Random scenarios are also played from their text, and every line that `reword`, `show`, `issue`, `restate`, `rerun`, `explain` and `reports` print is compared with the model's (src/driver.tests). That covers the rows and where they're cut, the sides of each dispute, the reasons, the incomplete counts, the unused sources, the "because of" column, the notes, and the lists of replacements and rivals, for three offices, two sources, six days and small values.
 
 Random values and reasons test that a value in thousands, with one kind of separator, is recorded whole or refused, and that no other reason is refused for its digits (src/scenario.tests).
 
