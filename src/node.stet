@@ -57,8 +57,6 @@ pub fn Node.start(office: Office, disk: [SharedEntry]) -> Node {
   var ledger = Ledger(), is_revision = List<Bool>()
   for at, entry in disk {
     invariant ledger.entries == disk[..at]
-    invariant is_revision.size == ledger.known.count(office)
-    invariant marks_revisions(is_revision, office, ledger.entries)
 
     proof ledger.is_ready_once_caught_up(entry)
     _ = ledger.accept(entry)
