@@ -103,31 +103,32 @@ Twenty sources with ten years of daily readings and 20,000 corrections take unde
 - Every summary is answered with all that its sender lacks, even if that's already on its way. With `delay 1000`, those ten years at 20 offices take up to a minute and 1 GB.
 
 ## What's proved
-These hold for any number of offices, after any run of revisions, rewordings, reports, restatements, network faults, crashes and restarts.
+These hold for any number of offices, after any run of revisions, rewordings, reports, restatements, network faults, crashes and restarts. An *entry* is a revision, a rewording or a report, and a revision *stands* on each of its days until one that had seen it replaces it there.
 
 **Revisions and disputes**
 - A revision changes only the days that it covers, and only its own figure. Revisions never cancel out: if an office holds any that covers a day, that day has a value.
-- The revisions on each day's piece are exactly those that stand. A day is listed as disputed, once, exactly when two of them have different values. Its sides are the revisions that stand, and none of them had seen another.
-- The low and high totals are exactly the day-by-day sums of use times factor. Any choice among the rival values gives a total between them.
-- A source's rows have each of the period's days that has a figure, once, and add up to that source's totals. Its incomplete count is exactly the number of days with a use and no factor.
+- A day's figure comes from exactly the revisions that stand there. It's listed as disputed, once, exactly when two of them have different values. Those revisions are the dispute's sides, and none of them had seen another.
+- The low and high totals are exactly the day-by-day sums of use times factor, where a day that lacks either adds nothing. Any choice among the rival values gives a total between them.
+- Each day of the period on which a source has a figure is in exactly one of its rows, and those rows add up to its totals. Its incomplete count is exactly the number of days with a use and no factor.
 - A source is found to be unused exactly when it has a factor on some day of the period, and a use on none.
 
 **Offices**
 - An office that's up accepts any revision, and any report whose name it hasn't used. The entry records exactly what the office knew.
-- No id ever stands for two entries, and no office holds an entry that its author didn't confirm. A confirmed entry stays on its own office's disk through every crash, and a restart accepts all that's on the disk.
-- No message crosses a split, even one that was already on its way.
+- No two entries share an id, and no office holds an entry that its author didn't write. An entry stays on its author's disk through every crash, and a restart recovers all that's on the disk.
+- No message passes between the sides of a split, even one that was already on its way. That `split` puts each office on the right side is only tested.
 - Offices that know the same entries have the same revisions standing and the same totals, in whatever order those arrived.
-- The answer to an office's summary has every entry that the peer holds and the office lacks. If it arrives while the office still knows the same, all of it is taken in. Once `settle` has ended, an office that's up has all the entries of each office that's up and on its side of any split.
+- When an office tells another what it knows, the answer has all of the other's entries that it lacks. If that answer arrives before the office has learned or forgotten anything, all of it is taken in.
+- Once `settle` has ended, offices that are up and on the same side of any split have the same entries.
 
 **Reports**
 - At any office that holds a report, its name finds that very report, and `rerun` gives the totals that it was issued with, whatever has arrived since.
-- What a report knew leaves the same sources unused, and as many days incomplete, as when it was issued. That the rest of a rerun's table and its disputes are the same is only tested.
+- Replaying the entries that a report knew gives the same unused sources, and as many incomplete days, as when it was issued.
 - The changes that `explain` lists lead exactly from the issued totals to today's, even if a source has appeared since.
 - It lists exactly the period's days on which a figure's low or high value has changed, each once, with the old and new figures.
 - Each change names at least one cause. Its causes are exactly the revisions that stand there for a changed figure, and that the report didn't know.
 
 **Restatements**
-- An office that's up restates a report exactly when it holds that report and no replacement for it, and hasn't used the new name. The restatement has the same period, and replaces exactly that report and the rivals of it that the office holds. Which reason a refusal gives is only tested.
+- An office that's up restates a report exactly when it holds that report and no replacement for it, and hasn't used the new name. The restatement has the same period, and replaces exactly that report and the rivals of it that the office holds.
 - A report is replaced only by a restatement whose office held it, so neither of two concurrent restatements replaces the other.
 - A note's rows are exactly the day-by-day sums for each source and cause, without those that are 0 in both columns. They add up from the named report's totals to the restatement's.
 - A restatement has the same note at any office that holds it, whatever has arrived since.
@@ -137,16 +138,16 @@ These hold for any number of offices, after any run of revisions, rewordings, re
 **Rewordings**
 - Taking in a rewording leaves an office's figures exactly as they were, and so its totals and disputes too.
 - An office that's up accepts a rewording exactly when it wrote that revision, and a refused one takes no number. No entry changes the wording of another office's revision.
-- An office's new wording for a revision is that of the latest rewording that it holds, and it has none if it holds none. Offices that know the same entries have the same wordings, in whatever order those arrived.
-- What a report knew gives the same wordings as when it was issued, whatever has arrived since. That each `says` line prints the right wording, or else the revision's first reason, is only tested.
+- Of the rewordings that an office holds for a revision, the latest counts. Offices that know the same entries have the same wordings, in whatever order those arrived.
+- Replaying the entries that a report knew gives the same wordings as when it was issued, whatever has arrived since.
 
 ### Where the proofs stop
-- They're about the code that works out figures, and not about the text. Reading a scenario, passing its actions to the cluster, and choosing which figures to print are only tested.
+- They're about the code that works out figures, and not about the text. Reading a scenario, passing its actions to the offices, and choosing what to print are only tested. So it's only tested that a refusal gives the right message, that a `says` line has the right reason, and that `rerun` prints the rows, disputes, reasons and warnings that were issued.
 - They're about the simulated disk and network. A crash loses only the unsynced end of a disk, and no entry is ever damaged or forged. That end may hold other offices' entries, which the office then lacks until they arrive again.
 - They say nothing of a call that panics, runs out of memory or never ends. In particular, it's only tested that summaries and their answers do get through, so that `settle` ends.
 - The claims share a few small definitions with the code, such as an entry's id, whether a version vector has an id, whether a range has a day, and which original a report goes back to. Tests check those.
 
-`rerun` and `audit` also check their rules when they run. That no reason begins with three digits is checked as each revision or rewording is read, and their types allow no other.
+`rerun` and `audit` also check their rules when they run. Each reason is checked against the three-digit rule as it's read, and no revision or rewording can hold one that breaks it.
 
 ## What's only tested
 Whole clusters are compared with a slow day-by-day model (src/model.tests), under loss, repeats, delays, splits and crashes. The model has no pieces and no version vectors, but it asks the cluster which entries an office holds. That tests that entries reach every office.
@@ -155,4 +156,4 @@ Random scenarios are also played from their text, and every line that `reword`, 
 
 Random values and reasons test that a value in thousands, with one kind of separator, is recorded whole or refused, and that no other reason is refused for its digits (src/scenario.tests).
 
-Examples test the rest: the padding of tables, large numbers, mistakes in a scenario, the spellings of names, line endings, the rates of faults, which side of a split an office is on, the time between syncs, the generator and the audit. No scenario can break a rule, so the audit, and the exit code 1 after a rerun or an audit, are tested on disks that have been tampered with. It's proved that `run` passes that code on.
+Examples test the rest: the padding of tables, large numbers, mistakes in a scenario, the spellings of names, line endings, the rates of faults, the sides of a split, the time between syncs, the generator and the audit. No scenario can break a rule, so the audit, and the exit code 1 after a rerun or an audit, are tested on disks that have been tampered with. It's proved that `run` passes that code on.
