@@ -339,6 +339,8 @@ test "a source is unused if the period has a factor for it and no use, not even 
       steam   2026-03-02                      5    none    0     0  left out
       total                                                0     0
       incomplete: steam has use but no factor on 1 day
+      missing: gas has no use on 30 days
+      missing: steam has no use on 30 days
       unused: coal has a factor but no use in this period
       unused: oil has a factor but no use in this period
     hq shows 2026-02-28..2026-03-01
@@ -349,6 +351,7 @@ test "a source is unused if the period has a factor for it and no use, not even 
       steam   2026-03-01       none      70    0     0
       total                                    0     0
       incomplete: oil has use but no factor on 1 day
+      missing: oil has no use on 1 day
       unused: gas has a factor but no use in this period
       unused: steam has a factor but no use in this period
     """)
@@ -394,6 +397,7 @@ test "a rerun still calls a source unused once its use has arrived, and explain 
       today                                                20,000   20,000
       restated by:
         north#1 says 25: late readings
+      missing: grid has no use on 8 days
     """)
 }
 
@@ -430,6 +434,7 @@ test "a disputed use is a use, and a disputed factor can be unused" with scenari
       disputed: oil factor on 2026-01-03..2026-01-04 (2 days)
         hq#1 says 300
         north#1 says 310: new blend
+      missing: gas has no use on 5 days
       unused: oil has a factor but no use in this period
     """)
 }
@@ -588,6 +593,8 @@ test "a note splits each source's change into days added, use and factor" with s
       wood    2026-01-01..2026-01-02          4       3   24    24
       total                                              124   124
       incomplete: gas has use but no factor on 2 days
+      missing: oil has no use on 3 days
+      missing: wood has no use on 2 days
     hq#8 sets gas use to 12 on 2026-01-02..2026-01-04
     hq#9 sets gas factor to 6 on 2026-01-02..2026-01-03
     hq#10 sets oil use to 2 on 2026-01-01..2026-01-02
@@ -610,6 +617,9 @@ test "a note splits each source's change into days added, use and factor" with s
       wood    2026-01-02                      3       3    9     9
       total                                              546   546
       incomplete: gas has use but no factor on 1 day
+      missing: coal has no use on 3 days
+      missing: oil has no use on 2 days
+      missing: wood has no use on 2 days
       unused: Gas has a factor but no use in this period
       replaces hq/Jan
       source   cause    low  high
@@ -636,6 +646,9 @@ test "a note splits each source's change into days added, use and factor" with s
       wood    2026-01-02                      3       3    9     9
       total                                              546   546
       incomplete: gas has use but no factor on 1 day
+      missing: coal has no use on 3 days
+      missing: oil has no use on 2 days
+      missing: wood has no use on 2 days
       unused: Gas has a factor but no use in this period
       replaces hq/Jan
       source   cause    low  high
@@ -1287,4 +1300,101 @@ test "nothing runs if a rewording has a bad id or a bad reason" with scenarios {
     expect run_command("run", input: script)
       == CommandResult { exit_code: 2, stderr: "backdated: line 3: {message}\n" }
   })
+}
+
+test "days with no reading are counted, and a rerun counts those that its report lacked"
+    with scenarios {
+  script = """
+    offices hq
+    hq: use gas 2026-01-01 100
+    hq: factor gas 2026-01-01..2026-01-31 400
+    hq: issue Jan 2026-01-01..2026-01-31
+    hq: use gas 2026-01-02..2026-01-30 100
+    hq: explain hq/Jan
+    hq: restate hq/Jan Jan2
+    hq: use gas 2026-01-31 0
+    hq: show 2026-01-01..2026-01-31
+    hq: rerun hq/Jan
+    """
+  expect_output(script, """
+    hq#1 sets gas use to 100 on 2026-01-01
+    hq#2 sets gas factor to 400 on 2026-01-01..2026-01-31
+    hq#3 issues hq/Jan for 2026-01-01..2026-01-31, knowing up to hq#2
+      source  days                    daily use  factor     low    high
+      gas     2026-01-01                    100     400  40,000  40,000
+      gas     2026-01-02..2026-01-31       none     400       0       0
+      total                                              40,000  40,000
+      missing: gas has no use on 30 days
+    hq#4 sets gas use to 100 on 2026-01-02..2026-01-30
+    hq explains hq/Jan for 2026-01-01..2026-01-31
+      source  days                      daily use  factor         low        high  because of
+      issued                                                   40,000      40,000
+      gas     2026-01-02..2026-01-30  none -> 100     400  +1,160,000  +1,160,000  hq#4
+      today                                                 1,200,000   1,200,000
+      restated by:
+        hq#4 says 100
+      missing: gas has no use on 1 day
+    hq#5 issues hq/Jan2 for 2026-01-01..2026-01-31, knowing up to hq#4
+      source  days                    daily use  factor        low       high
+      gas     2026-01-01                    100     400     40,000     40,000
+      gas     2026-01-02..2026-01-30        100     400  1,160,000  1,160,000
+      gas     2026-01-31                   none     400          0          0
+      total                                              1,200,000  1,200,000
+      missing: gas has no use on 1 day
+      replaces hq/Jan
+      source   cause         low        high
+      hq/Jan              40,000      40,000
+      gas      added  +1,160,000  +1,160,000
+      hq/Jan2          1,200,000   1,200,000
+    hq#6 sets gas use to 0 on 2026-01-31
+    hq shows 2026-01-01..2026-01-31
+      source  days                    daily use  factor        low       high
+      gas     2026-01-01                    100     400     40,000     40,000
+      gas     2026-01-02..2026-01-30        100     400  1,160,000  1,160,000
+      gas     2026-01-31                      0     400          0          0
+      total                                              1,200,000  1,200,000
+    hq reruns hq/Jan for 2026-01-01..2026-01-31, knowing up to hq#2
+      source  days                    daily use  factor     low    high
+      gas     2026-01-01                    100     400  40,000  40,000
+      gas     2026-01-02..2026-01-31       none     400       0       0
+      total                                              40,000  40,000
+      missing: gas has no use on 30 days
+      same totals as issued
+    """)
+}
+
+test "missing days come between incomplete and unused, with or without a factor" with scenarios {
+  script = """
+    offices hq north
+    hq: use oil 2026-03-01..2026-03-02 5
+    hq: factor oil 2026-03-01..2026-03-02 3
+    hq: use coal 2026-03-02 7
+    north: use coal 2026-03-02 9
+    hq: factor Gas 2026-03-01..2026-03-05 2
+    hq: use wood 2026-02-28 4
+    wait 5
+    hq: show 2026-03-01..2026-03-05
+    """
+  expect_output(script, """
+    hq#1 sets oil use to 5 on 2026-03-01..2026-03-02
+    hq#2 sets oil factor to 3 on 2026-03-01..2026-03-02
+    hq#3 sets coal use to 7 on 2026-03-02
+    north#1 sets coal use to 9 on 2026-03-02
+    hq#4 sets Gas factor to 2 on 2026-03-01..2026-03-05
+    hq#5 sets wood use to 4 on 2026-02-28
+    waited 5 ticks
+    hq shows 2026-03-01..2026-03-05
+      source  days                    daily use  factor  low  high
+      Gas     2026-03-01..2026-03-05       none       2    0     0
+      coal    2026-03-02                 7 to 9    none    0     0  left out
+      oil     2026-03-01..2026-03-02          5       3   30    30
+      total                                               30    30
+      disputed: coal use on 2026-03-02 (1 day)
+        hq#3 says 7
+        north#1 says 9
+      incomplete: coal has use but no factor on 1 day
+      missing: coal has no use on 4 days
+      missing: oil has no use on 3 days
+      unused: Gas has a factor but no use in this period
+    """)
 }
