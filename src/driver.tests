@@ -113,6 +113,18 @@ fn Oracle.incomplete_notes(self, held: [Int], period: Span) -> List<Text> {
   })
 }
 
+fn Oracle.missing_notes(self, held: [Int], period: Span) -> List<Text> {
+  Source.all.filter_map(source => {
+    var with_use = 0, without_use = 0
+    for day in period.first..=period.last {
+      if @both(held, source, day)[0].is_empty() { without_use += 1 } else { with_use += 1 }
+    }
+
+    if with_use == 0 or without_use == 0 { return none }
+    "missing: {source.name} has no use on {days_text(without_use)}"
+  })
+}
+
 fn Oracle.unused_notes(self, held: [Int], period: Span) -> List<Text> {
   Source.all.filter_map(source => {
     var has_use = false, has_factor = false
@@ -125,6 +137,10 @@ fn Oracle.unused_notes(self, held: [Int], period: Span) -> List<Text> {
     if has_use or not has_factor { return none }
     "unused: {source.name} has a factor but no use in this period"
   })
+}
+
+fn Oracle.warnings(self, held: [Int], period: Span) -> List<Text> {
+  @incomplete_notes(held, period) + @missing_notes(held, period) + @unused_notes(held, period)
 }
 
 fn Oracle.dispute_notes(
@@ -169,7 +185,7 @@ fn Oracle.statement(self, held: [Int], reasons: [Text], period: Span) -> List<Te
 
   lines.push(@total_row("total", held, period))
   for source in Source.all { lines.append(@dispute_notes(held, reasons, source, period)) }
-  lines + @incomplete_notes(held, period) + @unused_notes(held, period)
+  lines + @warnings(held, period)
 }
 
 fn Oracle.explanation(self, held: [Int], reasons: [Text], report: Filed) -> List<Text> {
@@ -207,7 +223,7 @@ fn Oracle.explanation(self, held: [Int], reasons: [Text], report: Filed) -> List
   lines.push(@total_row("today", held, report.period))
   lines.push(if named.is_empty() { "nothing is restated" } else { "restated by:" })
   lines.append(@says(named.keys(), reasons))
-  lines + @incomplete_notes(held, report.period) + @unused_notes(held, report.period)
+  lines + @warnings(held, report.period)
 }
 
 fn Oracle.titles(self, reports: [Int]) -> Text { reports.map(at => @reports[at].title).join(", ") }
