@@ -18,6 +18,7 @@ None.
 12. Offices that know the same entries print the same list of reports, in whatever order those arrived.
 13. A rewording changes no figure or total, and neither starts nor settles a dispute.
 14. Only the office that wrote a revision can change its reason.
+15. A source's missing count is exactly the period's days without a use.
 
 ## Other rules
 - Daily use is recorded, replicated and disputed in the same way as a factor.
@@ -30,7 +31,7 @@ None.
 - An office syncs when it writes, and every 20 ticks. If a crash makes it forget a revision that it had received, its next revision counts as not having seen that one.
 - A report may be issued while days are disputed or incomplete. It covers every source that its office knows.
 - A day with a factor and no use adds nothing, and isn't called incomplete.
-- The `unused:` lines come after any `incomplete:` lines, in the table's order of sources, and before `same totals as issued`. They change no row or total, and nothing is refused.
+- The warnings are the `incomplete:` lines, then the `missing:` lines and then the `unused:` lines, each in the table's order of sources. They come before `same totals as issued`. They change no row or total, and nothing is refused.
 - A day whose figure is disputed is listed as disputed even if its low and high totals are equal, as when the use is 0.
 - `explain` lists the days on which a figure's low or high value has changed, so a revision that only repeats the old value lists none. The causes of a listed day are all the revisions of a changed figure that stand there and that the report didn't know, even one that keeps the old value in a new dispute.
 - What a restatement replaces is fixed when it's issued. A rival that arrives later stays a rival, and isn't added to the note.

@@ -48,6 +48,12 @@ Names are case-sensitive, and sources needn't be declared, so a correction to `G
 
       unused: Gas has a factor but no use in this period
 
+A day with no reading adds nothing to the totals. So they also count those days, for each source that has a use on some of the period's days but not all, with or without a factor:
+
+      missing: gas has no use on 30 days
+
+A source with no figure in the period isn't flagged, even if it has readings on other days.
+
 A use of 0 is a use, and a disputed figure counts like any other. `rerun` goes by what the report knew, and `explain` by what its office knows today.
 
 The exit code is 1 if a rerun or an audit finds a broken rule, and 2 if the options or the scenario can't be read.
@@ -110,6 +116,7 @@ These hold for any number of offices, after any run of revisions, rewordings, re
 - A day's figure comes from exactly the revisions that stand there. It's listed as disputed, once, exactly when two of them have different values. Those revisions are the dispute's sides, and none of them had seen another.
 - The low and high totals are exactly the day-by-day sums of use times factor, where a day that lacks either adds nothing. Any choice among the rival values gives a total between them.
 - Each day of the period on which a source has a figure is in exactly one of its rows, and those rows add up to its totals. Its incomplete count is exactly the number of days with a use and no factor.
+- If a source has a use on any day of the period, its missing count is exactly the number of the period's days with no use. Otherwise it's 0.
 - A source is found to be unused exactly when it has a factor on some day of the period, and a use on none.
 
 **Offices**
@@ -122,7 +129,7 @@ These hold for any number of offices, after any run of revisions, rewordings, re
 
 **Reports**
 - At any office that holds a report, its name finds that very report, and `rerun` gives the totals that it was issued with, whatever has arrived since.
-- Replaying the entries that a report knew gives the same unused sources, and as many incomplete days, as when it was issued.
+- Replaying the entries that a report knew gives the same unused sources, and as many incomplete and missing days, as when it was issued.
 - The changes that `explain` lists lead exactly from the issued totals to today's, even if a source has appeared since.
 - It lists exactly the period's days on which a figure's low or high value has changed, each once, with the old and new figures.
 - Each change names at least one cause. Its causes are exactly the revisions that stand there for a changed figure, and that the report didn't know.
@@ -152,7 +159,7 @@ These hold for any number of offices, after any run of revisions, rewordings, re
 ## What's only tested
 Whole clusters are compared with a slow day-by-day model (src/model.tests), under loss, repeats, delays, splits and crashes. The model has no pieces and no version vectors, but it asks the cluster which entries an office holds. That tests that entries reach every office.
 
-Random scenarios are also played from their text, and every line that `reword`, `show`, `issue`, `restate`, `rerun`, `explain` and `reports` print is compared with the model's (src/driver.tests). That covers the rows and where they're cut, the sides of each dispute, the reasons, the incomplete counts, the unused sources, the "because of" column, the notes, and the lists of replacements and rivals, for three offices, two sources, six days and small values.
+Random scenarios are also played from their text, and every line that `reword`, `show`, `issue`, `restate`, `rerun`, `explain` and `reports` print is compared with the model's (src/driver.tests). That covers the rows and where they're cut, the sides of each dispute, the reasons, the incomplete and missing counts, the unused sources, the "because of" column, the notes, and the lists of replacements and rivals, for three offices, two sources, six days and small values.
 
 Random values and reasons test that a value in thousands, with one kind of separator, is recorded whole or refused, and that no other reason is refused for its digits (src/scenario.tests).
 

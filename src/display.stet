@@ -8,7 +8,9 @@ import ./figures { Figures, bounds_of }
 import ./knowledge { EntryId, Knowledge }
 import ./listing { Listed }
 import ./note { Note }
-import ./statement { are_disputed, disputes_of, incomplete_days, stretches_of, unused_sources }
+import ./statement {
+  are_disputed, disputes_of, incomplete_days, missing_days, stretches_of, unused_sources,
+}
 import ./timeline { Candidate }
 import ./totals { Stretch, Totals }
 import ./wordings { Wordings }
@@ -98,9 +100,15 @@ fn gap_notes(figures: Figures, sources: [Text], period: Span) -> List<Text> {
     "  incomplete: {source} has use but no factor on {days.with_noun("day", "days")}"
   })
 
+  missing = sources.filter_map(source => {
+    days = missing_days(figures, source, period)
+    if days == 0 { return none }
+    "  missing: {source} has no use on {days.with_noun("day", "days")}"
+  })
+
   unused = unused_sources(figures, sources, period)
     .map(source => "  unused: {source} has a factor but no use in this period")
-  incomplete + unused
+  incomplete + missing + unused
 }
 
 // Returns a table of the period's stretches and totals, followed by each dispute and its sides.

@@ -94,6 +94,7 @@ test "show isolates the disputed days, and says what it left out" with scenarios
         north#2 says 20: old meter
         south#2 says 30
       incomplete: gas has use but no factor on 2 days
+      missing: gas has no use on 50 days
       unused: coal has a factor but no use in this period
     """)
 }
@@ -125,6 +126,7 @@ test "a rerun prints the report as it was issued, even its dispute" with scenari
       disputed: gas factor on 2026-01-02 (1 day)
         north#2 says 20
         south#1 says 30
+      missing: gas has no use on 29 days
     refused: north has already issued a report named jan
     refused: south has no report north/jan
     south#2 sets gas factor to 25 on 2026-01-01..2026-01-02
@@ -137,6 +139,7 @@ test "a rerun prints the report as it was issued, even its dispute" with scenari
       disputed: gas factor on 2026-01-02 (1 day)
         north#2 says 20
         south#1 says 30
+      missing: gas has no use on 29 days
       same totals as issued
     """)
 }
@@ -160,11 +163,13 @@ test "explain leads from the issued totals to today's, and names the causes" wit
       source  days                    daily use  factor    low   high
       gas     2026-01-01..2026-01-04        100      20  8,000  8,000
       total                                              8,000  8,000
+      missing: gas has no use on 27 days
     north explains north/jan for 2026-01-01..2026-01-31
       source  days  daily use  factor    low   high  because of
       issued                           8,000  8,000
       today                            8,000  8,000
       nothing is restated
+      missing: gas has no use on 27 days
     north#4 sets gas use to 50 on 2026-01-04..2026-01-05
     south#1 sets gas factor to 30 on 2026-01-02
     settled in 1 tick: 2 sent, 0 lost, 0 repeated, 0 blocked
@@ -179,6 +184,7 @@ test "explain leads from the issued totals to today's, and names the causes" wit
         north#4 says 50: late reading
         south#1 says 30: new supplier
       incomplete: gas has use but no factor on 1 day
+      missing: gas has no use on 26 days
     """)
 }
 

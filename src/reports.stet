@@ -4,7 +4,7 @@ import ./entries { Report, ReportName, Series, SharedEntry, is_closed }
 import ./figures { End, Figures, stands }
 import ./knowledge { EntryId, Knowledge, Office }
 import ./ledger { Ledger }
-import ./statement { incomplete_days, is_unused, unused_sources }
+import ./statement { incomplete_days, is_unused, missing_days, unused_sources }
 import ./timeline { Candidate }
 import ./totals {
   Totals, day_total, grand_total, source_total, spare_sources_add_nothing, totals_of,
@@ -136,8 +136,8 @@ pub proof fn rerun_is_exact(issuer: Ledger, later: Ledger, issued: Issued) {
   }
 }
 
-// What a report knew leaves the same sources unused, and as many days incomplete, in any ledger
-// that has caught up with its issuer.
+// What a report knew leaves the same sources unused, and as many days incomplete or missing, in any
+// ledger that has caught up with its issuer.
 pub proof fn rerun_has_same_gaps(issuer: Ledger, later: Ledger, sources: [Text], period: Span) {
   require agree(issuer, later), later.known.includes(issuer.known)
 
@@ -145,6 +145,10 @@ pub proof fn rerun_has_same_gaps(issuer: Ledger, later: Ledger, sources: [Text],
   claim unused_sources(then, sources, period) == unused_sources(issuer.figures, sources, period)
   claim every source: Text {
     incomplete_days(then, source, period) == incomplete_days(issuer.figures, source, period)
+  }
+
+  claim every source: Text {
+    missing_days(then, source, period) == missing_days(issuer.figures, source, period)
   }
 
   spec recorded = later.entries.filter(entry => issuer.known.has(entry.id()))
@@ -307,6 +311,10 @@ proof fn same_gaps(one: Figures, other: Figures, sources: [Text], period: Span) 
   claim unused_sources(one, sources, period) == unused_sources(other, sources, period)
   claim every source: Text {
     incomplete_days(one, source, period) == incomplete_days(other, source, period)
+  }
+
+  claim every source: Text {
+    missing_days(one, source, period) == missing_days(other, source, period)
   }
 
   same_bounds(one, other)

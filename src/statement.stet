@@ -81,6 +81,34 @@ fn has_value_in(figures: Figures, series: Series, period: Span) -> Bool {
   false
 }
 
+pub spec fn lacks_use(figures: Figures, source: Text, day: Int) -> Bool {
+  some(valid) = Day.of(day) else return false
+  figures.on(use_of(source), valid).is_empty()
+}
+
+// Counts the days that have no use, for a source that has one on any of the period's days.
+pub fn missing_days(figures: Figures, source: Text, period: Span) -> Int {
+  claim result
+    == if any day: Day { period.has(day) and not lacks_use(figures, source, day) } {
+      range_list(period.first, period.last + 1).count(day => lacks_use(figures, source, day))
+    } else {
+      0
+    }
+
+  use = use_of(source)
+  if not has_value_in(figures, use, period) { return 0 }
+  var count = 0, next: Int = period.first
+  while next <= period.last {
+    invariant count == range_list(period.first, next).count(day => lacks_use(figures, source, day))
+
+    span = Span { first: next, last: min(period.last, figures.piece_end(use, next)) }
+    if figures.on(use, next).is_empty() { count += span.day_count() }
+    next = span.last + 1
+  }
+
+  count
+}
+
 pub spec fn is_unused(figures: Figures, source: Text, period: Span) -> Bool {
   (any day: Day {
     period.has(day) and not figures.on(factor_of(source), day).is_empty()
