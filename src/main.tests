@@ -1404,3 +1404,67 @@ test "missing days come between incomplete and unused, with or without a factor"
       unused: Gas has a factor but no use in this period
     """)
 }
+
+test "reports warns of what today's totals leave out, for each report that isn't replaced"
+    with scenarios {
+  script = """
+    offices hq
+    hq: use gas 2026-01-01..2026-01-31 100
+    hq: factor gas 2026-01-01..2026-01-31 400
+    hq: issue Jan 2026-01-01..2026-01-31
+    hq: issue Day 2026-01-31
+    hq: use coal 2026-01-01..2026-01-31 9000
+    hq: reports 0
+    hq: factor Gas 2026-01-01 800
+    hq: use oil 2026-01-01 0
+    hq: factor oil 2026-01-01 3
+    hq: restate hq/Jan Jan2
+    hq: factor coal 2026-01-31 1
+    hq: reports 5
+    """
+  expect_output(script, """
+    hq#1 sets gas use to 100 on 2026-01-01..2026-01-31
+    hq#2 sets gas factor to 400 on 2026-01-01..2026-01-31
+    hq#3 issues hq/Jan for 2026-01-01..2026-01-31, knowing up to hq#2
+      source  days                    daily use  factor        low       high
+      gas     2026-01-01..2026-01-31        100     400  1,240,000  1,240,000
+      total                                              1,240,000  1,240,000
+    hq#4 issues hq/Day for 2026-01-31, knowing up to hq#3
+      source  days        daily use  factor     low    high
+      gas     2026-01-31        100     400  40,000  40,000
+      total                                  40,000  40,000
+    hq#5 sets coal use to 9,000 on 2026-01-01..2026-01-31
+    hq checks reports at 0%
+      report  days                          low       high  low change  high change  status
+      hq/Jan  2026-01-01..2026-01-31  1,240,000  1,240,000           0            0  unchanged
+      hq/Day  2026-01-31                 40,000     40,000           0            0  unchanged
+      hq/Jan: incomplete: coal has use but no factor on 31 days
+      hq/Day: incomplete: coal has use but no factor on 1 day
+    hq#6 sets Gas factor to 800 on 2026-01-01
+    hq#7 sets oil use to 0 on 2026-01-01
+    hq#8 sets oil factor to 3 on 2026-01-01
+    hq#9 issues hq/Jan2 for 2026-01-01..2026-01-31, knowing up to hq#8
+      source  days                    daily use  factor        low       high
+      Gas     2026-01-01                   none     800          0          0
+      coal    2026-01-01..2026-01-31      9,000    none          0          0  left out
+      gas     2026-01-01..2026-01-31        100     400  1,240,000  1,240,000
+      oil     2026-01-01                      0       3          0          0
+      total                                              1,240,000  1,240,000
+      incomplete: coal has use but no factor on 31 days
+      missing: oil has no use on 30 days
+      unused: Gas has a factor but no use in this period
+      replaces hq/Jan
+      source   cause        low       high
+      hq/Jan          1,240,000  1,240,000
+      hq/Jan2         1,240,000  1,240,000
+    hq#10 sets coal factor to 1 on 2026-01-31
+    hq checks reports at 5%
+      report   days                          low       high  low change  high change  status
+      hq/Jan   2026-01-01..2026-01-31  1,240,000  1,240,000      +9,000       +9,000  replaced by hq/Jan2
+      hq/Day   2026-01-31                 40,000     40,000      +9,000       +9,000  material
+      hq/Jan2  2026-01-01..2026-01-31  1,240,000  1,240,000      +9,000       +9,000  changed
+      hq/Jan2: incomplete: coal has use but no factor on 30 days
+      hq/Jan2: missing: oil has no use on 30 days
+      hq/Jan2: unused: Gas has a factor but no use in this period
+    """)
+}
