@@ -324,6 +324,11 @@ fn Oracle.listing(self, held: [Int], held_reports: [Int], percent: Int) -> List<
     lines.push("{report.title}|{report.period}|{old_low}|{old_high}|{changes}|{status}")
   }
 
+  for at in held_reports.filter(at => @stands(held_reports, at)) {
+    report = @reports[at]
+    lines.append(@warnings(held, report.period).map(warning => "{report.title}: {warning}"))
+  }
+
   lines
 }
 
