@@ -36,7 +36,7 @@ None.
 - `explain` lists the days on which a figure's low or high value has changed, so a revision that only repeats the old value lists none. The causes of a listed day are all the revisions of a changed figure that stand there and that the report didn't know, even one that keeps the old value in a new dispute.
 - What a restatement replaces is fixed when it's issued. A rival that arrives later stays a rival, and isn't added to the note.
 - Two reports that were each issued with `issue` are never rivals, even if they have the same period.
-- `reports` judges only the two totals, so a report whose corrections cancel out is `unchanged`. A total that hasn't moved is never material, even at 0% or if it's 0.
+- `reports` judges only the two totals, so a report whose corrections cancel out is `unchanged`, and so is one that has only gained a warning. A total that hasn't moved is never material, even at 0% or if it's 0.
 - A reason is taken as it was typed, so the three-digit rule doesn't look past invisible characters. `12 500` with a plain space and then a no-break or zero-width one is 12 with a reason.
 - The number in a `reword`'s id may have leading zeros, which aren't printed, and may be of any size. One that's too large for any entry is refused like any other that hasn't been used.
 - `network` turns off any fault that it doesn't name. `split` replaces the previous split, keeps the offices that it doesn't name together, and stops messages that are already on their way.

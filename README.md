@@ -100,6 +100,10 @@ The status is the first of these that applies, followed by any rivals, as in `ch
 - `changed`, if either total has moved.
 - `unchanged`.
 
+A status goes only by the totals. So below the table, each report that isn't replaced has the `incomplete:`, `missing:` and `unused:` lines that `explain` would print, in the table's order:
+
+      north/Q1b: incomplete: coal has use but no factor on 31 days
+
 ## How it works
 Each revision, rewording or report is an entry, such as `north#1`, which carries a version vector of all that its office had seen. A node (src/node.stet) syncs its own entry before it sends it, accepts an entry only after those it had seen, and sends summaries so that peers fill its gaps. Each figure has a timeline (src/timeline.stet) that's cut at the ends of its revisions. A revision *stands* on a day that it covers, unless a revision that had seen it covers that day too. New wordings are kept apart from the figures (src/wordings.stet). A restatement's entry names the reports that it replaces and their original (src/lineage.stet), and its note is worked out from what it and the named report knew (src/note.stet).
 
@@ -140,7 +144,7 @@ These hold for any number of offices, after any run of revisions, rewordings, re
 - A note's rows are exactly the day-by-day sums for each source and cause, without those that are 0 in both columns. They add up from the named report's totals to the restatement's.
 - A restatement has the same note at any office that holds it, whatever has arrived since.
 - `reports` lists each report that the office holds once, by issuer and then oldest first, with the right changes, status, replacements and rivals. The order of several replacements or rivals is only tested.
-- Offices that know the same entries have the same list, in whatever order those arrived.
+- Offices that know the same entries have the same table of reports, in whatever order those arrived. The warnings under it are only tested.
 
 **Rewordings**
 - Taking in a rewording leaves an office's figures exactly as they were, and so its totals and disputes too.
@@ -159,7 +163,7 @@ These hold for any number of offices, after any run of revisions, rewordings, re
 ## What's only tested
 Whole clusters are compared with a slow day-by-day model (src/model.tests), under loss, repeats, delays, splits and crashes. The model has no pieces and no version vectors, but it asks the cluster which entries an office holds. That tests that entries reach every office.
 
-Random scenarios are also played from their text, and every line that `reword`, `show`, `issue`, `restate`, `rerun`, `explain` and `reports` print is compared with the model's (src/driver.tests). That covers the rows and where they're cut, the sides of each dispute, the reasons, the incomplete and missing counts, the unused sources, the "because of" column, the notes, and the lists of replacements and rivals, for three offices, two sources, six days and small values.
+Random scenarios are also played from their text, and every line that `reword`, `show`, `issue`, `restate`, `rerun`, `explain` and `reports` print is compared with the model's (src/driver.tests). That covers the rows and where they're cut, the sides of each dispute, the reasons, the incomplete and missing counts, the unused sources, the "because of" column, the notes, the lists of replacements and rivals, and the warnings under the list of reports, for three offices, two sources, six days and small values.
 
 Random values and reasons test that a value in thousands, with one kind of separator, is recorded whole or refused, and that no other reason is refused for its digits (src/scenario.tests).
 

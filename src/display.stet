@@ -93,21 +93,21 @@ fn table_lines(rows: [List<Text>]) -> List<Text> {
   unicode.format_table(rows, alignments).lines().map(line => "  {line.trim_end()}")
 }
 
-fn gap_notes(figures: Figures, sources: [Text], period: Span) -> List<Text> {
+fn gap_notes(figures: Figures, sources: [Text], period: Span, prefix: Str = "") -> List<Text> {
   incomplete = sources.filter_map(source => {
     days = incomplete_days(figures, source, period)
     if days == 0 { return none }
-    "  incomplete: {source} has use but no factor on {days.with_noun("day", "days")}"
+    "  {prefix}incomplete: {source} has use but no factor on {days.with_noun("day", "days")}"
   })
 
   missing = sources.filter_map(source => {
     days = missing_days(figures, source, period)
     if days == 0 { return none }
-    "  missing: {source} has no use on {days.with_noun("day", "days")}"
+    "  {prefix}missing: {source} has no use on {days.with_noun("day", "days")}"
   })
 
   unused = unused_sources(figures, sources, period)
-    .map(source => "  unused: {source} has a factor but no use in this period")
+    .map(source => "  {prefix}unused: {source} has a factor but no use in this period")
   incomplete + missing + unused
 }
 
@@ -229,8 +229,9 @@ fn status_text(offices: [Text], listed: Listed) -> Text {
   }
 }
 
-// Returns a table with a row for each report.
-pub fn listing_text(offices: [Text], listing: [Listed]) -> Text {
+// Returns a table with a row for each report, followed by what today's totals leave out of those
+// that aren't replaced.
+pub fn listing_text(offices: [Text], today: Figures, listing: [Listed]) -> Text {
   if listing.is_empty() { return "  no reports" }
   var rows: List<List<Text>> = [
     ["report", "days", "low", "high", "low change", "high change", "status"],
@@ -247,5 +248,12 @@ pub fn listing_text(offices: [Text], listing: [Listed]) -> Text {
     ])
   }
 
-  table_lines(rows).join("\n")
+  sources = today.sources()
+  var gaps = List<Text>()
+  for listed in listing {
+    if listed.status is :replaced(_) { continue }
+    gaps.append(gap_notes(today, sources, listed.period, "{title_text(offices, listed.title)}: "))
+  }
+
+  (table_lines(rows) + gaps).join("\n")
 }

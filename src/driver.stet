@@ -221,6 +221,7 @@ fn Driver.explain(self, office: Office, name: ReportName) -> Text {
 }
 
 fn Driver.reports(self, office: Office, percent: Percent) -> Text {
+  ledger = @cluster.ledger(office)
   "{@offices[office]} checks reports at {percent}%\n"
-    + listing_text(@offices, list_reports(@cluster.ledger(office), percent))
+    + listing_text(@offices, ledger.figures, list_reports(ledger, percent))
 }
