@@ -39,6 +39,9 @@ hq explains hq/Q1 for 2026-01-01..2026-03-31
     south#1 says 420: supplier's notice
     south#2 says 370: new wind contract
 hq#4 sets grid factor to 390 on 2026-02-15..2026-02-20
+  settles: grid factor on 2026-02-15..2026-02-20 (6 days)
+    north#1 says 420: coal plant back in service
+    south#2 says 370: new wind contract
 settled in 8 ticks: 33 sent, 13 lost, 2 repeated, 0 blocked
 north explains hq/Q1 for 2026-01-01..2026-03-31
   source  days                    daily use      factor         low        high  because of
