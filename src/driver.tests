@@ -145,20 +145,20 @@ fn Oracle.warnings(self, held: [Int], period: Span) -> List<Text> {
 
 fn Oracle.dispute_notes(
   self,
+  word: Str,
   held: [Int],
   reasons: [Text],
   source: Source,
+  quantity: Quantity,
   period: Span,
 ) -> List<Text> {
   var lines = List<Text>()
-  for quantity in Quantity.all {
-    for span in runs(period, day => [@model.standing(held, source, quantity, day)]) {
-      sides = @model.standing(held, source, quantity, span.first)
-      if not @is_disputed(sides) { continue }
-      length = days_text(span.last - span.first + 1)
-      lines.push("disputed: {source.name} {quantity.name} on {span} ({length})")
-      lines.append(@says(sides, reasons))
-    }
+  for span in runs(period, day => [@model.standing(held, source, quantity, day)]) {
+    sides = @model.standing(held, source, quantity, span.first)
+    if not @is_disputed(sides) { continue }
+    length = days_text(span.last - span.first + 1)
+    lines.push("{word}: {source.name} {quantity.name} on {span} ({length})")
+    lines.append(@says(sides, reasons))
   }
 
   lines
@@ -184,7 +184,12 @@ fn Oracle.statement(self, held: [Int], reasons: [Text], period: Span) -> List<Te
   }
 
   lines.push(@total_row("total", held, period))
-  for source in Source.all { lines.append(@dispute_notes(held, reasons, source, period)) }
+  for source in Source.all {
+    for quantity in Quantity.all {
+      lines.append(@dispute_notes("disputed", held, reasons, source, quantity, period))
+    }
+  }
+
   lines + @warnings(held, period)
 }
 
@@ -410,8 +415,10 @@ fn revise(edit driver: Driver, edit oracle: Oracle, office: Office, correction: 
   Correction { source, quantity, one_end, other_end, value } = correction
   span = days_between(one_end, other_end)
   reason = "#{oracle.authors.size}"
+  reasons = driver.reasons(oracle, office)
   expect driver.play("{names[office]}: {quantity.name} {source.name} {span} {value} {reason}")
     == ["{author.id()} sets {source.name} {quantity.name} to {value} on {span}"]
+      + oracle.dispute_notes("settles", had_seen, reasons, source, quantity, span)
   oracle.authors.push(author)
   oracle.model.revisions.push(Written { correction, had_seen })
 }
