@@ -19,6 +19,7 @@ None.
 13. A rewording changes no figure or total, and neither starts nor settles a dispute.
 14. Only the office that wrote a revision can change its reason.
 15. A source's missing count is exactly the period's days without a use.
+16. A revision names exactly the disputes that it settles at its office.
 
 ## Other rules
 - Daily use is recorded, replicated and disputed in the same way as a factor.
@@ -26,6 +27,7 @@ None.
 - Any office can settle a dispute, by revising the days after it has seen the rival revisions. No office outranks another, and the later of two concurrent revisions doesn't win.
 - An action that can't be done prints `refused:` and why. The run goes on, and the exit code stays 0. That covers an office that's down or already up, a report that hasn't arrived, restating a report that the office knows to be replaced, a report name that its office has used, and rewording anything but the office's own revision. A refused revision isn't tried again.
 - A scenario with a mistake in any line doesn't run at all. Lines end with LF or CR LF, and any other line ending inside a comment is a mistake. So is a text direction mark in an action, or any control character there but a tab.
+- A `settles:` line goes by what the revision's own office holds. A rival that hasn't arrived isn't named and isn't replaced, and no office prints anything when the revision reaches it.
 - Time passes only in `wait` and `settle`, so revisions at different offices with neither between them are concurrent.
 - Concurrent revisions that agree both stand. Replacing one without having seen the other starts a dispute.
 - An office syncs when it writes, and every 20 ticks. If a crash makes it forget a revision that it had received, its next revision counts as not having seen that one.

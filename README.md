@@ -58,6 +58,14 @@ A use of 0 is a use, and a disputed figure counts like any other. `rerun` goes b
 
 The exit code is 1 if a rerun or an audit finds a broken rule, and 2 if the options or the scenario can't be read.
 
+## Settling a dispute
+A revision replaces all that its office has seen on its days, so it settles any dispute there. Its `sets` line is followed by the `disputed:` and `says` lines that `show` would have printed just before, for that use or factor on those days, with `settles:` for `disputed:`:
+
+    hq#4 sets grid factor to 390 on 2026-02-15..2026-02-20
+      settles: grid factor on 2026-02-15..2026-02-20 (6 days)
+        north#1 says 420: coal plant back in service
+        south#2 says 370: new wind contract
+
 ## Rewording a reason
 Entering a revision again replaces each rival that its office has seen. To mend only its reason, write `north: reword north#1 invoice 1174`, which prints:
 
@@ -118,6 +126,7 @@ These hold for any number of offices, after any run of revisions, rewordings, re
 **Revisions and disputes**
 - A revision changes only the days that it covers, and only its own figure. Revisions never cancel out: if an office holds any that covers a day, that day has a value.
 - A day's figure comes from exactly the revisions that stand there. It's listed as disputed, once, exactly when two of them have different values. Those revisions are the dispute's sides, and none of them had seen another.
+- At its own office, a revision settles exactly the disputes that were listed for its figure and days just before. That it prints that list is only tested.
 - The low and high totals are exactly the day-by-day sums of use times factor, where a day that lacks either adds nothing. Any choice among the rival values gives a total between them.
 - Each day of the period on which a source has a figure is in exactly one of its rows, and those rows add up to its totals. Its incomplete count is exactly the number of days with a use and no factor.
 - If a source has a use on any day of the period, its missing count is exactly the number of the period's days with no use. Otherwise it's 0.
@@ -163,7 +172,7 @@ These hold for any number of offices, after any run of revisions, rewordings, re
 ## What's only tested
 Whole clusters are compared with a slow day-by-day model (src/model.tests), under loss, repeats, delays, splits and crashes. The model has no pieces and no version vectors, but it asks the cluster which entries an office holds. That tests that entries reach every office.
 
-Random scenarios are also played from their text, and every line that `reword`, `show`, `issue`, `restate`, `rerun`, `explain` and `reports` print is compared with the model's (src/driver.tests). That covers the rows and where they're cut, the sides of each dispute, the reasons, the incomplete and missing counts, the unused sources, the "because of" column, the notes, the lists of replacements and rivals, and the warnings under the list of reports, for three offices, two sources, six days and small values.
+Random scenarios are also played from their text, and every line that `use`, `factor`, `reword`, `show`, `issue`, `restate`, `rerun`, `explain` and `reports` print is compared with the model's (src/driver.tests). That covers the rows and where they're cut, the sides of each dispute, the reasons, the incomplete and missing counts, the unused sources, the "because of" column, the notes, the lists of replacements and rivals, and the warnings under the list of reports, for three offices, two sources, six days and small values.
 
 Random values and reasons test that a value in thousands, with one kind of separator, is recorded whole or refused, and that no other reason is refused for its digits (src/scenario.tests).
 

@@ -111,6 +111,24 @@ fn gap_notes(figures: Figures, sources: [Text], period: Span, prefix: Str = "") 
   incomplete + missing + unused
 }
 
+// Returns a line that begins with `word` for each of a figure's disputes, followed by its sides.
+pub fn dispute_notes(
+  word: Str,
+  labels: Labels,
+  figures: Figures,
+  wordings: Wordings,
+  series: Series,
+  period: Span,
+) -> List<Text> {
+  var notes = List<Text>()
+  for dispute in disputes_of(figures, series, period) {
+    notes.push("  {word}: {series.source} {series.quantity.name} on {days_text(dispute.span)}")
+    notes.append(labels.describe(wordings, dispute.rivals))
+  }
+
+  notes
+}
+
 // Returns a table of the period's stretches and totals, followed by each dispute and its sides.
 pub fn statement_text(
   labels: Labels,
@@ -136,10 +154,8 @@ pub fn statement_text(
     }
 
     for quantity in Quantity.all {
-      for dispute in disputes_of(figures, Series { source, quantity }, period) {
-        notes.push("  disputed: {source} {quantity.name} on {days_text(dispute.span)}")
-        notes.append(labels.describe(wordings, dispute.rivals))
-      }
+      series = Series { source, quantity }
+      notes.append(dispute_notes("disputed", labels, figures, wordings, series, period))
     }
   }
 

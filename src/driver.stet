@@ -3,10 +3,10 @@ import ./audit { Finding, audit }
 import ./calendar { Span }
 import ./cluster { Cluster, OfficeDown, OfficeUp }
 import ./display {
-  Labels, explanation_text, id_text, knowledge_text, listing_text, note_text, statement_text,
-  title_text, titles_text, with_reason,
+  Labels, dispute_notes, explanation_text, id_text, knowledge_text, listing_text, note_text,
+  statement_text, title_text, titles_text, with_reason,
 }
-import ./entries { Reason, ReportName, SharedEntry }
+import ./entries { Reason, ReportName, Revision, SharedEntry }
 import ./explanation { explain }
 import ./knowledge { Office }
 import ./lineage { AlreadyReplaced }
@@ -120,13 +120,7 @@ fn Driver.describe(self, finding: Finding) -> Text {
 
 fn Driver.answer(edit self, office: Office, request: Request) -> Text {
   match request {
-    :revise(revision) => {
-      id = @cluster.revise(office, revision).id()
-      @labels.add(id, revision.reason)
-      series = revision.series
-      "{id_text(@offices, id)} sets {series.source} {series.quantity.name} "
-        + "to {revision.value.with_commas()} on {revision.span}"
-    }
+    :revise(revision) => @revise(office, revision)
     :reword(named, reason) => @reword(office, named, reason)
     :show(period) => @show(office, period)
     :issue(name, period) => @issued_text(@cluster.issue(office, name, period))
@@ -135,6 +129,19 @@ fn Driver.answer(edit self, office: Office, request: Request) -> Text {
     :explain(report) => @explain(office, report)
     :reports(percent) => @reports(office, percent)
   }
+}
+
+fn Driver.revise(edit self, office: Office, revision: Revision) -> Text {
+  Revision { series, span, value, reason } = revision
+  ledger = @cluster.ledger(office)
+
+  // The revision will have seen all that stands here, so it settles every dispute on its days.
+  settled = dispute_notes("settles", @labels, ledger.figures, ledger.wordings, series, span)
+  id = @cluster.revise(office, revision).id()
+  @labels.add(id, reason)
+  sets = "{id_text(@offices, id)} sets {series.source} {series.quantity.name} "
+    + "to {value.with_commas()} on {span}"
+  ([sets] + settled).join("\n")
 }
 
 fn Driver.reword(edit self, office: Office, named: NamedId, reason: Reason) -> Text {

@@ -1,7 +1,7 @@
 // One office's copy of the entries, with the figures and wordings that follow from them.
 import ./calendar { Day }
 import ./entries { Series, SharedEntry, in_causal_order, is_closed, is_history }
-import ./figures { Figures, covers, stands }
+import ./figures { Figures, covers, proposes, stands }
 import ./knowledge { EntryId, Knowledge, Office }
 import ./timeline { Candidate }
 import ./wordings { Wordings }
@@ -159,6 +159,24 @@ proof fn last_cover_stands(entries: [SharedEntry], figures: Figures, series: Ser
     prove every i in 0..at { not entries[i].seen.has(last.id) }
     prove stands(entries, series, day, last)
     prove figures.on(series, day).has(last)
+  }
+}
+
+// A revision that had seen all of a ledger is then the only one that stands on its days.
+pub proof fn Ledger.own_stands_alone(
+  self,
+  after: Ledger,
+  entry: SharedEntry,
+  series: Series,
+  day: Day,
+) {
+  require entry.seen == @known, after.entries == @entries + [entry]
+  require covers(entry.value, series, day)
+  claim every candidate in after.figures.on(series, day) { proposes(entry.value, candidate) }
+
+  prove every earlier in @entries { entry.seen.has(earlier.id()) }
+  prove every candidate in after.figures.on(series, day) {
+    stands(after.entries, series, day, candidate)
   }
 }
 

@@ -130,6 +130,9 @@ test "a rerun prints the report as it was issued, even its dispute" with scenari
     refused: north has already issued a report named jan
     refused: south has no report north/jan
     south#2 sets gas factor to 25 on 2026-01-01..2026-01-02
+      settles: gas factor on 2026-01-02 (1 day)
+        north#2 says 20
+        south#1 says 30
     settled in 1 tick: 4 sent, 0 lost, 0 repeated, 0 blocked
     south reruns north/jan for 2026-01-01..2026-01-31, knowing up to north#2, south#1
       source  days        daily use    factor     low    high

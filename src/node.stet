@@ -1,14 +1,16 @@
 // The rules that each office follows. A node uses no clock and no network: it's handed messages,
 // and returns those that it wants sent.
-import ./calendar { Span }
+import ./calendar { Day, Span }
 import ./entries {
-  Body, Entry, Reason, ReportName, Revision, Rewording, SharedEntry, builds_on, is_history,
+  Body, Entry, Reason, ReportName, Revision, Rewording, Series, SharedEntry, builds_on, is_history,
   keeps_named_period, replaces_only_held,
 }
+import ./figures { covers }
 import ./knowledge { EntryId, Knowledge, Office }
 import ./ledger { Ledger }
 import ./lineage { draft_restatement }
 import ./reports { draft, find_report, follows_from }
+import ./statement { are_disputed, disputes_of }
 
 // Any message may be lost, repeated or late. Nodes keep sending summaries, so nothing needs an
 // acknowledgment, and an entry that comes too early is dropped and sent again later.
@@ -98,7 +100,23 @@ pub fn Node.revise(edit self, take revision: Revision) -> SharedEntry {
   claim result.body is :revision(written) and written == old revision
   claim @ledger.entries == old @ledger.entries + [result]
 
-  @write(:revision(revision))
+  // The disputes that were listed for its figure and days are exactly those that it settles here.
+  spec listed = disputes_of((old @ledger).figures, (old revision).series, (old revision).span)
+  claim every series: Series, day: Day {
+    (series == (old revision).series and any dispute in listed { dispute.span.has(day) })
+      == (are_disputed((old @ledger).figures.on(series, day))
+        and not are_disputed(@ledger.figures.on(series, day)))
+  }
+
+  spec before = @ledger
+  entry = @write(:revision(revision))
+  prove every series: Series, day: Day {
+    if covers(entry.value, series, day) { not are_disputed(@ledger.figures.on(series, day)) }
+  } by {
+    before.own_stands_alone(@ledger, entry, series, day)
+  }
+
+  entry
 }
 
 pub spec fn Node.wrote_revision(self, id: EntryId) -> Bool {

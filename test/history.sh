@@ -33,6 +33,8 @@ expect_quick 'hq: reports 5' '^  hq/first .*  replaced by hq/second$'
 expect_quick 'hq: reports 0' '^  hq/second: incomplete: s20 has use but no factor on 1 day$'
 expect_quick 'hq: use s1 2016-01-05 &' 'sets s1 use to .* on 2016-01-05'
 expect_quick 'north: factor s1 2017-01-05 &' 'sets s1 factor to .* on 2017-01-05'
+dispute='hq: use s1 2016-01-05 1\nnorth: use s1 2016-01-05 2\nwait 1'
+expect_quick "$dispute\nhq: use s1 2016-01-05 3\nwait 1" '^  settles: s1 use on 2016-01-05 (1 day)$'
 expect_quick 'hq: reword hq#& main meter' ' rewords hq#[0-9]*: main meter$'
 expect_quick 'north: reword north#1 page &\nnorth: show 2026-01-05' '^    north#1 says 5: page '
 expect_quick 'wait 1' '^waited'
