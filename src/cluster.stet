@@ -38,6 +38,13 @@ pub fn Machine.entries(self) -> [SharedEntry] {
   }
 }
 
+pub spec fn Machine.durable(self) -> [SharedEntry] {
+  match self {
+    :up(node) => node.durable()
+    :down(disk) => disk
+  }
+}
+
 pub data OfficeDown { office: Office }
 pub data OfficeUp { office: Office }
 
@@ -72,6 +79,15 @@ pub type Cluster {
 
   // Nothing that has been confirmed is ever changed or taken back.
   claim every method { (old @confirmed).is_prefix_of(@confirmed) }
+
+  // Nor does an office ever lose an entry once it's durable there, whoever wrote it.
+  claim every method { keep_what_was_durable(old @machines, @machines) }
+
+pub spec fn keep_what_was_durable(before: [Machine], after: [Machine]) -> Bool {
+  after.size == before.size and every office in 0..before.size {
+    before[office].durable().is_prefix_of(after[office].durable())
+  }
+}
 
 // If the entry is a report, it follows from a ledger that knew just what the entry records.
 spec fn is_honest(entry: SharedEntry, confirmed: [SharedEntry]) -> Bool {

@@ -1,7 +1,7 @@
 // Carries out a scenario's actions on a cluster, and says what happened.
 import ./audit { Finding, audit }
 import ./calendar { Span }
-import ./cluster { Cluster, OfficeDown, OfficeUp }
+import ./cluster { Cluster, OfficeDown, OfficeUp, keep_what_was_durable }
 import ./display {
   Labels, dispute_notes, explanation_text, id_text, knowledge_text, listing_text, note_text,
   statement_text, title_text, titles_text, with_reason,
@@ -32,6 +32,13 @@ pub fn Driver.new(take offices: List<Text>, seed: Int) -> Driver {
 // Returns the text to print. A refusal is one of the things that can happen in a simulation, so it
 // doesn't end the run.
 pub fn Driver.perform(edit self, action: Action) -> Text {
+  // No crash makes an office forget an entry that it held when it answered or refused a request.
+  claim if action is :ask(office, _) {
+    @cluster.machines[office].durable() == @cluster.machines[office].entries()
+  }
+
+  claim keep_what_was_durable(old @cluster.machines, @cluster.machines)
+
   @attempt(action) catch failure {
     reason = match failure {
       OfficeDown(down) => "{@offices[down.office]} is down"

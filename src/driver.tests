@@ -583,6 +583,45 @@ test "a revision that a split cut off stays with its crashed office, however soo
   expect driver.knowing(1) == "knowing nothing"
 }
 
+// Each kind of request, as one that's answered and as one that's refused, if it can be.
+const requests: List<Text> = [
+  "use gas 2026-01-01 5",
+  "reword hq#1 invoice",
+  "reword north#1 invoice",
+  "reword hq#9223372036854775808",
+  "show 2026-01-01",
+  "issue Q2 2026-01-01",
+  "issue Q1 2026-01-01",
+  "rerun hq/Q1",
+  "rerun hq/Q2",
+  "explain hq/Q1",
+  "explain hq/Q2",
+  "restate hq/Q1 Q2",
+  "restate hq/Q2 Q3",
+  "reports 5",
+]
+
+test "after any request, a crash can lose only what has arrived since" {
+  request = each(requests)
+  var losses = Set<Int>()
+  for seed in 0..20 {
+    var driver = Driver(names, seed)
+    for line in ["hq: use gas 2026-01-01 5", "hq: issue Q1 2026-01-01"] { driver.play(line) }
+    for name in ["north", "south"] { driver.play("{name}: factor gas 2026-01-01 2") }
+    for line in ["wait 1", "hq: {request}"] { driver.play(line) }
+    held = copy driver.cluster.ledger(0).entries
+
+    // Another office's request doesn't make hq sync.
+    for line in ["north: use gas 2026-01-01 6", "wait 1", "south: {request}"] { driver.play(line) }
+    for line in ["crash hq", "restart hq"] { driver.play(line) }
+    kept = driver.cluster.ledger(0).entries
+    expect kept.first_items(held.size) == held
+    losses.add(held.size + 1 - kept.size)
+  }
+
+  expect losses == Set.of([0, 1])
+}
+
 test "an office that's down refuses everything, and confirms nothing" {
   var driver = Driver(names, 1)
   driver.play("hq: issue Q1 2026-01-01")

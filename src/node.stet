@@ -38,9 +38,13 @@ pub type Node {
   // An office never forgets an entry of its own, which would have it use that id again.
   claim every i in @synced..@ledger.entries.size { @ledger.entries[i].office != @office }
   claim every method { @office == old @office }
+  claim every method { (old self).durable().is_prefix_of(@durable()) }
 
   claim @is_revision.size == @ledger.known.count(@office)
   claim marks_revisions(@is_revision, @office, @ledger.entries)
+
+// The entries that are sure to survive a crash.
+pub spec fn Node.durable(self) -> [SharedEntry] { @ledger.entries.first_items(@synced) }
 
 spec fn marks_revisions(marks: [Bool], office: Office, entries: [SharedEntry]) -> Bool {
   every entry in entries {
@@ -55,6 +59,7 @@ pub data UnknownReport { office: Office, report: ReportName }
 pub fn Node.start(office: Office, disk: [SharedEntry]) -> Node {
   proved require is_history(disk)
   claim result.office == office and result.ledger.entries == disk
+  claim result.durable() == disk
 
   var ledger = Ledger(), is_revision = List<Bool>()
   for at, entry in disk {
@@ -74,6 +79,7 @@ pub fn Node.unsynced_count(self) -> Size { @ledger.entries.size - @synced }
 pub fn Node.crash(self, lost: Size) -> List<SharedEntry> {
   require lost <= @unsynced_count()
   claim result.is_prefix_of(@ledger.entries) and is_history(result)
+  claim @durable().is_prefix_of(result)
   claim every entry in @ledger.entries { entry.office != @office or result.has(entry) }
 
   copy @ledger.entries[..@ledger.entries.size - lost]
