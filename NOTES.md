@@ -20,6 +20,7 @@ None.
 14. Only the office that wrote a revision can change its reason.
 15. A source's missing count is exactly the period's days without a use.
 16. A revision names exactly the disputes that it settles at its office.
+17. No crash makes an office forget an entry that it held when it last answered a request.
 
 ## Other rules
 - Daily use is recorded, replicated and disputed in the same way as a factor.
@@ -30,7 +31,7 @@ None.
 - A `settles:` line goes by what the revision's own office holds. A rival that hasn't arrived isn't named and isn't replaced, and no office prints anything when the revision reaches it.
 - Time passes only in `wait` and `settle`, so revisions at different offices with neither between them are concurrent.
 - Concurrent revisions that agree both stand. Replacing one without having seen the other starts a dispute.
-- An office syncs when it writes, and every 20 ticks. If a crash makes it forget a revision that it had received, its next revision counts as not having seen that one.
+- An office that's up syncs whenever it's given an `OFFICE:` request, even one that it refuses, and every 20 ticks. `settle` and `audit` aren't requests. If a crash makes it forget a revision that it had received since, its next revision counts as not having seen that one.
 - A report may be issued while days are disputed or incomplete. It covers every source that its office knows.
 - A day with a factor and no use adds nothing, and isn't called incomplete.
 - The warnings are the `incomplete:` lines, then the `missing:` lines and then the `unused:` lines, each in the table's order of sources. They come before `same totals as issued`. They change no row or total, and nothing is refused.

@@ -38,7 +38,7 @@ A scenario has one action on each line, and a line that starts with `#` is a com
 | `north: restate hq/NAME NEW` | Issues north/NEW for the same period, which replaces that report, with a note of what changed. |
 | `network loss 30 repeat 10 delay 4` | Loses 30% of messages (0 to 99), repeats 10%, and takes 1 to 4 ticks (up to 1,000). |
 | `split north / south`, `heal` | Cuts each group off from the rest, or joins them all again. |
-| `crash north`, `restart north` | Loses north's memory and some of what it hadn't synced, or starts it from its disk. |
+| `crash north`, `restart north` | Loses north's memory and some of what it hadn't synced, or starts it from its disk. An office syncs at each of its requests, even one that it refuses, and every 20 ticks. |
 | `wait TICKS`, `settle` | Lets time pass, or waits until offices that can reach each other know the same. |
 | `audit` | Checks that no confirmed entry is lost or altered, that every report reruns exactly, and that offices that know the same have the same totals. |
 
@@ -135,6 +135,7 @@ These hold for any number of offices, after any run of revisions, rewordings, re
 **Offices**
 - An office that's up accepts any revision, and any report whose name it hasn't used. The entry records exactly what the office knew.
 - No two entries share an id, and no office holds an entry that its author didn't write. An entry stays on its author's disk through every crash, and a restart recovers all that's on the disk.
+- Once an office has answered or refused a request, all that it held stays on its disk through every crash, whoever wrote it.
 - No message passes between the sides of a split, even one that was already on its way. That `split` puts each office on the right side is only tested.
 - Offices that know the same entries have the same revisions standing and the same totals, in whatever order those arrived.
 - When an office tells another what it knows, the answer has all of the other's entries that it lacks. If that answer arrives before the office has learned or forgotten anything, all of it is taken in.
@@ -163,7 +164,7 @@ These hold for any number of offices, after any run of revisions, rewordings, re
 
 ### Where the proofs stop
 - They're about the code that works out figures, and not about the text. Reading a scenario, passing its actions to the offices, and choosing what to print are only tested. So it's only tested that a refusal gives the right message, that a `says` line has the right reason, and that `rerun` prints the rows, disputes, reasons and warnings that were issued.
-- They're about the simulated disk and network. A crash loses only the unsynced end of a disk, and no entry is ever damaged or forged. That end may hold other offices' entries, which the office then lacks until they arrive again.
+- They're about the simulated disk and network. A crash loses only the unsynced end of a disk, and no entry is ever damaged or forged. That end may hold other offices' entries that have arrived since its last request, which the office then lacks until they arrive again.
 - They say nothing of a call that panics, runs out of memory or never ends. In particular, it's only tested that summaries and their answers do get through, so that `settle` ends.
 - The claims share a few small definitions with the code, such as an entry's id, whether a version vector has an id, whether a range has a day, and which original a report goes back to. Tests check those.
 

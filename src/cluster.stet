@@ -45,6 +45,8 @@ pub spec fn Machine.durable(self) -> [SharedEntry] {
   }
 }
 
+pub spec fn Machine.is_synced(self) -> Bool { @durable() == @entries() }
+
 pub data OfficeDown { office: Office }
 pub data OfficeUp { office: Office }
 
@@ -86,6 +88,13 @@ pub type Cluster {
 pub spec fn keep_what_was_durable(before: [Machine], after: [Machine]) -> Bool {
   after.size == before.size and every office in 0..before.size {
     before[office].durable().is_prefix_of(after[office].durable())
+  }
+}
+
+// They also have nothing to sync, if they hadn't before.
+pub spec fn stay_synced(before: [Machine], after: [Machine]) -> Bool {
+  keep_what_was_durable(before, after) and every office in 0..before.size {
+    if before[office].is_synced() { after[office].is_synced() }
   }
 }
 
@@ -153,6 +162,8 @@ pub fn Cluster.split(edit self, groups: [List<Office>]) { @network.split(groups)
 pub fn Cluster.heal(edit self) { @network.heal() }
 
 pub fn Cluster.revise(edit self, office: Office, take revision: Revision) -> SharedEntry {
+  claim stay_synced(old @machines, @machines)
+
   // An office that's up never refuses, and the entry records exactly what that office knew.
   claim match (old @machines)[office] {
     :up(node) => succeeds and result.office == office and result.seen == node.ledger.known
@@ -181,6 +192,7 @@ pub fn Cluster.reword(
   revision: EntryId,
   reason: Reason,
 ) -> SharedEntry? {
+  claim stay_synced(old @machines, @machines)
   claim succeeds == ((old @machines)[office] is :up(_))
   claim if succeeds {
     (result is not none) == any entry in old @confirmed {
@@ -207,6 +219,7 @@ pub fn Cluster.reword(
 }
 
 pub fn Cluster.issue(edit self, office: Office, name: Str, period: Span) -> SharedEntry {
+  claim stay_synced(old @machines, @machines)
   claim match (old @machines)[office] {
     :up(node) => if any entry in node.ledger.entries { entry.issues(office, name) } {
       fails
@@ -233,6 +246,7 @@ pub fn Cluster.issue(edit self, office: Office, name: Str, period: Span) -> Shar
 }
 
 pub fn Cluster.restate(edit self, office: Office, title: ReportName, name: Str) -> SharedEntry {
+  claim stay_synced(old @machines, @machines)
   claim match (old @machines)[office] {
     :up(node) => if node.can_restate(title, name) {
       succeeds and result.seen == node.ledger.known
@@ -266,6 +280,13 @@ fn Cluster.announce(edit self, entry: SharedEntry) {
       @network.send(Packet { from: entry.office, to, message: :entries([entry]) })
     }
   }
+}
+
+pub fn Cluster.sync(edit self, office: Office) {
+  claim @machines[office].is_synced()
+
+  :up(node) = edit @machines[office] else fail OfficeDown { office }
+  node.sync()
 }
 
 // Loses the office's memory and any amount of what it hadn't synced. Returns how many entries went.

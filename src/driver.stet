@@ -1,7 +1,7 @@
 // Carries out a scenario's actions on a cluster, and says what happened.
 import ./audit { Finding, audit }
 import ./calendar { Span }
-import ./cluster { Cluster, OfficeDown, OfficeUp, keep_what_was_durable }
+import ./cluster { Cluster, OfficeDown, OfficeUp, keep_what_was_durable, stay_synced }
 import ./display {
   Labels, dispute_notes, explanation_text, id_text, knowledge_text, listing_text, note_text,
   statement_text, title_text, titles_text, with_reason,
@@ -33,10 +33,7 @@ pub fn Driver.new(take offices: List<Text>, seed: Int) -> Driver {
 // doesn't end the run.
 pub fn Driver.perform(edit self, action: Action) -> Text {
   // No crash makes an office forget an entry that it held when it answered or refused a request.
-  claim if action is :ask(office, _) {
-    @cluster.machines[office].durable() == @cluster.machines[office].entries()
-  }
-
+  claim if action is :ask(office, _) { @cluster.machines[office].is_synced() }
   claim keep_what_was_durable(old @cluster.machines, @cluster.machines)
 
   @attempt(action) catch failure {
@@ -126,6 +123,11 @@ fn Driver.describe(self, finding: Finding) -> Text {
 }
 
 fn Driver.answer(edit self, office: Office, request: Request) -> Text {
+  claim @cluster.machines[office].is_synced()
+  claim keep_what_was_durable(old @cluster.machines, @cluster.machines)
+
+  // Even a refusal tells of what the office holds, so a crash mustn't take any of that back.
+  @cluster.sync(office)
   match request {
     :revise(revision) => @revise(office, revision)
     :reword(named, reason) => @reword(office, named, reason)
@@ -152,7 +154,8 @@ fn Driver.revise(edit self, office: Office, revision: Revision) -> Text {
 }
 
 fn Driver.reword(edit self, office: Office, named: NamedId, reason: Reason) -> Text {
-  _ = @cluster.ledger(office)  // An office that's down says so, whatever the id.
+  claim stay_synced(old @cluster.machines, @cluster.machines)
+
   id = "{@offices[named.office]}#{named.digits}"
   revision = named.entry_id() else fail NotOwnRevision { office, id }
   entry = @cluster.reword(office, revision, reason) else fail NotOwnRevision { office, id }
@@ -200,6 +203,8 @@ fn Driver.note(self, office: Office, issued: Issued) -> Text {
 }
 
 fn Driver.restate(edit self, office: Office, named: ReportName, name: Text) -> Text {
+  claim stay_synced(old @cluster.machines, @cluster.machines)
+
   entry = @cluster.restate(office, named, name)
   @issued_text(entry) + @note(office, @find(office, ReportName { issuer: office, name }))
 }

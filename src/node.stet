@@ -105,6 +105,7 @@ pub fn Node.revise(edit self, take revision: Revision) -> SharedEntry {
   claim result.office == @office and result.seen == old @ledger.known
   claim result.body is :revision(written) and written == old revision
   claim @ledger.entries == old @ledger.entries + [result]
+  claim @unsynced_count() == 0
 
   // The disputes that were listed for its figure and days are exactly those that it settles here.
   spec listed = disputes_of((old @ledger).figures, (old revision).series, (old revision).span)
@@ -136,6 +137,7 @@ pub fn Node.reword(edit self, revision: EntryId, reason: Reason) -> SharedEntry?
     some(entry) => entry.rewords_as(revision, reason)
       and entry.seen == old @ledger.known
       and @ledger.entries == old @ledger.entries + [entry]
+      and @unsynced_count() == 0
     none => identical(self, old self)
   }
 
@@ -151,7 +153,9 @@ fn Node.check_name(self, name: Str) {
 pub fn Node.issue(edit self, name: Str, period: Span) -> SharedEntry {
   claim fails == any entry in old @ledger.entries { entry.issues(@office, name) }
   claim if succeeds {
-    result.office == @office and @ledger.entries == old @ledger.entries + [result]
+    result.office == @office
+      and @ledger.entries == old @ledger.entries + [result]
+      and @unsynced_count() == 0
   } else {
     identical(self, old self)
   }
@@ -181,6 +185,7 @@ pub fn Node.restate(edit self, title: ReportName, name: Str) -> SharedEntry {
     result.issues(@office, name)
       and result.seen == old @ledger.known
       and @ledger.entries == old @ledger.entries + [result]
+      and @unsynced_count() == 0
   } else {
     identical(self, old self)
   }
