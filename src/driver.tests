@@ -703,6 +703,25 @@ test "a rerun keeps the wording that its report knew" {
   expect driver.play("{name}: restate hq/Aware Again").has("hq#1 says 5: third")
 }
 
+test "explain compares a side's reason with the report's, and not with the first that it had" {
+  var driver = Driver(names, 1)
+  for line in [
+    "hq: use gas 2026-01-01 5 first",
+    "north: use gas 2026-01-01 6",
+    "settle",
+    "hq: reword hq#1 second",
+    "hq: issue Jan 2026-01-01",
+    "hq: reword hq#1 second",
+  ] {
+    driver.play(line)
+  }
+
+  expect not driver.play("hq: explain hq/Jan").has("reworded since:")
+  driver.play("hq: reword hq#1 first")
+  expect driver.play("hq: explain hq/Jan").last_items(3)
+    == ["reworded since:", "hq#1 says 5: first", "incomplete: gas has use but no factor on 1 day"]
+}
+
 // Its only office is hq, whose report Q1 doesn't rerun to the totals that it records.
 pub fn tampered_driver() -> Driver {
   Driver { ..Driver(["hq"], 1), cluster: cluster_with_forged_report() }

@@ -1622,3 +1622,104 @@ test "an office syncs even for a request that it refuses" with scenarios {
     audit passed, over 6 entries
     """)
 }
+
+test "explain lists the report's sides that have been reworded, even if they no longer stand"
+    with scenarios {
+  script = """
+    offices hq north south
+    hq: use gas 2026-01-01..2026-01-31 100
+    hq: factor gas 2026-01-01..2026-01-31 400
+    wait 5
+    north: factor gas 2026-01-01..2026-01-31 420 invoice 1147
+    south: factor gas 2026-01-01..2026-01-10 370 new wind contract
+    south: factor gas 2026-01-21..2026-01-31 380 estimate
+    wait 5
+    hq: issue Jan 2026-01-01..2026-01-31
+    north: reword north#1 invoice 1174
+    hq: reword hq#1 main meter
+    hq: explain hq/Jan
+    wait 5
+    hq: explain hq/Jan
+    south: reword south#2
+    south: reword south#1 old wind contract
+    south: reword south#1 new wind contract
+    south: factor gas 2026-01-01..2026-01-31 420 north is right
+    south: use coal 2026-01-01..2026-01-31 5
+    south: explain hq/Jan
+    south: rerun hq/Jan
+    """
+  expect_output(script, """
+    hq#1 sets gas use to 100 on 2026-01-01..2026-01-31
+    hq#2 sets gas factor to 400 on 2026-01-01..2026-01-31
+    waited 5 ticks
+    north#1 sets gas factor to 420 on 2026-01-01..2026-01-31
+    south#1 sets gas factor to 370 on 2026-01-01..2026-01-10
+    south#2 sets gas factor to 380 on 2026-01-21..2026-01-31
+    waited 5 ticks
+    hq#3 issues hq/Jan for 2026-01-01..2026-01-31, knowing up to hq#2, north#1, south#2
+      source  days                    daily use      factor        low       high
+      gas     2026-01-01..2026-01-10        100  370 to 420    370,000    420,000  disputed
+      gas     2026-01-11..2026-01-20        100         420    420,000    420,000
+      gas     2026-01-21..2026-01-31        100  380 to 420    418,000    462,000  disputed
+      total                                                  1,208,000  1,302,000
+      disputed: gas factor on 2026-01-01..2026-01-10 (10 days)
+        north#1 says 420: invoice 1147
+        south#1 says 370: new wind contract
+      disputed: gas factor on 2026-01-21..2026-01-31 (11 days)
+        north#1 says 420: invoice 1147
+        south#2 says 380: estimate
+    north#2 rewords north#1: invoice 1174
+    hq#4 rewords hq#1: main meter
+    hq explains hq/Jan for 2026-01-01..2026-01-31
+      source  days  daily use  factor        low       high  because of
+      issued                           1,208,000  1,302,000
+      today                            1,208,000  1,302,000
+      nothing is restated
+    waited 5 ticks
+    hq explains hq/Jan for 2026-01-01..2026-01-31
+      source  days  daily use  factor        low       high  because of
+      issued                           1,208,000  1,302,000
+      today                            1,208,000  1,302,000
+      nothing is restated
+      reworded since:
+        north#1 says 420: invoice 1174
+    south#3 rewords south#2
+    south#4 rewords south#1: old wind contract
+    south#5 rewords south#1: new wind contract
+    south#6 sets gas factor to 420 on 2026-01-01..2026-01-31
+      settles: gas factor on 2026-01-01..2026-01-10 (10 days)
+        north#1 says 420: invoice 1174
+        south#1 says 370: new wind contract
+      settles: gas factor on 2026-01-21..2026-01-31 (11 days)
+        north#1 says 420: invoice 1174
+        south#2 says 380
+    south#7 sets coal use to 5 on 2026-01-01..2026-01-31
+    south explains hq/Jan for 2026-01-01..2026-01-31
+      source  days                    daily use             factor        low       high  because of
+      issued                                                        1,208,000  1,302,000
+      coal    2026-01-01..2026-01-31  none -> 5               none          0          0  south#7
+      gas     2026-01-01..2026-01-10        100  370 to 420 -> 420    +50,000          0  south#6
+      gas     2026-01-21..2026-01-31        100  380 to 420 -> 420    +44,000          0  south#6
+      today                                                         1,302,000  1,302,000
+      restated by:
+        south#6 says 420: north is right
+        south#7 says 5
+      reworded since:
+        north#1 says 420: invoice 1174
+        south#2 says 380
+      incomplete: coal has use but no factor on 31 days
+    south reruns hq/Jan for 2026-01-01..2026-01-31, knowing up to hq#2, north#1, south#2
+      source  days                    daily use      factor        low       high
+      gas     2026-01-01..2026-01-10        100  370 to 420    370,000    420,000  disputed
+      gas     2026-01-11..2026-01-20        100         420    420,000    420,000
+      gas     2026-01-21..2026-01-31        100  380 to 420    418,000    462,000  disputed
+      total                                                  1,208,000  1,302,000
+      disputed: gas factor on 2026-01-01..2026-01-10 (10 days)
+        north#1 says 420: invoice 1147
+        south#1 says 370: new wind contract
+      disputed: gas factor on 2026-01-21..2026-01-31 (11 days)
+        north#1 says 420: invoice 1147
+        south#2 says 380: estimate
+      same totals as issued
+    """)
+}
