@@ -228,6 +228,14 @@ fn Oracle.explanation(self, held: [Int], reasons: [Text], report: Filed) -> List
   lines.push(@total_row("today", held, report.period))
   lines.push(if named.is_empty() { "nothing is restated" } else { "restated by:" })
   lines.append(@says(named.keys(), reasons))
+
+  // These are the revisions that the report had a `says` line for, which would now read otherwise.
+  printed = @statement(report.held, report.reasons, report.period)
+  reworded = report.held.filter(at => {
+    printed.has(@says([at], report.reasons)[0]) and reasons[at] != report.reasons[at]
+  })
+
+  if not reworded.is_empty() { lines.append(["reworded since:"] + @says(reworded, reasons)) }
   lines + @warnings(held, report.period)
 }
 
