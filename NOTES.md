@@ -37,6 +37,7 @@ None.
 - The warnings are the `incomplete:` lines, then the `missing:` lines and then the `unused:` lines, each in the table's order of sources. They come before `same totals as issued`. They change no row or total, and nothing is refused.
 - A day whose figure is disputed is listed as disputed even if its low and high totals are equal, as when the use is 0.
 - `explain` lists the days on which a figure's low or high value has changed, so a revision that only repeats the old value lists none. The causes of a listed day are all the revisions of a changed figure that stand there and that the report didn't know, even one that keeps the old value in a new dispute.
+- `reworded since:` compares the text, so a reason that has been changed back to the report's isn't listed, and one that has been removed is. `reports` says nothing of rewordings.
 - What a restatement replaces is fixed when it's issued. A rival that arrives later stays a rival, and isn't added to the note.
 - Two reports that were each issued with `issue` are never rivals, even if they have the same period.
 - `reports` judges only the two totals, so a report whose corrections cancel out is `unchanged`, and so is one that has only gained a warning. A total that hasn't moved is never material, even at 0% or if it's 0.

@@ -71,7 +71,12 @@ Entering a revision again replaces each rival that its office has seen. To mend 
 
     north#2 rewords north#1: invoice 1174
 
-A rewording takes the office's next number, survives crashes and spreads like any entry. It changes no figure, total or dispute, and `explain` never names it as a cause. A revision can be reworded any number of times, even if it no longer stands, and its `says` line has the latest wording that the office knows. `rerun` keeps the wording that the report knew.
+A rewording takes the office's next number, survives crashes and spreads like any entry. It changes no figure, total or dispute, and `explain` never names it as a cause. A revision can be reworded any number of times, even if it no longer stands, and its `says` line has the latest wording that the office knows. `rerun` keeps the wording that the report knew. So `explain` lists each side of the report's own disputes whose reason now differs from the one that the report printed, even if it no longer stands:
+
+      reworded since:
+        north#1 says 420: invoice 1174
+
+Each comes once, in the same order as under `restated by:`. The block follows the causes, comes before any warnings, and is left out if it's empty.
 
 REASON is read like any other, and leaving it out removes the reason. The id is an office's name, `#` and a whole number from 1. It's refused, and takes no number, if the office is down, or else if the id is another office's, a report's, a rewording's or not yet used.
 
@@ -163,7 +168,7 @@ These hold for any number of offices, after any run of revisions, rewordings, re
 - Replaying the entries that a report knew gives the same wordings as when it was issued, whatever has arrived since.
 
 ### Where the proofs stop
-- They're about the code that works out figures, and not about the text. Reading a scenario, passing its actions to the offices, and choosing what to print are only tested. So it's only tested that a refusal gives the right message, that a `says` line has the right reason, and that `rerun` prints the rows, disputes, reasons and warnings that were issued.
+- They're about the code that works out figures, and not about the text. Reading a scenario, passing its actions to the offices, and choosing what to print are only tested. So it's only tested that a refusal gives the right message, that a `says` line has the right reason, that `explain` finds the sides that have been reworded, and that `rerun` prints the rows, disputes, reasons and warnings that were issued.
 - They're about the simulated disk and network. A crash loses only the unsynced end of a disk, and no entry is ever damaged or forged. That end may hold other offices' entries that have arrived since its last request, which the office then lacks until they arrive again.
 - They say nothing of a call that panics, runs out of memory or never ends. In particular, it's only tested that summaries and their answers do get through, so that `settle` ends.
 - The claims share a few small definitions with the code, such as an entry's id, whether a version vector has an id, whether a range has a day, and which original a report goes back to. Tests check those.
@@ -173,7 +178,7 @@ These hold for any number of offices, after any run of revisions, rewordings, re
 ## What's only tested
 Whole clusters are compared with a slow day-by-day model (src/model.tests), under loss, repeats, delays, splits and crashes. The model has no pieces and no version vectors, but it asks the cluster which entries an office holds. That tests that entries reach every office.
 
-Random scenarios are also played from their text, and every line that `use`, `factor`, `reword`, `show`, `issue`, `restate`, `rerun`, `explain` and `reports` print is compared with the model's (src/driver.tests). That covers the rows and where they're cut, the sides of each dispute, the reasons, the incomplete and missing counts, the unused sources, the "because of" column, the notes, the lists of replacements and rivals, and the warnings under the list of reports, for three offices, two sources, six days and small values.
+Random scenarios are also played from their text, and every line that `use`, `factor`, `reword`, `show`, `issue`, `restate`, `rerun`, `explain` and `reports` print is compared with the model's (src/driver.tests). That covers the rows and where they're cut, the sides of each dispute, the reasons, the incomplete and missing counts, the unused sources, the "because of" column, the `reworded since:` block, the notes, the lists of replacements and rivals, and the warnings under the list of reports, for three offices, two sources, six days and small values.
 
 Random values and reasons test that a value in thousands, with one kind of separator, is recorded whole or refused, and that no other reason is refused for its digits (src/scenario.tests).
 

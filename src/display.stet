@@ -54,13 +54,14 @@ pub fn with_reason(line: Str, reason: Str) -> Text {
   if reason.is_empty() { line } else { "{line}: {reason}" }
 }
 
+fn Labels.reason(self, wordings: Wordings, id: EntryId) -> Text {
+  wordings.latest(id) else @reasons.get(id) else panic("every revision is labeled as it's written")
+}
+
 fn Labels.describe(self, wordings: Wordings, candidates: [Candidate]) -> List<Text> {
   in_order(candidates).map(candidate => {
-    reason = wordings.latest(candidate.id)
-      else @reasons.get(candidate.id)
-      else panic("every revision is labeled as it's written")
     says = "    {id_text(@offices, candidate.id)} says {candidate.value.with_commas()}"
-    with_reason(says, reason)
+    with_reason(says, @reason(wordings, candidate.id))
   })
 }
 
@@ -175,7 +176,17 @@ fn movement_text(was: [Candidate], now: [Candidate]) -> Text {
   }
 }
 
-// Returns a table that leads from the issued totals to today's, followed by the revisions it names.
+fn reworded_notes(labels: Labels, wordings: Wordings, explanation: Explanation) -> List<Text> {
+  reworded = explanation.issued_sides.filter(side => {
+    labels.reason(wordings, side.id) != labels.reason(explanation.issued_wordings, side.id)
+  })
+
+  if reworded.is_empty() { return [] }
+  ["  reworded since:"] + labels.describe(wordings, reworded.keys())
+}
+
+// Returns a table that leads from the issued totals to today's, followed by the revisions it names,
+// and by the sides of the report's disputes whose reasons have changed.
 pub fn explanation_text(
   labels: Labels,
   today: Figures,
@@ -205,8 +216,10 @@ pub fn explanation_text(
 
   rows.push(totals_row("today", explanation.totals))
   heading = if causes.is_empty() { "  nothing is restated" } else { "  restated by:" }
+  restated = [heading] + labels.describe(wordings, causes.keys())
+  reworded = reworded_notes(labels, wordings, explanation)
   gaps = gap_notes(today, today.sources(), report.period)
-  (table_lines(rows) + [heading] + labels.describe(wordings, causes.keys()) + gaps).join("\n")
+  (table_lines(rows) + restated + reworded + gaps).join("\n")
 }
 
 fn report_row(offices: [Text], title: ReportName, totals: Totals) -> List<Text> {

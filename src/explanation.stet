@@ -6,16 +6,23 @@ import ./figures { End, Figures, bounds_of, stands }
 import ./knowledge { Knowledge }
 import ./ledger { Ledger }
 import ./reports { Issued, supports }
+import ./statement { sides_in }
 import ./timeline { Candidate }
 import ./totals {
   Stretch, Totals, day_total, factor_of, first_stretch, grand_total, run_adds_up, source_total,
   spare_sources_add_nothing, totals_of, use_of,
 }
+import ./wordings { Wordings }
 
 // The same days of one source, as they were and as they are.
 pub data Change { source: Text, was: Stretch, now: Stretch }
 
-pub data Explanation { changes: List<Change>, totals: Totals }
+pub data Explanation {
+  changes: List<Change>,
+  totals: Totals,
+  issued_sides: Set<Candidate>,  // of the report's own disputes
+  issued_wordings: Wordings,
+}
 
 pub spec fn Change.exact_effect(self, end: End) -> Int {
   @now.span.day_count() * @now.daily(end) - @was.span.day_count() * @was.daily(end)
@@ -198,6 +205,8 @@ pub fn explain(ledger: Ledger, issued: Issued) -> Explanation {
   Explanation {
     changes: changes_between(then, ledger.figures, sources, period),
     totals: totals_of(ledger.figures, sources, period),
+    issued_sides: sides_in(then, issued.report.sources, period),
+    issued_wordings: ledger.wordings_as_of(issued.known),
   }
 }
 

@@ -1,6 +1,6 @@
 // Lists what's behind a period's totals: the stretches that add up to them, and the disputed days.
 import ./calendar { Day, Span }
-import ./entries { Series, SharedEntry }
+import ./entries { Quantity, Series, SharedEntry }
 import ./figures { End, Figures, bounds_of, covers, proposes, stands }
 import ./timeline { Candidate }
 import ./totals { Stretch, day_total, factor_of, first_stretch, run_adds_up, source_total, use_of }
@@ -159,6 +159,20 @@ pub fn disputes_of(figures: Figures, series: Series, period: Span) -> List<Dispu
   }
 
   disputes
+}
+
+// Returns the revisions that are a side of any of the period's disputes.
+pub fn sides_in(figures: Figures, sources: [Text], period: Span) -> Set<Candidate> {
+  var sides = Set<Candidate>()
+  for source in sources {
+    for quantity in Quantity.all {
+      for dispute in disputes_of(figures, Series { source, quantity }, period) {
+        sides.extend(dispute.rivals)
+      }
+    }
+  }
+
+  sides
 }
 
 // Each side of a listed dispute is a revision that covers the day, and no side had seen any other.

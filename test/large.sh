@@ -54,3 +54,11 @@ grep -Eq '^  hq/decade .* -194,880 +\+194,880  material$' out
 sed -n '/^south reruns north\/again/,$p' out > rerun
 grep -q '^    north#20 says 3$' rerun
 tail -n "$(wc -l < rerun)" reworded | cmp - rerun
+
+# The restatement printed that dispute, so its explanation lists the one side, and no reading.
+{
+  cat decade
+  seq 67220 | sed 's|.*|hq: reword hq#& meter &|'
+  printf 'north: reword north#20 new tariff\nsettle\nsouth: explain north/again\n'
+} | "$PROGRAM" run | sed -n '/^  reworded since:$/,$p' | grep -v '^  missing: ' > block
+printf '  reworded since:\n    north#20 says 3: new tariff\n' | cmp - block
