@@ -174,6 +174,7 @@ pub proof fn Ledger.own_stands_alone(
   require covers(entry.value, series, day)
   claim every candidate in after.figures.on(series, day) { proposes(entry.value, candidate) }
 
+  // It replaces any earlier revision that covers the day, since it had seen them all.
   prove every earlier in @entries { entry.seen.has(earlier.id()) }
   prove every candidate in after.figures.on(series, day) {
     stands(after.entries, series, day, candidate)

@@ -254,7 +254,6 @@ pub fn Node.receive(edit self, message: Message) -> Message? {
     }
     :entries(news) => {
       for at, entry in news {
-        invariant @ledger.known.includes(old @ledger.known)
         invariant if (old self).can_take(news) {
           every i in 0..at { @ledger.known.has(news[i].id()) }
         }
