@@ -38,14 +38,19 @@ pub fn Machine.entries(self) -> [SharedEntry] {
   }
 }
 
-pub spec fn Machine.durable(self) -> [SharedEntry] {
+spec fn Machine.durable(self) -> [SharedEntry] {
   match self {
     :up(node) => node.durable()
     :down(disk) => disk
   }
 }
 
-pub spec fn Machine.is_synced(self) -> Bool { @durable() == @entries() }
+spec fn Machine.is_synced(self) -> Bool { @durable() == @entries() }
+
+// It has nothing left to sync, and didn't get there by dropping what it held.
+pub spec fn Machine.is_synced_since(self, before: Machine) -> Bool {
+  @is_synced() and before.entries().is_prefix_of(@durable())
+}
 
 pub data OfficeDown { office: Office }
 pub data OfficeUp { office: Office }
@@ -283,7 +288,7 @@ fn Cluster.announce(edit self, entry: SharedEntry) {
 }
 
 pub fn Cluster.sync(edit self, office: Office) {
-  claim @machines[office].is_synced()
+  claim @machines[office].is_synced_since((old @machines)[office])
 
   :up(node) = edit @machines[office] else fail OfficeDown { office }
   node.sync()

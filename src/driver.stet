@@ -33,7 +33,10 @@ pub fn Driver.new(take offices: List<Text>, seed: Int) -> Driver {
 // doesn't end the run.
 pub fn Driver.perform(edit self, action: Action) -> Text {
   // No crash makes an office forget an entry that it held when it answered or refused a request.
-  claim if action is :ask(office, _) { @cluster.machines[office].is_synced() }
+  claim if action is :ask(office, _) {
+    @cluster.machines[office].is_synced_since((old @cluster.machines)[office])
+  }
+
   claim keep_what_was_durable(old @cluster.machines, @cluster.machines)
 
   @attempt(action) catch failure {
@@ -123,7 +126,7 @@ fn Driver.describe(self, finding: Finding) -> Text {
 }
 
 fn Driver.answer(edit self, office: Office, request: Request) -> Text {
-  claim @cluster.machines[office].is_synced()
+  claim @cluster.machines[office].is_synced_since((old @cluster.machines)[office])
   claim keep_what_was_durable(old @cluster.machines, @cluster.machines)
 
   // Even a refusal tells of what the office holds, so a crash mustn't take any of that back.
