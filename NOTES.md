@@ -1,7 +1,7 @@
 # Notes
 
 ## Open questions about the spec
-None.
+REVIEWS.md has the reviewers' questions for the owner. The first review's 4, 6 and 7 are still open, and so are all of the second's but 2.
 
 ## Rules that must always hold
 1. A revision changes only the days that it covers.

@@ -48,7 +48,7 @@ Names are case-sensitive, and sources needn't be declared, so a correction to `G
 
       unused: Gas has a factor but no use in this period
 
-A day with no reading adds nothing to the totals. So they also count those days, for each source that has a use on some of the period's days but not all, with or without a factor:
+A day with no reading adds nothing to the totals. So the same commands count those days, for each source that has a use on some of the period's days but not all, with or without a factor:
 
       missing: gas has no use on 30 days
 
@@ -120,8 +120,9 @@ A status goes only by the totals. So below the table, each report that isn't rep
 ## How it works
 Each revision, rewording or report is an entry, such as `north#1`, which carries a version vector of all that its office had seen. A node (src/node.stet) syncs its own entry before it sends it, accepts an entry only after those it had seen, and sends summaries so that peers fill its gaps. Each figure has a timeline (src/timeline.stet) that's cut at the ends of its revisions. A revision *stands* on a day that it covers, unless a revision that had seen it covers that day too. New wordings are kept apart from the figures (src/wordings.stet). A restatement's entry names the reports that it replaces and their original (src/lineage.stet), and its note is worked out from what it and the named report knew (src/note.stet).
 
-Twenty sources with ten years of daily readings and 20,000 corrections take under 2 seconds, and a `reword`, or a `show` or an `issue` for one day, doesn't get slower as the history grows. `reports` takes about as long as showing each report's period. Some runs do take much longer:
+Twenty sources with ten years of daily readings and 20,000 corrections take under 2 seconds, and a `reword`, or a `show` or an `issue` for one day, doesn't get slower as the history grows. A revision looks only at its own days for the disputes that it settles. `reports` takes about as long as showing each report's period. Some runs do take much longer:
 - `restart`, `rerun`, `explain` and `restate` replay the office's entries, and `restate` also goes through its reports. A generated run of 100,000 steps, with its thousands of crashes, takes about a minute.
+- A revision that adds or removes a cut in its figure's timeline moves the later pieces along. That only shows in a huge history: 400,000 later readings of one figure make it take about a millisecond.
 - `audit` reruns every report at every office. Those ten years, with 20 offices and a report each month, take half a minute for each audit.
 - Every summary is answered with all that its sender lacks, even if that's already on its way. With `delay 1000`, those ten years at 20 offices take up to a minute and 1 GB.
 
