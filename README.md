@@ -56,6 +56,8 @@ A source with no figure in the period isn't flagged, even if it has readings on 
 
 A use of 0 is a use, and a disputed figure counts like any other. `rerun` goes by what the report knew, and `explain` by what its office knows today.
 
+A scenario with a mistake in any line doesn't run at all. An action that can't be done prints `refused:` and why, and the run goes on. Time passes only in `wait` and `settle`.
+
 The exit code is 1 if a rerun or an audit finds a broken rule, and 2 if the options or the scenario can't be read.
 
 ## Settling a dispute
@@ -123,6 +125,7 @@ Each revision, rewording or report is an entry, such as `north#1`, which carries
 Twenty sources with ten years of daily readings and 20,000 corrections take under 2 seconds, and a `reword`, or a `show` or an `issue` for one day, doesn't get slower as the history grows. A revision looks only at its own days for the disputes that it settles. `reports` takes about as long as showing each report's period. Some runs do take much longer:
 - `restart`, `rerun`, `explain` and `restate` replay the office's entries, and `restate` also goes through its reports. A generated run of 100,000 steps, with its thousands of crashes, takes about a minute.
 - A revision that adds or removes a cut in its figure's timeline moves the later pieces along. That only shows in a huge history: 400,000 later readings of one figure make it take about a millisecond.
+- `show` goes through every source, even those with nothing in its period.
 - `audit` reruns every report at every office. Those ten years, with 20 offices and a report each month, take half a minute for each audit.
 - Every summary is answered with all that its sender lacks, even if that's already on its way. With `delay 1000`, those ten years at 20 offices take up to a minute and 1 GB.
 
