@@ -182,7 +182,7 @@ These hold for any number of offices, after any run of revisions, rewordings, re
 ## What's only tested
 Whole clusters are compared with a slow day-by-day model (src/model.tests), under loss, repeats, delays, splits and crashes. The model has no pieces and no version vectors, but it asks the cluster which entries an office holds. That tests that entries reach every office.
 
-Random scenarios are also played from their text, and every line that `use`, `factor`, `reword`, `show`, `issue`, `restate`, `rerun`, `explain` and `reports` print is compared with the model's (src/driver.tests). That covers the rows and where they're cut, the sides of each dispute, the reasons, the incomplete and missing counts, the unused sources, the "because of" column, the `reworded since:` block, the notes, the lists of replacements and rivals, and the warnings under the list of reports, for three offices, two sources, six days and small values.
+Random scenarios are also played from their text, and every line that `use`, `factor`, `reword`, `show`, `issue`, `restate`, `rerun`, `explain` and `reports` print is compared with the model's (src/printing.tests). That covers the rows and where they're cut, the sides of each dispute, the reasons, the incomplete and missing counts, the unused sources, the "because of" column, the `reworded since:` block, the notes, the lists of replacements and rivals, and the warnings under the list of reports, for three offices, two sources, six days and small values.
 
 Random values and reasons test that a value in thousands, with one kind of separator, is recorded whole or refused, and that no other reason is refused for its digits (src/scenario.tests).
 

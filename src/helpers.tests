@@ -1,9 +1,11 @@
-// Short ways to write revisions in tests.
+// The offices that tests use, and short ways to write revisions.
 import ./calendar { Day, Span }
 import ./entries { Body, Entry, Quantity, Revision, Series, SharedEntry }
 import ./knowledge { Office }
 import ./ledger { Ledger }
 import ./timeline { Amount }
+
+pub const names: List<Text> = ["hq", "north", "south"]
 
 pub fn gas(quantity: Quantity) -> Series { Series { source: "gas", quantity } }
 

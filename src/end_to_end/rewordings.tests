@@ -1,5 +1,7 @@
 // Rewording a reason, and which wording each request then prints.
 import server/scenarios
+import /src/driver { Session }
+import /src/helpers { names }
 import /src/main { expect_output }
 
 test "a rewording mends a reason, and leaves its dispute as it was" with scenarios {
@@ -171,6 +173,31 @@ test "only an office's own revision can be reworded, and a refusal takes no numb
     """)
 }
 
+test "a number that hasn't been used is refused, however large it is" {
+  var session = Session(["hq: use gas 2026-01-01 5"])
+  number = each("2", "9223372036854775807", "9223372036854775808", "18446744073709551617")
+  expect session.play("hq: reword hq#{number}")
+    == ["refused: hq has written no revision hq#{number}"]
+}
+
+test "a rerun keeps the wording that its report knew" {
+  var session = Session([
+    "hq: use gas 2026-01-01 5 first",
+    "north: use gas 2026-01-01 6",
+    "settle",
+    "hq: reword hq#1 second",
+    "north: issue Unaware 2026-01-01",
+    "hq: issue Aware 2026-01-01",
+    "hq: reword hq#1 third",
+    "settle",
+  ])
+
+  name = each(names)
+  expect session.play("{name}: rerun north/Unaware").has("hq#1 says 5: first")
+  expect session.play("{name}: rerun hq/Aware").has("hq#1 says 5: second")
+  expect session.play("{name}: restate hq/Aware Again").has("hq#1 says 5: third")
+}
+
 test "explain gives today's wording, and names no rewording as a cause" with scenarios {
   script = """
     offices hq
@@ -303,4 +330,20 @@ test "explain lists the report's sides that have been reworded, even if they no 
         south#2 says 380: estimate
       same totals as issued
     """)
+}
+
+test "explain compares a side's reason with the report's, and not with the first that it had" {
+  var session = Session([
+    "hq: use gas 2026-01-01 5 first",
+    "north: use gas 2026-01-01 6",
+    "settle",
+    "hq: reword hq#1 second",
+    "hq: issue Jan 2026-01-01",
+    "hq: reword hq#1 second",
+  ])
+
+  expect not session.play("hq: explain hq/Jan").has("reworded since:")
+  session.play("hq: reword hq#1 first")
+  expect session.play("hq: explain hq/Jan").last_items(3)
+    == ["reworded since:", "hq#1 says 5: first", "incomplete: gas has use but no factor on 1 day"]
 }

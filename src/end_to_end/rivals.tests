@@ -1,5 +1,7 @@
 // Restatements of one report by offices that haven't heard from each other.
 import server/scenarios
+import /src/driver { Session }
+import /src/helpers { names }
 import /src/main { expect_output }
 
 test "concurrent restatements are rivals, until one that had seen them replaces them all"
@@ -175,4 +177,22 @@ test "rivals that are replaced concurrently leave new rivals" with scenarios {
       south/S   2026-01-01    0     0           0            0  replaced by north/N2, south/S2
       south/S2  2026-01-01    0     0           0            0  unchanged, rival of north/N2
     """)
+}
+
+test "a restatement replaces the rivals that its office holds, and its rerun names no others" {
+  var session =
+    Session(["hq: issue A 2026-01-01", "hq: issue Other 2026-01-01", "settle", "split south"])
+
+  for name in names {
+    expect session.play("{name}: restate hq/A B").has("replaces hq/A")
+  }
+
+  session.play("settle")
+  expect session.play("north: restate north/B C").has("replaces north/B, hq/B")
+
+  session.play_all(["heal", "settle"])
+  expect session.play("south: rerun north/C").has("replaces north/B, hq/B")
+  expect session.play("south: restate hq/A D")
+    == ["refused: hq/A has been replaced by hq/B, north/B, south/B"]
+  expect session.play("south: restate south/B D").has("replaces south/B, north/C")
 }
