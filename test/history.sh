@@ -3,21 +3,17 @@
 # would take minutes if every line copied or replayed the history, as restart, rerun, explain,
 # restate and audit do.
 set -eu
+. "$(dirname "$0")/helpers.sh"
 
-# Ten years of daily readings for 20 sources.
-awk 'BEGIN {
-  print "offices hq north"
-  for (source = 1; source <= 20; source++)
-    for (year = 2017; year <= 2026; year++)
-      for (month = 1; month <= 12; month++)
-        for (day = 1; day <= 28; day++)
-          printf "hq: use s%d %d-%02d-%02d %d meter reading\n", source, year, month, day, day
-  print "hq: factor s1 2026-01-05 4 national average"
-  print "north: factor s1 2026-01-05 5 supplier"
-  print "hq: issue first 2026-01-06"
-  print "settle"
-  print "hq: restate hq/first second"
-}' > history
+cat > history <<END
+offices hq north
+$(ten_years_of_readings 'meter reading')
+hq: factor s1 2026-01-05 4 national average
+north: factor s1 2026-01-05 5 supplier
+hq: issue first 2026-01-06
+settle
+hq: restate hq/first second
+END
 
 # Plays the history and then a line 30,000 times, which has to print the wanted text each time. An &
 # in the line stands for its number.

@@ -1,32 +1,35 @@
 #!/bin/sh
 # Runs large scenarios through the built program. A failed audit or rerun exits with 1.
 set -eu
+. "$(dirname "$0")/helpers.sh"
 
 "$PROGRAM" generate --offices 8 --steps 10000 --seed 3 > random
 "$PROGRAM" run random --seed 3 > out
 [ "$(grep -c '^audit passed' out)" = 2 ]
 
 # Ten years of daily readings for 20 sources, priced differently by two offices that are cut off.
-awk 'BEGIN {
-  print "offices hq north south"
-  print "network loss 50 repeat 20 delay 20"
-  print "split north / south"
-  for (source = 1; source <= 20; source++) {
-    for (year = 2017; year <= 2026; year++)
-      for (month = 1; month <= 12; month++)
-        for (day = 1; day <= 28; day++)
-          printf "hq: use s%d %d-%02d-%02d %d\n", source, year, month, day, day
-    printf "hq: factor s%d 2017-01-01..2026-12-31 4\n", source
-  }
-  print "hq: issue decade 2017-01-01..2026-12-31"
-  print "heal\nsettle\nsplit north / south"
-  for (source = 1; source <= 20; source++) {
-    printf "north: factor s%d 2017-01-01..2022-12-31 3\n", source
-    printf "south: factor s%d 2021-01-01..2026-12-31 5\n", source
-  }
-  print "heal\nsettle\nnorth: rerun hq/decade\nsouth: explain hq/decade\naudit"
-  print "north: reports 5\nnorth: restate hq/decade again\nsettle\nsouth: rerun north/again"
-}' > decade
+cat > decade <<END
+offices hq north south
+network loss 50 repeat 20 delay 20
+split north / south
+$(ten_years_of_readings '')
+$(seq 20 | sed 's|.*|hq: factor s& 2017-01-01..2026-12-31 4|')
+hq: issue decade 2017-01-01..2026-12-31
+heal
+settle
+split north / south
+$(seq 20 | sed 's|.*|north: factor s& 2017-01-01..2022-12-31 3|')
+$(seq 20 | sed 's|.*|south: factor s& 2021-01-01..2026-12-31 5|')
+heal
+settle
+north: rerun hq/decade
+south: explain hq/decade
+audit
+north: reports 5
+north: restate hq/decade again
+settle
+south: rerun north/again
+END
 "$PROGRAM" run decade > out
 
 # A year uses 20 * 12 * (1 + ... + 28) = 97,440. The ten factors add up to 40 when it's issued, and
@@ -45,7 +48,11 @@ grep -Eq '^  hq/decade .* -194,880 +\+194,880  material$' out
 {
   cat decade
   seq 67220 | sed 's|.*|hq: reword hq#& meter &|'
-  printf 'north: reword north#20 new tariff\ncrash hq\nrestart hq\nsettle\n'
+  echo 'north: reword north#20 new tariff'
+} > reworded_decade
+{
+  cat reworded_decade
+  printf 'crash hq\nrestart hq\nsettle\n'
   printf 'south: explain hq/decade\naudit\nsouth: rerun north/again\n'
 } | "$PROGRAM" run > reworded
 [ "$(grep -c ' rewords ' reworded)" = 67221 ]
@@ -57,8 +64,7 @@ tail -n "$(wc -l < rerun)" reworded | cmp - rerun
 
 # The restatement printed that dispute, so its explanation lists the one side, and no reading.
 {
-  cat decade
-  seq 67220 | sed 's|.*|hq: reword hq#& meter &|'
-  printf 'north: reword north#20 new tariff\nsettle\nsouth: explain north/again\n'
+  cat reworded_decade
+  printf 'settle\nsouth: explain north/again\n'
 } | "$PROGRAM" run | sed -n '/^  reworded since:$/,$p' | grep -v '^  missing: ' > block
 printf '  reworded since:\n    north#20 says 3: new tariff\n' | cmp - block
