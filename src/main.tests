@@ -19,6 +19,35 @@ pub fn expect_mistake(script: Str, line_number: Int, message: Str) {
   })
 }
 
+test "a file may have a byte-order mark, CR LF and no final line ending" with scenarios {
+  script = """
+    # A leap day
+
+    offices hq north
+      # readings
+    hq: use gas 2028-02-28..2028-03-01 10 main meter
+    north: factor gas 2028-02-29 7
+    wait 5
+    hq: show 2028-02-28..2028-03-01
+    """
+  output = """
+    hq#1 sets gas use to 10 on 2028-02-28..2028-03-01
+    north#1 sets gas factor to 7 on 2028-02-29
+    waited 5 ticks
+    hq shows 2028-02-28..2028-03-01
+      source  days        daily use  factor  low  high
+      gas     2028-02-28         10    none    0     0  left out
+      gas     2028-02-29         10       7   70    70
+      gas     2028-03-01         10    none    0     0  left out
+      total                                   70    70
+      incomplete: gas has use but no factor on 2 days
+    """
+  with_tool(() => {
+    write_file("leap.txt", "\u{feff}" + script.replace("\n", "\r\n"))
+    expect run_command("run leap.txt --seed 9") == CommandResult { stdout: "{output}\n" }
+  })
+}
+
 test "a seed repeats its run, and another seed gives another" with scenarios {
   with_tool(() => {
     write_file("in", "offices a b c\nnetwork loss 80 delay 9\na: use gas 2026-01-01 5\nsettle")

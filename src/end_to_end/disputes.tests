@@ -38,6 +38,37 @@ test "show isolates the disputed days, and says what it left out" with scenarios
     """)
 }
 
+test "replacing one of two revisions that agree starts a dispute, even at a use of 0"
+    with scenarios {
+  script = """
+    offices north south
+    north: use gas 2026-01-01..2026-01-03 10
+    north: use gas 2026-01-03 0
+    north: factor gas 2026-01-01..2026-01-03 20 invoice
+    south: factor gas 2026-01-01..2026-01-03 20 notice
+    south: factor gas 2026-01-02..2026-01-03 30 second notice
+    wait 5
+    north: show 2026-01-01..2026-01-03
+    """
+  expect_output(script, """
+    north#1 sets gas use to 10 on 2026-01-01..2026-01-03
+    north#2 sets gas use to 0 on 2026-01-03
+    north#3 sets gas factor to 20 on 2026-01-01..2026-01-03
+    south#1 sets gas factor to 20 on 2026-01-01..2026-01-03
+    south#2 sets gas factor to 30 on 2026-01-02..2026-01-03
+    waited 5 ticks
+    north shows 2026-01-01..2026-01-03
+      source  days        daily use    factor  low  high
+      gas     2026-01-01         10        20  200   200
+      gas     2026-01-02         10  20 to 30  200   300  disputed
+      gas     2026-01-03          0  20 to 30    0     0  disputed
+      total                                    400   500
+      disputed: gas factor on 2026-01-02..2026-01-03 (2 days)
+        north#3 says 20: invoice
+        south#2 says 30: second notice
+    """)
+}
+
 test "a revision says which dispute it settles, and the next one has none to settle"
     with scenarios {
   script = """

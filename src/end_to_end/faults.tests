@@ -34,6 +34,46 @@ test "each action says what it did, and a refusal doesn't end the run" with scen
     """)
 }
 
+test "each fault can be given again, and a refused revision takes no number" with scenarios {
+  script = """
+    offices hq north south west
+    network loss 99 repeat 100 delay 1000
+    network repeat 5
+    split north south / west
+    split west
+    heal
+    restart north
+    crash north
+    crash north
+    north: use gas 2026-01-01..2026-01-31 150
+    restart north
+    north: use gas 2026-01-01..2026-01-31 140
+    wait 1
+    west: show 2026-01-01..2026-01-31
+    audit
+    """
+  expect_output(script, """
+    network: 99% lost, 100% repeated, delays of up to 1,000 ticks
+    network: 0% lost, 5% repeated, delays of up to 1 tick
+    split: hq / north south / west
+    split: hq north south / west
+    healed
+    refused: north is already up
+    north crashes, and loses 0 unsynced entries
+    refused: north is down
+    refused: north is down
+    north restarts with 0 entries
+    north#1 sets gas use to 140 on 2026-01-01..2026-01-31
+    waited 1 tick
+    west shows 2026-01-01..2026-01-31
+      source  days                    daily use  factor  low  high
+      gas     2026-01-01..2026-01-31        140    none    0     0  left out
+      total                                                0     0
+      incomplete: gas has use but no factor on 31 days
+    audit passed, over 1 entry
+    """)
+}
+
 test "a crash doesn't take back what an office has shown" with scenarios {
   script = """
     offices hq north

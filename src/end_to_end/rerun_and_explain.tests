@@ -93,3 +93,39 @@ test "explain leads from the issued totals to today's, and names the causes" wit
       missing: gas has no use on 26 days
     """)
 }
+
+test "explain names only standing revisions, even one that keeps the old value" with scenarios {
+  script = """
+    offices hq north south
+    hq: use gas 2026-01-01 10
+    hq: factor gas 2026-01-01 20
+    hq: issue Jan 2026-01-01
+    wait 5
+    north: factor gas 2026-01-01 20 confirmed
+    south: factor gas 2026-01-01 25 first notice
+    south: factor gas 2026-01-01 25 carried forward
+    wait 5
+    hq: explain hq/Jan
+    """
+  expect_output(script, """
+    hq#1 sets gas use to 10 on 2026-01-01
+    hq#2 sets gas factor to 20 on 2026-01-01
+    hq#3 issues hq/Jan for 2026-01-01, knowing up to hq#2
+      source  days        daily use  factor  low  high
+      gas     2026-01-01         10      20  200   200
+      total                                  200   200
+    waited 5 ticks
+    north#1 sets gas factor to 20 on 2026-01-01
+    south#1 sets gas factor to 25 on 2026-01-01
+    south#2 sets gas factor to 25 on 2026-01-01
+    waited 5 ticks
+    hq explains hq/Jan for 2026-01-01
+      source  days        daily use          factor  low  high  because of
+      issued                                         200   200
+      gas     2026-01-01         10  20 -> 20 to 25    0   +50  north#1, south#2
+      today                                          200   250
+      restated by:
+        north#1 says 20: confirmed
+        south#2 says 25: carried forward
+    """)
+}

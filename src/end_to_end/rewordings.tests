@@ -142,6 +142,72 @@ test "a rewording survives a crash, and a later report knows it" with scenarios 
     """)
 }
 
+test "a report and a later rewording are passed on while their office is down" with scenarios {
+  script = """
+    offices hq north south
+    split hq
+    north: use gas 2026-01-01 10
+    north: factor gas 2026-01-01 4 invoice 1147
+    south: factor gas 2026-01-01 6 estimate
+    wait 5
+    north: issue Jan 2026-01-01
+    north: reword north#2 invoice 1174
+    wait 5
+    crash north
+    heal
+    wait 100
+    hq: reports 0
+    crash hq
+    restart hq
+    hq: rerun north/Jan
+    hq: explain north/Jan
+    hq: factor gas 2026-01-01 5
+    """
+  expect_output(script, """
+    split: hq / north south
+    north#1 sets gas use to 10 on 2026-01-01
+    north#2 sets gas factor to 4 on 2026-01-01
+    south#1 sets gas factor to 6 on 2026-01-01
+    waited 5 ticks
+    north#3 issues north/Jan for 2026-01-01, knowing up to north#2, south#1
+      source  days        daily use  factor  low  high
+      gas     2026-01-01         10  4 to 6   40    60  disputed
+      total                                   40    60
+      disputed: gas factor on 2026-01-01 (1 day)
+        north#2 says 4: invoice 1147
+        south#1 says 6: estimate
+    north#4 rewords north#2: invoice 1174
+    waited 5 ticks
+    north crashes, and loses 0 unsynced entries
+    healed
+    waited 100 ticks
+    hq checks reports at 0%
+      report     days        low  high  low change  high change  status
+      north/Jan  2026-01-01   40    60           0            0  unchanged
+    hq crashes, and loses 0 unsynced entries
+    hq restarts with 5 entries
+    hq reruns north/Jan for 2026-01-01, knowing up to north#2, south#1
+      source  days        daily use  factor  low  high
+      gas     2026-01-01         10  4 to 6   40    60  disputed
+      total                                   40    60
+      disputed: gas factor on 2026-01-01 (1 day)
+        north#2 says 4: invoice 1147
+        south#1 says 6: estimate
+      same totals as issued
+    hq explains north/Jan for 2026-01-01
+      source  days  daily use  factor  low  high  because of
+      issued                            40    60
+      today                             40    60
+      nothing is restated
+      reworded since:
+        north#2 says 4: invoice 1174
+    hq#1 sets gas factor to 5 on 2026-01-01
+      settles: gas factor on 2026-01-01 (1 day)
+        north#2 says 4: invoice 1174
+        south#1 says 6: estimate
+    """)
+}
+
 test "only an office's own revision can be reworded, and a refusal takes no number" with scenarios {
   script = """
     offices hq south
