@@ -124,13 +124,10 @@ fn source_changes(then: Figures, today: Figures, source: Text, period: Span) -> 
     earlier = first_stretch(then, source, Span { first: next, last: period.last })
     now = first_stretch(today, source, earlier.span)
     was = Stretch { ..earlier, span: now.span }
-    stop = now.span.last + 1
-    proof run_adds_up(then, source, :low, period.first, next, stop, was.daily(:low))
-    proof run_adds_up(then, source, :high, period.first, next, stop, was.daily(:high))
-    proof run_adds_up(today, source, :low, period.first, next, stop, now.daily(:low))
-    proof run_adds_up(today, source, :high, period.first, next, stop, now.daily(:high))
+    proof was.adds_up(then, source, period.first)
+    proof now.adds_up(today, source, period.first)
     if has_new_values(was, now) { changes.push(Change { source, was, now }) }
-    next = stop
+    next = now.span.last + 1
   }
 
   changes
@@ -190,7 +187,7 @@ pub fn explain(ledger: Ledger, issued: Issued) -> Explanation {
   prove every series: Series, day: Day {
     then.on(series, day).is_empty() or sources.has(series.source)
   } by {
-    ledger.keeps_earlier_values(issued.known, series, day)
+    ledger.keeps_earlier_values(issued.known, ledger.known, ledger.figures, series, day)
   }
 
   prove every end: End {

@@ -117,48 +117,24 @@ pub proof fn Ledger.knows_what_it_holds(self, id: EntryId) {
   claim @known.has(id) == any entry in @entries { entry.id() == id }
 }
 
-// A day that had a value still has one, whatever has arrived since.
-pub proof fn Ledger.keeps_earlier_values(self, known: Knowledge, series: Series, day: Day) {
-  claim @as_of(known).on(series, day).is_empty() or not @figures.on(series, day).is_empty()
-
-  if @as_of(known).on(series, day).first() is some(candidate) {
-    prove @as_of(known).on(series, day).has(candidate)
-    @keeps_a_value(series, day)
-  }
-}
-
-// Nor has it lost its value for anyone who knew more.
-pub proof fn Ledger.later_keeps_values(
+// A day that had a value still has one for anyone who knows more, whatever has arrived since.
+pub proof fn Ledger.keeps_earlier_values(
   self,
   earlier: Knowledge,
   later: Knowledge,
+  after: Figures,
   series: Series,
   day: Day,
 ) {
-  require later.includes(earlier)
-  claim @as_of(earlier).on(series, day).is_empty() or not @as_of(later).on(series, day).is_empty()
+  require later.includes(earlier), @had(later, after)
+  claim @as_of(earlier).on(series, day).is_empty() or not after.on(series, day).is_empty()
 
   spec recorded = @entries.filter(entry => later.has(entry.id()))
   if @as_of(earlier).on(series, day).first() is some(candidate) {
     prove @as_of(earlier).on(series, day).has(candidate)
     prove stands(@entries.filter(entry => earlier.has(entry.id())), series, day, candidate)
     prove any entry in recorded { covers(entry.value, series, day) }
-    last_cover_stands(recorded, @as_of(later), series, day)
-  }
-}
-
-// Nothing has replaced the last revision to cover a day.
-proof fn last_cover_stands(entries: [SharedEntry], figures: Figures, series: Series, day: Day) {
-  require in_causal_order(entries), figures.reflects(entries)
-  require any entry in entries { covers(entry.value, series, day) }
-  claim not figures.on(series, day).is_empty()
-
-  if entries.find_last_where(entry => covers(entry.value, series, day)) is some(at)
-      and entries[at].body is :revision(revision) {
-    spec last = Candidate { id: entries[at].id(), value: revision.value }
-    prove every i in 0..at { not entries[i].seen.has(last.id) }
-    prove stands(entries, series, day, last)
-    prove figures.on(series, day).has(last)
+    newest_stands(after, recorded, Knowledge(), series, day)
   }
 }
 
@@ -199,30 +175,36 @@ pub proof fn Ledger.keeps_a_value(self, series: Series, day: Day) {
   require any entry in @entries { covers(entry.value, series, day) }
   claim not @figures.on(series, day).is_empty()
 
-  @newest_stands(Knowledge(), series, day)
+  newest_stands(@figures, @entries, Knowledge(), series, day)
 }
 
 // If `known` lacks a revision that covers a day, then it lacks one that stands there.
-proof fn Ledger.newest_stands(self, known: Knowledge, series: Series, day: Day) {
-  require is_closed(known, @entries)
-  require any entry in @entries {
+proof fn newest_stands(
+  figures: Figures,
+  entries: [SharedEntry],
+  known: Knowledge,
+  series: Series,
+  day: Day,
+) {
+  require figures.reflects(entries), in_causal_order(entries), is_closed(known, entries)
+  require any entry in entries {
     covers(entry.value, series, day) and not known.has(entry.id())
   }
 
-  claim any candidate in @figures.on(series, day) { not known.has(candidate.id) }
+  claim any candidate in figures.on(series, day) { not known.has(candidate.id) }
 
   // Nothing has replaced the last of them to arrive.
-  if @entries.find_last_where(
+  if entries.find_last_where(
     entry => covers(entry.value, series, day) and not known.has(entry.id())
-  ) is some(at) and @entries[at].body is :revision(revision) {
-    spec last = Candidate { id: @entries[at].id(), value: revision.value }
-    prove every i in 0..at { not @entries[i].seen.has(last.id) }
-    prove every i in 0..@entries.size {
-      not (covers(@entries[i].value, series, day) and @entries[i].seen.has(last.id))
+  ) is some(at) and entries[at].body is :revision(revision) {
+    spec last = Candidate { id: entries[at].id(), value: revision.value }
+    prove every i in 0..at { not entries[i].seen.has(last.id) }
+    prove every i in 0..entries.size {
+      not (covers(entries[i].value, series, day) and entries[i].seen.has(last.id))
     }
 
-    prove stands(@entries, series, day, last)
-    prove @figures.on(series, day).has(last)
+    prove stands(entries, series, day, last)
+    prove figures.on(series, day).has(last)
   }
 }
 
@@ -258,7 +240,7 @@ pub proof fn Ledger.change_has_a_cause(
   if any entry in @entries {
     covers(entry.value, series, day) and not known.has(entry.id())
   } {
-    @newest_stands(known, series, day)
+    newest_stands(@figures, @entries, known, series, day)
   } else {
     spec recorded = @entries.filter(entry => known.has(entry.id()))
     prove every entry in @entries { not covers(entry.value, series, day) or recorded.has(entry) }

@@ -117,7 +117,7 @@ pub fn list_reports(ledger: Ledger, percent: Percent) -> List<Listed> {
 
 // Ledgers that know the same entries give the same list, in whatever order those arrived.
 pub proof fn same_lists(one: Ledger, other: Ledger, percent: Percent) {
-  require agree(one, other), one.known.includes(other.known), other.known.includes(one.known)
+  require agree(one, other), one.known.is_same_as(other.known)
   claim if list_reports(one, percent) returns ours and list_reports(other, percent) returns theirs {
     ours == theirs
   }

@@ -9,7 +9,7 @@ import ./ledger { Ledger }
 import ./reports { Issued, agree, find_report, past_is_shared, supports }
 import ./timeline { Amount, Candidate }
 import ./totals {
-  Stretch, Totals, day_total, factor_of, first_stretch, grand_total, source_total,
+  Stretch, Totals, day_total, factor_of, first_stretch, grand_total, run_adds_up, source_total,
   spare_sources_add_nothing, use_of,
 }
 
@@ -138,14 +138,14 @@ fn row_of(before: Figures, after: Figures, source: Text, period: Span, cause: Ca
     stop = now.span.last + 1
     daily_low = daily_share(was, now, cause, :low)
     daily_high = daily_share(was, now, cause, :high)
-    proof shares_add_up(
+    proof run_adds_up(
       day => day_share(before, after, source, day, cause, :low),
       period.first,
       next,
       stop,
       daily_low.value(),
     )
-    proof shares_add_up(
+    proof run_adds_up(
       day => day_share(before, after, source, day, cause, :high),
       period.first,
       next,
@@ -242,7 +242,7 @@ pub fn note_of(ledger: Ledger, issued: Issued) -> Note? {
     prove every series: Series, day: Day {
       before.on(series, day).is_empty() or not after.on(series, day).is_empty()
     } by {
-      ledger.later_keeps_values(named.known, issued.known, series, day)
+      ledger.keeps_earlier_values(named.known, issued.known, after, series, day)
     }
 
     spare_sources_add_nothing(before, report.sources, named.report.sources, report.period, :low)

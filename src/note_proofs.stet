@@ -78,16 +78,6 @@ proof fn same_rows(ours: [Row], theirs: [Row]) {
   }
 }
 
-// A run of days with the same share adds that share once for each.
-proof fn shares_add_up(share: fn(Int) -> Int, start: Int, first: Int, stop: Int, daily: Int) {
-  require start <= first <= stop, every day in first..stop { share(day) == daily }
-  decreases stop - first
-  claim range_list(start, stop).sum(share)
-    == range_list(start, first).sum(share) + (stop - first) * daily
-
-  if first < stop { shares_add_up(share, start, first, stop - 1, daily) }
-}
-
 // On any days, the three causes make up a source's whole change.
 proof fn causes_add_up(
   before: Figures,

@@ -167,7 +167,7 @@ pub proof fn rerun_has_same_wordings(issuer: Ledger, later: Ledger, revision: En
 
 // Offices that know the same entries have the same wordings, in whatever order those arrived.
 pub proof fn same_wordings(one: Ledger, other: Ledger, revision: EntryId) {
-  require agree(one, other), one.known.includes(other.known), other.known.includes(one.known)
+  require agree(one, other), one.known.is_same_as(other.known)
   claim one.wordings.latest(revision) == other.wordings.latest(revision)
 
   entries_reach(one, other)
@@ -175,7 +175,7 @@ pub proof fn same_wordings(one: Ledger, other: Ledger, revision: EntryId) {
 
 // Offices that know the same entries have the same revisions standing, and the same totals.
 pub proof fn order_is_ignored(one: Ledger, other: Ledger, sources: [Text], period: Span) {
-  require agree(one, other), one.known.includes(other.known), other.known.includes(one.known)
+  require agree(one, other), one.known.is_same_as(other.known)
   claim match_up(one.figures, other.figures)
   claim totals_of(one.figures, sources, period) == totals_of(other.figures, sources, period)
 
@@ -188,7 +188,7 @@ pub proof fn order_is_ignored(one: Ledger, other: Ledger, sources: [Text], perio
 
 // They have the same totals even if each goes by its own list of sources.
 pub proof fn same_totals_today(one: Ledger, other: Ledger, period: Span) {
-  require agree(one, other), one.known.includes(other.known), other.known.includes(one.known)
+  require agree(one, other), one.known.is_same_as(other.known)
 
   spec ours = totals_of(one.figures, one.figures.sources(), period)
   spec theirs = totals_of(other.figures, other.figures.sources(), period)
@@ -217,7 +217,7 @@ pub proof fn same_totals_today(one: Ledger, other: Ledger, period: Span) {
 
 // They also hold the same reports, and put them in the same order.
 pub proof fn same_reports(one: Ledger, other: Ledger) {
-  require agree(one, other), one.known.includes(other.known), other.known.includes(one.known)
+  require agree(one, other), one.known.is_same_as(other.known)
   claim identical(sorted_reports(one), sorted_reports(other))
 
   entries_reach(one, other)

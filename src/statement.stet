@@ -35,10 +35,8 @@ pub fn stretches_of(figures: Figures, source: Text, period: Span) -> List<Stretc
     }
 
     stretch = first_stretch(figures, source, Span { first: next, last: period.last })
-    stop = stretch.span.last + 1
-    proof run_adds_up(figures, source, :low, period.first, next, stop, stretch.daily(:low))
-    proof run_adds_up(figures, source, :high, period.first, next, stop, stretch.daily(:high))
-    next = stop
+    proof stretch.adds_up(figures, source, period.first)
+    next = stretch.span.last + 1
     if not (stretch.use.is_empty() and stretch.factor.is_empty()) { stretches.push(stretch) }
   }
 

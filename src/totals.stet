@@ -83,15 +83,7 @@ fn add_up(figures: Figures, source: Text, period: Span, end: End) -> big.Integer
       == range_list(period.first, next).sum(day => day_total(figures, source, day, end))
 
     stretch = first_stretch(figures, source, Span { first: next, last: period.last })
-    proof run_adds_up(
-      figures,
-      source,
-      end,
-      period.first,
-      next,
-      stretch.span.last + 1,
-      stretch.daily(end),
-    )
+    proof stretch.adds_up(figures, source, period.first)
     total = total.add(stretch.total(end))
     next = stretch.span.last + 1
   }
@@ -99,25 +91,28 @@ fn add_up(figures: Figures, source: Text, period: Span, end: End) -> big.Integer
   total
 }
 
-// A run of days with the same total adds that total once for each.
-pub proof fn run_adds_up(
-  figures: Figures,
-  source: Text,
-  end: End,
-  start: Int,
-  first: Int,
-  stop: Int,
-  daily: Int,
-) {
-  require start <= first <= stop
-  require every day in first..stop { day_total(figures, source, day, end) == daily }
+// A run of days with the same amount adds it once for each, to the sum of the days from `start`.
+pub proof fn run_adds_up(amount: fn(Int) -> Int, start: Int, first: Int, stop: Int, daily: Int) {
+  require start <= first <= stop, every day in first..stop { amount(day) == daily }
   decreases stop - first
-  claim range_list(start, stop).sum(day => day_total(figures, source, day, end))
-    == range_list(start, first).sum(day => day_total(figures, source, day, end))
-      + (stop - first) * daily
+  claim range_list(start, stop).sum(amount)
+    == range_list(start, first).sum(amount) + (stop - first) * daily
 
-  if first < stop {
-    run_adds_up(figures, source, end, start, first, stop - 1, daily)
+  if first < stop { run_adds_up(amount, start, first, stop - 1, daily) }
+}
+
+// A stretch is such a run, for both its low and its high total.
+pub proof fn Stretch.adds_up(self, figures: Figures, source: Text, start: Int) {
+  require @is_part_of(figures, source), start <= @span.first
+
+  spec first = @span.first
+  spec stop = @span.last + 1
+  claim every end: End {
+    range_list(start, stop).sum(day => day_total(figures, source, day, end))
+      == range_list(start, first).sum(day => day_total(figures, source, day, end))
+        + @span.day_count() * @daily(end)
+  } by {
+    run_adds_up(day => day_total(figures, source, day, end), start, first, stop, @daily(end))
   }
 }
 
