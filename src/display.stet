@@ -6,13 +6,12 @@ import ./entries { Quantity, Report, ReportName, Series }
 import ./explanation { Explanation }
 import ./figures { Figures, bounds_of }
 import ./knowledge { EntryId, Knowledge }
-import ./listing { Listed }
+import ./listing { Listed, ReportWarnings }
 import ./note { Note }
-import ./statement {
-  are_disputed, disputes_of, incomplete_days, missing_days, stretches_of, unused_sources,
-}
+import ./statement { are_disputed, disputes_of, stretches_of }
 import ./timeline { Candidate }
 import ./totals { Stretch, Totals }
+import ./warnings { Warning, warnings_of }
 import ./wordings { Wordings }
 
 // What it takes to describe a revision from its id. An id means the same revision at every office,
@@ -73,7 +72,7 @@ fn figure_text(candidates: [Candidate]) -> Text {
   if bounds.is_disputed() { "{low} to {bounds.high.with_commas()}" } else { low }
 }
 
-fn days_text(span: Span) -> Text { "{span} ({span.day_count().with_noun("day", "days")})" }
+fn days_text(count: Int) -> Text { count.with_noun("day", "days") }
 
 fn remark(stretch: Stretch) -> Str {
   if stretch.lacks_factor() {
@@ -94,22 +93,16 @@ fn table_lines(rows: [List<Text>]) -> List<Text> {
   unicode.format_table(rows, alignments).lines().map(line => "  {line.trim_end()}")
 }
 
-fn gap_notes(figures: Figures, sources: [Text], period: Span, prefix: Str = "") -> List<Text> {
-  incomplete = sources.filter_map(source => {
-    days = incomplete_days(figures, source, period)
-    if days == 0 { return none }
-    "  {prefix}incomplete: {source} has use but no factor on {days.with_noun("day", "days")}"
-  })
+fn warning_text(warning: Warning) -> Text {
+  match warning {
+    :incomplete(source, days) => "incomplete: {source} has use but no factor on {days_text(days)}"
+    :missing(source, days) => "missing: {source} has no use on {days_text(days)}"
+    :unused(source) => "unused: {source} has a factor but no use in this period"
+  }
+}
 
-  missing = sources.filter_map(source => {
-    days = missing_days(figures, source, period)
-    if days == 0 { return none }
-    "  {prefix}missing: {source} has no use on {days.with_noun("day", "days")}"
-  })
-
-  unused = unused_sources(figures, sources, period)
-    .map(source => "  {prefix}unused: {source} has a factor but no use in this period")
-  incomplete + missing + unused
+fn warning_lines(warnings: [Warning]) -> List<Text> {
+  warnings.map(warning => "  {warning_text(warning)}")
 }
 
 // Returns a line that begins with `word` for each of a figure's disputes, followed by its sides.
@@ -123,7 +116,8 @@ pub fn dispute_notes(
 ) -> List<Text> {
   var notes = List<Text>()
   for dispute in disputes_of(figures, series, period) {
-    notes.push("  {word}: {series.source} {series.quantity.name} on {days_text(dispute.span)}")
+    days = "{dispute.span} ({days_text(dispute.span.day_count())})"
+    notes.push("  {word}: {series.source} {series.quantity.name} on {days}")
     notes.append(labels.describe(wordings, dispute.rivals))
   }
 
@@ -161,7 +155,7 @@ pub fn statement_text(
   }
 
   rows.push(totals_row("total", totals))
-  (table_lines(rows) + notes + gap_notes(figures, sources, period)).join("\n")
+  (table_lines(rows) + notes + warning_lines(warnings_of(figures, sources, period))).join("\n")
 }
 
 fn signed_text(number: big.Integer) -> Text {
@@ -189,7 +183,6 @@ fn reworded_notes(labels: Labels, wordings: Wordings, explanation: Explanation) 
 // and by the sides of the report's disputes whose reasons have changed.
 pub fn explanation_text(
   labels: Labels,
-  today: Figures,
   wordings: Wordings,
   report: Report,
   explanation: Explanation,
@@ -218,8 +211,7 @@ pub fn explanation_text(
   heading = if causes.is_empty() { "  nothing is restated" } else { "  restated by:" }
   restated = [heading] + labels.describe(wordings, causes.keys())
   reworded = reworded_notes(labels, wordings, explanation)
-  gaps = gap_notes(today, today.sources(), report.period)
-  (table_lines(rows) + restated + reworded + gaps).join("\n")
+  (table_lines(rows) + restated + reworded + warning_lines(explanation.warnings)).join("\n")
 }
 
 fn report_row(offices: [Text], title: ReportName, totals: Totals) -> List<Text> {
@@ -258,9 +250,8 @@ fn status_text(offices: [Text], listed: Listed) -> Text {
   }
 }
 
-// Returns a table with a row for each report, followed by what today's totals leave out of those
-// that aren't replaced.
-pub fn listing_text(offices: [Text], today: Figures, listing: [Listed]) -> Text {
+// Returns a table with a row for each report, followed by their warnings.
+pub fn listing_text(offices: [Text], listing: [Listed], warned: [ReportWarnings]) -> Text {
   if listing.is_empty() { return "  no reports" }
   var rows: List<List<Text>> = [
     ["report", "days", "low", "high", "low change", "high change", "status"],
@@ -277,12 +268,11 @@ pub fn listing_text(offices: [Text], today: Figures, listing: [Listed]) -> Text 
     ])
   }
 
-  sources = today.sources()
-  var gaps = List<Text>()
-  for listed in listing {
-    if listed.status is :replaced(_) { continue }
-    gaps.append(gap_notes(today, sources, listed.period, "{title_text(offices, listed.title)}: "))
+  var lines = table_lines(rows)
+  for report in warned {
+    title = title_text(offices, report.title)
+    for warning in report.warnings { lines.push("  {title}: {warning_text(warning)}") }
   }
 
-  (table_lines(rows) + gaps).join("\n")
+  lines.join("\n")
 }

@@ -10,7 +10,7 @@ import ./entries { Reason, ReportName, Revision, SharedEntry }
 import ./explanation { explain }
 import ./knowledge { Office }
 import ./lineage { AlreadyReplaced }
-import ./listing { Percent, list_reports }
+import ./listing { Percent, list_reports, report_warnings }
 import ./node { NameInUse, UnknownReport }
 import ./reports { Issued, holds, rerun, supports }
 import ./scenario { Action, NamedId, Request }
@@ -239,11 +239,12 @@ fn Driver.explain(self, office: Office, name: ReportName) -> Text {
   ledger = @cluster.ledger(office)
   explanation = explain(ledger, issued)
   "{@offices[office]} explains {@title(name)} for {issued.report.period}\n"
-    + explanation_text(@labels, ledger.figures, ledger.wordings, issued.report, explanation)
+    + explanation_text(@labels, ledger.wordings, issued.report, explanation)
 }
 
 fn Driver.reports(self, office: Office, percent: Percent) -> Text {
   ledger = @cluster.ledger(office)
+  listing = list_reports(ledger, percent)
   "{@offices[office]} checks reports at {percent}%\n"
-    + listing_text(@offices, ledger.figures, list_reports(ledger, percent))
+    + listing_text(@offices, listing, report_warnings(ledger.figures, listing))
 }

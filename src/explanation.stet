@@ -12,6 +12,7 @@ import ./totals {
   Stretch, Totals, day_total, factor_of, first_stretch, grand_total, run_adds_up, source_total,
   spare_sources_add_nothing, totals_of, use_of,
 }
+import ./warnings { Warning, warnings_of }
 import ./wordings { Wordings }
 
 // The same days of one source, as they were and as they are.
@@ -22,6 +23,7 @@ pub data Explanation {
   totals: Totals,
   issued_sides: Set<Candidate>,  // of the report's own disputes
   issued_wordings: Wordings,
+  warnings: List<Warning>,
 }
 
 pub spec fn Change.exact_effect(self, end: End) -> Int {
@@ -204,6 +206,7 @@ pub fn explain(ledger: Ledger, issued: Issued) -> Explanation {
     totals: totals_of(ledger.figures, sources, period),
     issued_sides: sides_in(then, issued.report.sources, period),
     issued_wordings: ledger.wordings_as_of(issued.known),
+    warnings: warnings_of(ledger.figures, sources, period),
   }
 }
 

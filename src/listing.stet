@@ -2,10 +2,12 @@
 import big
 import ./calendar { Span }
 import ./entries { ReportName }
+import ./figures { Figures }
 import ./ledger { Ledger }
 import ./lineage { Lineage, has_replacement, has_rival, is_replaced }
 import ./reports { Issued, agree, same_reports, same_totals_today, sorted_reports }
 import ./totals { Totals, grand_total, totals_of }
+import ./warnings { Warning, warnings_of }
 
 pub type Percent = Int where 0 <= it <= 100
 
@@ -20,6 +22,8 @@ pub data Listed {
   status: Status,
   rivals: List<ReportName>,
 }
+
+pub data ReportWarnings { title: ReportName, warnings: List<Warning> }
 
 spec fn has_moved_by(percent: Int, issued: Int, today: Int) -> Bool {
   today != issued
@@ -112,6 +116,15 @@ pub fn list_reports(ledger: Ledger, percent: Percent) -> List<Listed> {
   lineage = Lineage(reports)
   reports.map(issued => {
     check_report(lineage, issued, totals_of(ledger.figures, sources, issued.report.period), percent)
+  })
+}
+
+// A status goes only by the totals, so each report that isn't replaced also gets today's warnings.
+pub fn report_warnings(today: Figures, listing: [Listed]) -> List<ReportWarnings> {
+  sources = today.sources()
+  listing.filter_map(listed => {
+    if listed.status is :replaced(_) { return none }
+    ReportWarnings { title: listed.title, warnings: warnings_of(today, sources, listed.period) }
   })
 }
 

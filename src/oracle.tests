@@ -92,7 +92,7 @@ fn Oracle.total_row(self, title: Str, held: [Int], period: Span) -> Text {
   "{title}|{low}|{high}"
 }
 
-fn Oracle.incomplete_notes(self, held: [Int], period: Span) -> List<Text> {
+fn Oracle.incomplete_warnings(self, held: [Int], period: Span) -> List<Text> {
   Source.all.filter_map(source => {
     var count = 0
     for day in period.first..=period.last {
@@ -105,7 +105,7 @@ fn Oracle.incomplete_notes(self, held: [Int], period: Span) -> List<Text> {
   })
 }
 
-fn Oracle.missing_notes(self, held: [Int], period: Span) -> List<Text> {
+fn Oracle.missing_warnings(self, held: [Int], period: Span) -> List<Text> {
   Source.all.filter_map(source => {
     var with_use = 0, without_use = 0
     for day in period.first..=period.last {
@@ -117,7 +117,7 @@ fn Oracle.missing_notes(self, held: [Int], period: Span) -> List<Text> {
   })
 }
 
-fn Oracle.unused_notes(self, held: [Int], period: Span) -> List<Text> {
+fn Oracle.unused_warnings(self, held: [Int], period: Span) -> List<Text> {
   Source.all.filter_map(source => {
     var has_use = false, has_factor = false
     for day in period.first..=period.last {
@@ -132,7 +132,9 @@ fn Oracle.unused_notes(self, held: [Int], period: Span) -> List<Text> {
 }
 
 fn Oracle.warnings(self, held: [Int], period: Span) -> List<Text> {
-  @incomplete_notes(held, period) + @missing_notes(held, period) + @unused_notes(held, period)
+  @incomplete_warnings(held, period)
+    + @missing_warnings(held, period)
+    + @unused_warnings(held, period)
 }
 
 pub fn Oracle.dispute_notes(

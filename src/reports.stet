@@ -4,11 +4,11 @@ import ./entries { Report, ReportName, Series, SharedEntry, is_closed }
 import ./figures { End, Figures, stands }
 import ./knowledge { EntryId, Knowledge, Office }
 import ./ledger { Ledger }
-import ./statement { incomplete_days, is_unused, missing_days, unused_sources }
 import ./timeline { Candidate }
 import ./totals {
   Totals, day_total, grand_total, source_total, spare_sources_add_nothing, totals_of,
 }
+import ./warnings { incomplete_days, is_unused, missing_days, unused_sources }
 
 // A report with the knowledge that its entry recorded.
 pub data Issued { office: Office, known: Knowledge, report: Report }
@@ -138,7 +138,7 @@ pub proof fn rerun_is_exact(issuer: Ledger, later: Ledger, issued: Issued) {
 
 // What a report knew leaves the same sources unused, and as many days incomplete or missing, in any
 // ledger that has caught up with its issuer.
-pub proof fn rerun_has_same_gaps(issuer: Ledger, later: Ledger, sources: [Text], period: Span) {
+pub proof fn rerun_has_same_warnings(issuer: Ledger, later: Ledger, sources: [Text], period: Span) {
   require agree(issuer, later), later.known.includes(issuer.known)
 
   spec then = later.as_of(issuer.known)
@@ -154,7 +154,7 @@ pub proof fn rerun_has_same_gaps(issuer: Ledger, later: Ledger, sources: [Text],
   spec recorded = later.entries.filter(entry => issuer.known.has(entry.id()))
   entries_reach(issuer, later)
   same_figures(issuer.figures, issuer.entries, then, recorded)
-  same_gaps(then, issuer.figures, sources, period)
+  same_warnings(then, issuer.figures, sources, period)
 }
 
 // It also has the wordings that its issuer had, whatever has been reworded since.
@@ -306,7 +306,7 @@ proof fn same_bounds(one: Figures, other: Figures) {
   claim every series: Series, day: Day { one.bounds(series, day) == other.bounds(series, day) }
 }
 
-proof fn same_gaps(one: Figures, other: Figures, sources: [Text], period: Span) {
+proof fn same_warnings(one: Figures, other: Figures, sources: [Text], period: Span) {
   require match_up(one, other)
   claim unused_sources(one, sources, period) == unused_sources(other, sources, period)
   claim every source: Text {
