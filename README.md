@@ -120,7 +120,7 @@ A status goes only by the totals. So below the table, each report that isn't rep
       north/Q1b: incomplete: coal has use but no factor on 31 days
 
 ## How it works
-Each revision, rewording or report is an entry, such as `north#1`, which carries a version vector of all that its office had seen. A node (src/node.stet) syncs its own entry before it sends it, accepts an entry only after those it had seen, and sends summaries so that peers fill its gaps. Each figure has a timeline (src/timeline.stet) that's cut at the ends of its revisions. A revision *stands* on a day that it covers, unless a revision that had seen it covers that day too. New wordings are kept apart from the figures (src/wordings.stet). A restatement's entry names the reports that it replaces and their original (src/lineage.stet), and its note is worked out from what it and the named report knew (src/note.stet).
+Each revision, rewording or report is an entry, such as `north#1`, which carries a version vector of all that its office had seen. A node (src/node.stet) syncs its own entry before it sends it, accepts an entry only after those it had seen, and sends summaries so that peers fill its gaps. Each figure has a timeline (src/timeline.stet) that's cut at the ends of its revisions. A revision *stands* on a day that it covers, unless a revision that had seen it covers that day too. Reasons are found apart from the figures (src/reasons.stet). A restatement's entry names the reports that it replaces and their original (src/lineage.stet), and its note is worked out from what it and the named report knew (src/note.stet).
 
 Twenty sources with ten years of daily readings and 20,000 corrections take under 2 seconds, and a `reword`, or a `show` or an `issue` for one day, doesn't get slower as the history grows. A revision looks only at its own days for the disputes that it settles. `reports` takes about as long as showing each report's period. Some runs do take much longer:
 - `restart`, `rerun`, `explain` and `restate` replay the office's entries, and `restate` also goes through its reports. A generated run of 100,000 steps, with its thousands of crashes, takes about a minute.

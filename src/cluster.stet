@@ -15,7 +15,7 @@ import ./node { Node }
 import ./note { Note, note_of, same_notes, supports_note }
 import ./reports {
   Issued, agree, find_report, follows_from, holds, match_up, order_is_ignored, rerun_is_exact,
-  same_wordings, supports,
+  same_reasons, supports,
 }
 import ./totals { totals_of }
 

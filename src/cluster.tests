@@ -101,8 +101,8 @@ test "offices that reword at the same time end with each other's latest wordings
   }
 
   _ = cluster.settle()
-  wordings = cluster.ledger(each(0..3)).wordings
+  ledger = cluster.ledger(each(0..3))
   for office in 0..3 {
-    expect wordings.latest(EntryId { office, number: 1 }) == "last {office}"
+    expect ledger.reason(EntryId { office, number: 1 }, ledger.known) == "last {office}"
   }
 }

@@ -58,13 +58,14 @@ pub proof fn Cluster.lists_match(self, one: Node, other: Node, percent: Percent)
   same_lists(one.ledger, other.ledger, percent)
 }
 
-// They also have the same wording for each revision.
-pub proof fn Cluster.wordings_match(self, one: Node, other: Node, revision: EntryId) {
+// They also have the same reason for each revision.
+pub proof fn Cluster.reasons_match(self, one: Node, other: Node, revision: EntryId) {
   require @machines.has(:up(one)), @machines.has(:up(other))
   require one.ledger.known.is_same_as(other.ledger.known)
-  claim one.ledger.wordings.latest(revision) == other.ledger.wordings.latest(revision)
+  claim one.ledger.reason(revision, one.ledger.known)
+    == other.ledger.reason(revision, other.ledger.known)
 
-  same_wordings(one.ledger, other.ledger, revision)
+  same_reasons(one.ledger, other.ledger, revision)
 }
 
 // Once a report has reached an office, looking up its name there gives that very report, with the

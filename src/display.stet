@@ -1,27 +1,16 @@
-// Lays out figures as text.
+// Lays out as text what the other modules have worked out.
 import big
 import unicode { Align }
-import ./calendar { Span }
-import ./entries { Quantity, Report, ReportName, Series }
+import ./entries { Report, ReportName }
 import ./explanation { Explanation }
-import ./figures { Figures, bounds_of }
+import ./figures { bounds_of }
 import ./knowledge { EntryId, Knowledge }
 import ./listing { Listed, ReportWarnings }
 import ./note { Note }
-import ./statement { are_disputed, disputes_of, stretches_of }
-import ./timeline { Candidate }
+import ./statement { Quote, QuotedDispute, Statement, are_disputed }
+import ./timeline { Candidate, sorted_by_id }
 import ./totals { Stretch, Totals }
-import ./warnings { Warning, warnings_of }
-import ./wordings { Wordings }
-
-// What it takes to describe a revision from its id. An id means the same revision at every office,
-// so one set of labels serves them all. These are the reasons as first written, since offices
-// differ in which rewordings they know.
-pub type Labels { offices: List<Text>, reasons: Map<EntryId, Text> = Map() }
-
-pub fn Labels.new(offices: [Text]) -> Labels { Labels { offices } }
-
-pub fn Labels.add(edit self, id: EntryId, reason: Str) { @reasons[id] = reason }
+import ./warnings { Warning }
 
 pub fn id_text(offices: [Text], id: EntryId) -> Text { "{offices[id.office]}#{id.number}" }
 
@@ -44,23 +33,13 @@ pub fn knowledge_text(offices: [Text], known: Knowledge) -> Text {
   if latest.is_empty() { "nothing" } else { "up to {latest.join(", ")}" }
 }
 
-// The order doesn't depend on how the revisions arrived, so every office prints the same.
-fn in_order(candidates: [Candidate]) -> List<Candidate> {
-  candidates.sorted_by(candidate => (candidate.id.office, candidate.id.number))
-}
-
 pub fn with_reason(line: Str, reason: Str) -> Text {
   if reason.is_empty() { line } else { "{line}: {reason}" }
 }
 
-fn Labels.reason(self, wordings: Wordings, id: EntryId) -> Text {
-  wordings.latest(id) else @reasons.get(id) else panic("every revision is labeled as it's written")
-}
-
-fn Labels.describe(self, wordings: Wordings, candidates: [Candidate]) -> List<Text> {
-  in_order(candidates).map(candidate => {
-    says = "    {id_text(@offices, candidate.id)} says {candidate.value.with_commas()}"
-    with_reason(says, @reason(wordings, candidate.id))
+fn quote_lines(offices: [Text], quotes: [Quote]) -> List<Text> {
+  quotes.map(quote => {
+    with_reason("    {id_text(offices, quote.id)} says {quote.value.with_commas()}", quote.reason)
   })
 }
 
@@ -105,38 +84,24 @@ fn warning_lines(warnings: [Warning]) -> List<Text> {
   warnings.map(warning => "  {warning_text(warning)}")
 }
 
-// Returns a line that begins with `word` for each of a figure's disputes, followed by its sides.
-pub fn dispute_notes(
-  word: Str,
-  labels: Labels,
-  figures: Figures,
-  wordings: Wordings,
-  series: Series,
-  period: Span,
-) -> List<Text> {
-  var notes = List<Text>()
-  for dispute in disputes_of(figures, series, period) {
-    days = "{dispute.span} ({days_text(dispute.span.day_count())})"
-    notes.push("  {word}: {series.source} {series.quantity.name} on {days}")
-    notes.append(labels.describe(wordings, dispute.rivals))
+// Returns a line that begins with `word` for each dispute, followed by its sides.
+pub fn dispute_lines(offices: [Text], word: Str, disputes: [QuotedDispute]) -> List<Text> {
+  var lines = List<Text>()
+  for dispute in disputes {
+    QuotedDispute { series, span, sides } = dispute
+    length = days_text(span.day_count())
+    lines.push("  {word}: {series.source} {series.quantity.name} on {span} ({length})")
+    lines.append(quote_lines(offices, sides))
   }
 
-  notes
+  lines
 }
 
-// Returns a table of the period's stretches and totals, followed by each dispute and its sides.
-pub fn statement_text(
-  labels: Labels,
-  figures: Figures,
-  wordings: Wordings,
-  sources: [Text],
-  period: Span,
-  totals: Totals,
-) -> Text {
+// Returns a table of the period's stretches and totals, followed by the disputes and warnings.
+pub fn statement_text(offices: [Text], statement: Statement) -> Text {
   var rows: List<List<Text>> = [["source", "days", "daily use", "factor", "low", "high"]]
-  var notes = List<Text>()
-  for source in sources {
-    for stretch in stretches_of(figures, source, period) {
+  for (source, stretches) in statement.stretches {
+    for stretch in stretches {
       rows.push([
         source,
         "{stretch.span}",
@@ -147,15 +112,11 @@ pub fn statement_text(
         remark(stretch),
       ])
     }
-
-    for quantity in Quantity.all {
-      series = Series { source, quantity }
-      notes.append(dispute_notes("disputed", labels, figures, wordings, series, period))
-    }
   }
 
-  rows.push(totals_row("total", totals))
-  (table_lines(rows) + notes + warning_lines(warnings_of(figures, sources, period))).join("\n")
+  rows.push(totals_row("total", statement.totals))
+  disputes = dispute_lines(offices, "disputed", statement.disputes)
+  (table_lines(rows) + disputes + warning_lines(statement.warnings)).join("\n")
 }
 
 fn signed_text(number: big.Integer) -> Text {
@@ -170,32 +131,16 @@ fn movement_text(was: [Candidate], now: [Candidate]) -> Text {
   }
 }
 
-fn reworded_notes(labels: Labels, wordings: Wordings, explanation: Explanation) -> List<Text> {
-  reworded = explanation.issued_sides.filter(side => {
-    labels.reason(wordings, side.id) != labels.reason(explanation.issued_wordings, side.id)
-  })
-
-  if reworded.is_empty() { return [] }
-  ["  reworded since:"] + labels.describe(wordings, reworded.keys())
-}
-
 // Returns a table that leads from the issued totals to today's, followed by the revisions it names,
-// and by the sides of the report's disputes whose reasons have changed.
-pub fn explanation_text(
-  labels: Labels,
-  wordings: Wordings,
-  report: Report,
-  explanation: Explanation,
-) -> Text {
+// the reworded sides and the warnings.
+pub fn explanation_text(offices: [Text], report: Report, explanation: Explanation) -> Text {
   proved require explanation.leads_from(report.totals)
 
   var rows: List<List<Text>> = [
     ["source", "days", "daily use", "factor", "low", "high", "because of"],
     totals_row("issued", report.totals),
   ]
-  var causes = Set<Candidate>()
   for change in explanation.changes {
-    causes.extend(change.causes())
     rows.push([
       change.source,
       "{change.now.span}",
@@ -203,15 +148,18 @@ pub fn explanation_text(
       movement_text(change.was.factor, change.now.factor),
       signed_text(change.effect(:low)),
       signed_text(change.effect(:high)),
-      in_order(change.causes()).map(cause => id_text(labels.offices, cause.id)).join(", "),
+      sorted_by_id(change.causes()).map(cause => id_text(offices, cause.id)).join(", "),
     ])
   }
 
   rows.push(totals_row("today", explanation.totals))
-  heading = if causes.is_empty() { "  nothing is restated" } else { "  restated by:" }
-  restated = [heading] + labels.describe(wordings, causes.keys())
-  reworded = reworded_notes(labels, wordings, explanation)
-  (table_lines(rows) + restated + reworded + warning_lines(explanation.warnings)).join("\n")
+  var lines = table_lines(rows)
+  lines.push(if explanation.causes.is_empty() { "  nothing is restated" } else { "  restated by:" })
+  lines.append(quote_lines(offices, explanation.causes))
+  if not explanation.reworded.is_empty() { lines.push("  reworded since:") }
+  lines.append(quote_lines(offices, explanation.reworded))
+  lines.append(warning_lines(explanation.warnings))
+  lines.join("\n")
 }
 
 fn report_row(offices: [Text], title: ReportName, totals: Totals) -> List<Text> {

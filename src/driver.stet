@@ -3,30 +3,29 @@ import ./audit { Finding, audit }
 import ./calendar { Span }
 import ./cluster { Cluster, OfficeDown, OfficeUp, keep_what_was_durable, stay_synced }
 import ./display {
-  Labels, dispute_notes, explanation_text, id_text, knowledge_text, listing_text, note_text,
-  statement_text, title_text, titles_text, with_reason,
+  dispute_lines, explanation_text, id_text, knowledge_text, listing_text, note_text, statement_text,
+  title_text, titles_text, with_reason,
 }
-import ./entries { Reason, ReportName, Revision, SharedEntry }
+import ./entries { Reason, Report, ReportName, Revision, SharedEntry }
 import ./explanation { explain }
 import ./knowledge { Office }
 import ./lineage { AlreadyReplaced }
 import ./listing { Percent, list_reports, report_warnings }
 import ./node { NameInUse, UnknownReport }
-import ./reports { Issued, holds, rerun, supports }
+import ./reports { Issued, draft, holds, rerun, supports }
 import ./scenario { Action, NamedId, Request }
-import ./totals { totals_of }
+import ./statement { disputes_settled_by, statement_as_of, statement_today }
 
 pub type Driver {
   offices: List<Text>,
   cluster: Cluster,
-  labels: Labels,
   pub readonly has_broken_rule: Bool = false,
 }
 
 data NotOwnRevision { office: Office, id: Text }
 
 pub fn Driver.new(take offices: List<Text>, seed: Int) -> Driver {
-  Driver { cluster: Cluster(offices.size, seed), labels: Labels(offices), offices }
+  Driver { cluster: Cluster(offices.size, seed), offices }
 }
 
 // Returns the text to print. A refusal is one of the things that can happen in a simulation, so it
@@ -144,16 +143,12 @@ fn Driver.answer(edit self, office: Office, request: Request) -> Text {
 }
 
 fn Driver.revise(edit self, office: Office, revision: Revision) -> Text {
-  Revision { series, span, value, reason } = revision
-  ledger = @cluster.ledger(office)
-
-  // The revision will have seen all that stands here, so it settles every dispute on its days.
-  settled = dispute_notes("settles", @labels, ledger.figures, ledger.wordings, series, span)
+  Revision { series, span, value, .. } = revision
+  settled = disputes_settled_by(@cluster.ledger(office), revision)
   id = @cluster.revise(office, revision).id()
-  @labels.add(id, reason)
   sets = "{id_text(@offices, id)} sets {series.source} {series.quantity.name} "
     + "to {value.with_commas()} on {span}"
-  ([sets] + settled).join("\n")
+  ([sets] + dispute_lines(@offices, "settles", settled)).join("\n")
 }
 
 fn Driver.reword(edit self, office: Office, named: NamedId, reason: Reason) -> Text {
@@ -167,10 +162,8 @@ fn Driver.reword(edit self, office: Office, named: NamedId, reason: Reason) -> T
 
 fn Driver.show(self, office: Office, period: Span) -> Text {
   ledger = @cluster.ledger(office)
-  sources = ledger.figures.sources()
-  totals = totals_of(ledger.figures, sources, period)
-  "{@offices[office]} shows {period}\n"
-    + statement_text(@labels, ledger.figures, ledger.wordings, sources, period, totals)
+  statement = statement_today(ledger, draft(ledger, "today", period))
+  "{@offices[office]} shows {period}\n" + statement_text(@offices, statement)
 }
 
 fn Driver.title(self, report: ReportName) -> Text { title_text(@offices, report) }
@@ -191,9 +184,7 @@ fn Driver.issued_text(self, entry: SharedEntry) -> Text {
   title = @title(ReportName { issuer: entry.office, name: report.name })
   "{id_text(@offices, entry.id())} issues {title} "
     + "for {report.period}, knowing {knowledge_text(@offices, entry.seen)}\n"
-    + statement_text(
-      @labels, ledger.figures, ledger.wordings, report.sources, report.period, report.totals,
-    )
+    + statement_text(@offices, statement_today(ledger, report))
 }
 
 // Returns the lines that follow a restatement's totals. Any other report has none.
@@ -220,13 +211,12 @@ fn Driver.rerun(edit self, office: Office, name: ReportName) -> Text {
   report = issued.report
   ledger = @cluster.ledger(office)
   totals = rerun(ledger, issued)
-  figures = ledger.as_of(issued.known)
-  wordings = ledger.wordings_as_of(issued.known)
-  statement = statement_text(@labels, figures, wordings, report.sources, report.period, totals)
+  statement = statement_as_of(ledger, issued.known, Report { ..report, totals })
   is_same = totals == report.totals
   if not is_same { @has_broken_rule = true }
   "{@offices[office]} reruns {@title(name)} for {report.period}, "
-    + "knowing {knowledge_text(@offices, issued.known)}\n{statement}{@note(office, issued)}\n"
+    + "knowing {knowledge_text(@offices, issued.known)}\n"
+    + "{statement_text(@offices, statement)}{@note(office, issued)}\n"
     + if is_same {
       "  same totals as issued"
     } else {
@@ -239,7 +229,7 @@ fn Driver.explain(self, office: Office, name: ReportName) -> Text {
   ledger = @cluster.ledger(office)
   explanation = explain(ledger, issued)
   "{@offices[office]} explains {@title(name)} for {issued.report.period}\n"
-    + explanation_text(@labels, ledger.wordings, issued.report, explanation)
+    + explanation_text(@offices, issued.report, explanation)
 }
 
 fn Driver.reports(self, office: Office, percent: Percent) -> Text {

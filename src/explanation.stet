@@ -6,14 +6,13 @@ import ./figures { End, Figures, bounds_of, stands }
 import ./knowledge { Knowledge }
 import ./ledger { Ledger }
 import ./reports { Issued, supports }
-import ./statement { sides_in }
+import ./statement { Quote, quotes_of, sides_in }
 import ./timeline { Candidate }
 import ./totals {
   Stretch, Totals, day_total, factor_of, first_stretch, grand_total, run_adds_up, source_total,
   spare_sources_add_nothing, totals_of, use_of,
 }
 import ./warnings { Warning, warnings_of }
-import ./wordings { Wordings }
 
 // The same days of one source, as they were and as they are.
 pub data Change { source: Text, was: Stretch, now: Stretch }
@@ -21,8 +20,8 @@ pub data Change { source: Text, was: Stretch, now: Stretch }
 pub data Explanation {
   changes: List<Change>,
   totals: Totals,
-  issued_sides: Set<Candidate>,  // of the report's own disputes
-  issued_wordings: Wordings,
+  causes: List<Quote>,    // of all the changes, each once
+  reworded: List<Quote>,  // the sides of the report's own disputes whose reasons have changed
   warnings: List<Warning>,
 }
 
@@ -165,6 +164,12 @@ pub fn changes_between(
   changes
 }
 
+// This compares the text, so a reason that has been changed back to the report's doesn't count.
+fn reworded_sides(ledger: Ledger, issued: Issued, then: Figures) -> Set<Candidate> {
+  sides_in(then, issued.report.sources, issued.report.period)
+    .filter(side => ledger.reason(side.id, ledger.known) != ledger.reason(side.id, issued.known))
+}
+
 // Covers every source that's known today, including any that the report had never heard of.
 pub fn explain(ledger: Ledger, issued: Issued) -> Explanation {
   require ledger.known.includes(issued.known)
@@ -201,11 +206,13 @@ pub fn explain(ledger: Ledger, issued: Issued) -> Explanation {
     spare_sources_add_nothing(then, sources, issued.report.sources, period, end)
   }
 
+  changes = changes_between(then, ledger.figures, sources, period)
+  causes = Set.of(changes.flat_map(change => change.causes()))
   Explanation {
-    changes: changes_between(then, ledger.figures, sources, period),
+    changes,
     totals: totals_of(ledger.figures, sources, period),
-    issued_sides: sides_in(then, issued.report.sources, period),
-    issued_wordings: ledger.wordings_as_of(issued.known),
+    causes: quotes_of(ledger, ledger.known, causes.keys()),
+    reworded: quotes_of(ledger, ledger.known, reworded_sides(ledger, issued, then).keys()),
     warnings: warnings_of(ledger.figures, sources, period),
   }
 }

@@ -1,6 +1,6 @@
 // The offices that tests use, and short ways to write revisions.
 import ./calendar { Day, Span }
-import ./entries { Body, Entry, Quantity, Revision, Series, SharedEntry }
+import ./entries { Body, Entry, Quantity, Reason, Revision, Series, SharedEntry }
 import ./knowledge { Office }
 import ./ledger { Ledger }
 import ./timeline { Amount }
@@ -9,8 +9,14 @@ pub const names: List<Text> = ["hq", "north", "south"]
 
 pub fn gas(quantity: Quantity) -> Series { Series { source: "gas", quantity } }
 
-pub fn revision_of(series: Series, first: Day, last: Day, value: Amount) -> Body {
-  :revision(Revision { series, span: Span { first, last }, value })
+pub fn revision_of(
+  series: Series,
+  first: Day,
+  last: Day,
+  value: Amount,
+  reason: Reason = "",
+) -> Body {
+  :revision(Revision { series, span: Span { first, last }, value, reason })
 }
 
 // Writes an entry in an office's own ledger.

@@ -1,16 +1,16 @@
-// One office's copy of the entries, with the figures and wordings that follow from them.
+// One office's copy of the entries, with the figures and reasons that follow from them.
 import ./calendar { Day }
-import ./entries { Series, SharedEntry, in_causal_order, is_closed, is_history }
+import ./entries { Reason, Series, SharedEntry, in_causal_order, is_closed, is_history }
 import ./figures { Figures, covers, proposes, stands }
 import ./knowledge { EntryId, Knowledge, Office }
+import ./reasons { Reasons, is_reason }
 import ./timeline { Candidate }
-import ./wordings { Wordings }
 
 pub type Ledger {
   pub readonly entries: List<SharedEntry>,  // in the order that they were accepted
   pub readonly known: Knowledge,
   pub readonly figures: Figures,
-  pub readonly wordings: Wordings,
+  pub readonly reasons: Reasons,
   pub readonly report_entries: List<SharedEntry> = [],  // so that a list needn't search the rest
   reports: Map<(Office, Text), SharedEntry> = Map(),    // by their issuers and names
 }
@@ -21,7 +21,7 @@ pub type Ledger {
   claim in_causal_order(@entries)
   claim is_history(@entries)
   claim @figures.reflects(@entries)
-  claim @wordings.reflects(@entries)
+  claim @reasons.reflects(@entries)
   claim every other: Knowledge {
     @known.exact_lead_over(other) == @entries.count(entry => not other.has(entry.id()))
   }
@@ -36,7 +36,7 @@ pub type Ledger {
 pub fn Ledger.new() -> Ledger {
   claim result.entries.is_empty()
 
-  Ledger { entries: [], known: Knowledge(), figures: Figures(), wordings: Wordings() }
+  Ledger { entries: [], known: Knowledge(), figures: Figures(), reasons: Reasons() }
 }
 
 // An entry is ready if it's the next from its office, and all that it had seen is here already.
@@ -55,12 +55,12 @@ pub fn Ledger.accept(edit self, entry: SharedEntry) -> Bool {
 
   // No entry of any kind changes the reason of another office's revision.
   claim every id: EntryId {
-    id.office == entry.office or @wordings.latest(id) == (old @wordings).latest(id)
+    id.office == entry.office or @reason(id, @known) == (old self).reason(id, old @known)
   }
 
   if not @is_ready_for(entry) { return false }
   @figures.apply(entry, proof_only(@entries))
-  @wordings.apply(entry, proof_only(@entries))
+  @reasons.apply(entry, proof_only(@entries))
   @known.add_next(entry.office)
   @entries.push(entry)
   if entry.body is :report(report) {
@@ -107,10 +107,11 @@ pub fn Ledger.as_of(self, known: Knowledge) -> Figures {
   Figures.of(@entries.filter(entry => known.has(entry.id())))
 }
 
-pub fn Ledger.wordings_as_of(self, known: Knowledge) -> Wordings {
-  claim result.reflects(@entries.filter(entry => known.has(entry.id())))
+// Returns a revision's reason as it was for whoever knew `known`, with no need to replay anything.
+pub fn Ledger.reason(self, revision: EntryId, known: Knowledge) -> Reason? {
+  claim is_reason(@entries.filter(entry => known.has(entry.id())), revision, result)
 
-  Wordings.of(@entries.filter(entry => entry.body is :rewording(_) and known.has(entry.id())))
+  @reasons.get(revision, known)
 }
 
 pub proof fn Ledger.knows_what_it_holds(self, id: EntryId) {

@@ -50,16 +50,17 @@ test "earlier figures come back from the knowledge of that time" {
 
 test "the latest known wording counts, and only for the office's own revision" {
   var north = Ledger(), south = Ledger()
-  ours = write(edit north, 0, revision_of(gas(:factor), 1, 3, 20)).id()
-  theirs = write(edit south, 1, revision_of(gas(:factor), 1, 3, 30)).id()
+  ours = write(edit north, 0, revision_of(gas(:factor), 1, 3, 20, "estimate")).id()
+  theirs = write(edit south, 1, revision_of(gas(:factor), 1, 3, 30, "notice")).id()
   first = write(edit north, 0, :rewording(Rewording { number: 1, reason: "invoice" }))
   second = write(edit north, 0, :rewording(Rewording { number: 1, reason: "" }))
-  expect south.wordings.latest(ours) is none
+  expect south.reason(ours, south.known) is none
 
   merge(edit south, north)
-  expect south.wordings.latest(ours) == "" and south.wordings.latest(theirs) is none
-  expect south.wordings_as_of(second.seen).latest(ours) == "invoice"
-  expect south.wordings_as_of(first.seen).latest(ours) is none
+  expect south.reason(ours, south.known) == "" and south.reason(theirs, south.known) == "notice"
+  expect south.reason(ours, second.seen) == "invoice"
+  expect south.reason(ours, first.seen) == "estimate"
+  expect south.reason(ours, Knowledge()) is none
 }
 
 test "a rewording neither settles a dispute nor brings back days that were replaced" {

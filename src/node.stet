@@ -31,7 +31,6 @@ pub type Node {
   pub readonly office: Office,
   pub readonly ledger: Ledger,
   pub readonly synced: Size,
-  is_revision: List<Bool>,  // for each of the office's own entries, so that reword needn't search
 }
   claim @synced <= @ledger.entries.size
 
@@ -40,17 +39,8 @@ pub type Node {
   claim every method { @office == old @office }
   claim every method { (old self).durable().is_prefix_of(@durable()) }
 
-  claim @is_revision.size == @ledger.known.count(@office)
-  claim marks_revisions(@is_revision, @office, @ledger.entries)
-
 // The entries that are sure to survive a crash.
 pub spec fn Node.durable(self) -> [SharedEntry] { @ledger.entries.first_items(@synced) }
-
-spec fn marks_revisions(marks: [Bool], office: Office, entries: [SharedEntry]) -> Bool {
-  every entry in entries {
-    entry.office != office or marks.get(entry.id().number - 1) == (entry.body is :revision(_))
-  }
-}
 
 pub data NameInUse { office: Office, name: Text }
 pub data UnknownReport { office: Office, report: ReportName }
@@ -61,16 +51,15 @@ pub fn Node.start(office: Office, disk: [SharedEntry]) -> Node {
   claim result.office == office and result.ledger.entries == disk
   claim result.durable() == disk
 
-  var ledger = Ledger(), is_revision = List<Bool>()
+  var ledger = Ledger()
   for at, entry in disk {
     invariant ledger.entries == disk[..at]
 
     proof ledger.is_ready_once_caught_up(entry)
     _ = ledger.accept(entry)
-    if entry.office == office { is_revision.push(entry.body is :revision(_)) }
   }
 
-  Node { office, ledger, synced: disk.size, is_revision }
+  Node { office, ledger, synced: disk.size }
 }
 
 pub fn Node.unsynced_count(self) -> Size { @ledger.entries.size - @synced }
@@ -96,7 +85,6 @@ fn Node.write(edit self, take body: Body) -> SharedEntry {
   entry = Frozen.of(Entry { office: @office, seen: @ledger.known, body })
   is_accepted = @ledger.accept(entry)
   prove is_accepted
-  @is_revision.push(entry.body is :revision(_))
   @synced = @ledger.entries.size
   entry
 }
@@ -141,7 +129,7 @@ pub fn Node.reword(edit self, revision: EntryId, reason: Reason) -> SharedEntry?
     none => identical(self, old self)
   }
 
-  if revision.office != @office or @is_revision.get(revision.number - 1) != true { return none }
+  if revision.office != @office or not @ledger.reasons.has_revision(revision) { return none }
   @write(:rewording(Rewording { number: revision.number, reason }))
 }
 

@@ -71,6 +71,6 @@ test "an office rewords only its own revisions, before or after a restart" {
     expect north.reword(id, "guess") is none
   }
 
-  expect north.ledger.wordings.latest(replaced.id()) == "invoice"
+  expect north.ledger.reason(replaced.id(), north.ledger.known) == "invoice"
   expect north.reword(replaced.id(), "invoice")?.id() == unused
 }

@@ -137,7 +137,7 @@ fn Oracle.warnings(self, held: [Int], period: Span) -> List<Text> {
     + @unused_warnings(held, period)
 }
 
-pub fn Oracle.dispute_notes(
+pub fn Oracle.dispute_lines(
   self,
   word: Str,
   held: [Int],
@@ -180,7 +180,7 @@ pub fn Oracle.statement(self, held: [Int], reasons: [Text], period: Span) -> Lis
   lines.push(@total_row("total", held, period))
   for source in Source.all {
     for quantity in Quantity.all {
-      lines.append(@dispute_notes("disputed", held, reasons, source, quantity, period))
+      lines.append(@dispute_lines("disputed", held, reasons, source, quantity, period))
     }
   }
 

@@ -83,7 +83,7 @@ fn revise(edit session: Session, edit oracle: Oracle, office: Office, correction
   reasons = session.reasons(oracle, office)
   expect session.play("{names[office]}: {quantity.name} {source.name} {span} {value} {reason}")
     == ["{author.id()} sets {source.name} {quantity.name} to {value} on {span}"]
-      + oracle.dispute_notes("settles", had_seen, reasons, source, quantity, span)
+      + oracle.dispute_lines("settles", had_seen, reasons, source, quantity, span)
   oracle.authors.push(author)
   oracle.model.revisions.push(Written { correction, had_seen })
 }

@@ -157,18 +157,18 @@ pub proof fn rerun_has_same_warnings(issuer: Ledger, later: Ledger, sources: [Te
   same_warnings(then, issuer.figures, sources, period)
 }
 
-// It also has the wordings that its issuer had, whatever has been reworded since.
-pub proof fn rerun_has_same_wordings(issuer: Ledger, later: Ledger, revision: EntryId) {
+// It also has the reasons that its issuer had, whatever has been reworded since.
+pub proof fn rerun_has_same_reasons(issuer: Ledger, later: Ledger, revision: EntryId) {
   require agree(issuer, later), later.known.includes(issuer.known)
-  claim later.wordings_as_of(issuer.known).latest(revision) == issuer.wordings.latest(revision)
+  claim later.reason(revision, issuer.known) == issuer.reason(revision, issuer.known)
 
   entries_reach(issuer, later)
 }
 
-// Offices that know the same entries have the same wordings, in whatever order those arrived.
-pub proof fn same_wordings(one: Ledger, other: Ledger, revision: EntryId) {
+// Offices that know the same entries have the same reasons, in whatever order those arrived.
+pub proof fn same_reasons(one: Ledger, other: Ledger, revision: EntryId) {
   require agree(one, other), one.known.is_same_as(other.known)
-  claim one.wordings.latest(revision) == other.wordings.latest(revision)
+  claim one.reason(revision, one.known) == other.reason(revision, other.known)
 
   entries_reach(one, other)
 }

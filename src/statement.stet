@@ -1,11 +1,77 @@
-// Lists what's behind a period's totals: the stretches that add up to them, and the disputed days.
+// Works out a statement, which has a period's totals and all that's behind them.
 import ./calendar { Day, Span }
-import ./entries { Quantity, Series, SharedEntry }
+import ./entries { Quantity, Reason, Report, Revision, Series, SharedEntry }
 import ./figures { End, Figures, bounds_of, covers, proposes, stands }
-import ./timeline { Candidate }
-import ./totals { Stretch, day_total, factor_of, first_stretch, run_adds_up, source_total, use_of }
+import ./knowledge { EntryId, Knowledge }
+import ./ledger { Ledger }
+import ./timeline { Amount, Candidate, sorted_by_id }
+import ./totals { Stretch, Totals, day_total, factor_of, first_stretch, source_total, use_of }
+import ./warnings { Warning, warnings_of }
+
+pub data Statement {
+  stretches: List<(Text, List<Stretch>)>,  // of each source
+  totals: Totals,
+  disputes: List<QuotedDispute>,
+  warnings: List<Warning>,
+}
 
 pub data Dispute { span: Span, rivals: List<Candidate> }
+
+// What a revision says, with the reason that an office or a report knew for it.
+pub data Quote { id: EntryId, value: Amount, reason: Reason }
+
+pub data QuotedDispute { series: Series, span: Span, sides: List<Quote> }
+
+// The report has to have been drafted from the ledger's figures as they are now.
+pub fn statement_today(ledger: Ledger, report: Report) -> Statement {
+  statement_of(ledger, ledger.known, ledger.figures, report)
+}
+
+// Goes by only the entries that `known` has, for both the figures and the reasons.
+pub fn statement_as_of(ledger: Ledger, known: Knowledge, report: Report) -> Statement {
+  statement_of(ledger, known, ledger.as_of(known), report)
+}
+
+fn statement_of(ledger: Ledger, known: Knowledge, figures: Figures, report: Report) -> Statement {
+  period = report.period
+  var disputes = List<QuotedDispute>()
+  for source in report.sources {
+    for quantity in Quantity.all {
+      disputes.append(quoted_disputes(ledger, known, figures, Series { source, quantity }, period))
+    }
+  }
+
+  Statement {
+    stretches: report.sources.map(source => (source, stretches_of(figures, source, period))),
+    totals: report.totals,
+    disputes,
+    warnings: warnings_of(figures, report.sources, period),
+  }
+}
+
+// The revision will have seen all that stands here, so it settles every dispute on its days.
+pub fn disputes_settled_by(ledger: Ledger, revision: Revision) -> List<QuotedDispute> {
+  quoted_disputes(ledger, ledger.known, ledger.figures, revision.series, revision.span)
+}
+
+fn quoted_disputes(
+  ledger: Ledger,
+  known: Knowledge,
+  figures: Figures,
+  series: Series,
+  period: Span,
+) -> List<QuotedDispute> {
+  disputes_of(figures, series, period).map(dispute => {
+    QuotedDispute { series, span: dispute.span, sides: quotes_of(ledger, known, dispute.rivals) }
+  })
+}
+
+pub fn quotes_of(ledger: Ledger, known: Knowledge, revisions: [Candidate]) -> List<Quote> {
+  sorted_by_id(revisions).map(revision => {
+    reason = ledger.reason(revision.id, known) else panic("only known revisions are quoted")
+    Quote { id: revision.id, value: revision.value, reason }
+  })
+}
 
 pub spec fn has_figure(figures: Figures, source: Text, day: Day) -> Bool {
   not figures.on(use_of(source), day).is_empty()

@@ -8,6 +8,11 @@ pub type Amount = Int where it >= 0
 // The value that one revision gives to a day.
 pub data Candidate { id: EntryId, value: Amount }
 
+// The order doesn't depend on how the revisions arrived, so every office prints the same.
+pub fn sorted_by_id(candidates: [Candidate]) -> List<Candidate> {
+  candidates.sorted_by(candidate => (candidate.id.office, candidate.id.number))
+}
+
 // A piece runs until the next one starts. It holds the revisions that cover its days and that
 // haven't been replaced there, so it has several if some were concurrent.
 type Piece { first: Int, candidates: List<Candidate> }
