@@ -33,7 +33,19 @@ fn Timeline.locate(self, day: Int) -> Size {
   claim result < @pieces.size
   claim every i in 0..@pieces.size { (@pieces[i].first <= day) == (i <= result) }
 
+  // Readings mostly come in date order, and then need no search.
+  if @pieces[@pieces.size - 1].first <= day { return @pieces.size - 1 }
   @pieces.partition_point(piece => piece.first <= day) - 1
+}
+
+// Does the same by walking on from an earlier piece, which is quicker if the day is near it.
+fn Timeline.locate_from(self, earlier: Size, day: Int) -> Size {
+  proved require earlier < @pieces.size, earliest_day <= @pieces[earlier].first <= day
+  claim result == @locate(day)
+
+  var at = earlier
+  while at + 1 < @pieces.size and @pieces[at + 1].first <= day { at += 1 }
+  at
 }
 
 // Returns the revisions that stand on a day.
@@ -50,16 +62,15 @@ pub fn Timeline.piece_end(self, day: Day) -> Day {
   min(next.first - 1, latest_day)
 }
 
-// Makes a piece start on a day, and returns its position.
-fn Timeline.cut(edit self, start: Int) -> Size {
-  require start >= earliest_day
+// Makes a piece start on a day, by cutting the one at `at` that holds it, and returns its position.
+fn Timeline.cut(edit self, start: Int, at: Size) -> Size {
+  proved require start >= earliest_day, at == @locate(start)
   claim result < @pieces.size and @pieces[result].first == start
   claim every day: Day { @on(day) == (old self).on(day) }
   claim every i in 0..old @pieces.size {
     if (old @pieces)[i].first <= start { @pieces[i].first == (old @pieces)[i].first }
   }
 
-  at = @locate(start)
   if @pieces[at].first == start { return at }
   @pieces.insert(at + 1, Piece { first: start, candidates: @pieces[at].candidates })
   at + 1
@@ -82,8 +93,8 @@ pub fn Timeline.revise(edit self, span: Span, candidate: Candidate, seen: Knowle
     if span.has(day) { @on(day) == revised((old self).on(day), candidate, seen) }
   }
 
-  start = @cut(span.first)
-  end = @cut(span.last + 1)
+  start = @cut(span.first, @locate(span.first))
+  end = @cut(span.last + 1, @locate_from(start, span.last + 1))
   spec before = self
   for at in start..end {
     invariant every i in 0..@pieces.size {
