@@ -181,46 +181,26 @@ pub fn Cluster.revise(edit self, office: Office, take revision: Revision) -> Sha
       and written == old revision
   }
 
-  :up(node) = edit @machines[office] else fail OfficeDown { office }
-  spec before = node
-  entry = node.revise(revision)
-  proof extends_history(@confirmed, before, entry)
-  @confirmed.push(entry)
-  @announce(entry)
-  entry
+  @write(office, (edit node) => node.revise(revision))
 }
 
-// Returns none unless the office wrote the revision.
-pub fn Cluster.reword(
-  edit self,
-  office: Office,
-  revision: EntryId,
-  reason: Reason,
-) -> SharedEntry? {
+pub fn Cluster.reword(edit self, office: Office, revision: EntryId, reason: Reason) -> SharedEntry {
   claim stay_synced(old @machines, @machines)
-  claim succeeds == ((old @machines)[office] is :up(_))
-  claim if succeeds {
-    (result is not none) == any entry in old @confirmed {
+  claim succeeds
+    == ((old @machines)[office] is :up(_) and any entry in old @confirmed {
       entry.office == office and entry.id() == revision and entry.body is :revision(_)
-    }
-  }
+    })
 
-  claim if succeeds and result is some(entry) {
-    @confirmed == old @confirmed + [entry]
-      and entry.rewords_as(revision, reason)
+  claim if succeeds {
+    @confirmed == old @confirmed + [result]
+      and result.rewords_as(revision, reason)
       and (old @machines)[office] is :up(node)
-      and entry.seen == node.ledger.known
+      and result.seen == node.ledger.known
   } else {
     @confirmed == old @confirmed
   }
 
-  :up(node) = edit @machines[office] else fail OfficeDown { office }
-  spec before = node
-  entry = try node.reword(revision, reason)
-  proof extends_history(@confirmed, before, entry)
-  @confirmed.push(entry)
-  @announce(entry)
-  entry
+  @write(office, (edit node) => node.reword(revision, reason))
 }
 
 pub fn Cluster.issue(edit self, office: Office, name: Str, period: Span) -> SharedEntry {
@@ -241,13 +221,7 @@ pub fn Cluster.issue(edit self, office: Office, name: Str, period: Span) -> Shar
       and report.period == period
   }
 
-  :up(node) = edit @machines[office] else fail OfficeDown { office }
-  spec before = node
-  entry = node.issue(name, period)
-  proof extends_history(@confirmed, before, entry)
-  @confirmed.push(entry)
-  @announce(entry)
-  entry
+  @write(office, (edit node) => node.issue(name, period))
 }
 
 pub fn Cluster.restate(edit self, office: Office, title: ReportName, name: Str) -> SharedEntry {
@@ -267,10 +241,20 @@ pub fn Cluster.restate(edit self, office: Office, title: ReportName, name: Str) 
       and result.replaces(title)
   }
 
+  @write(office, (edit node) => node.restate(title, name))
+}
+
+// Has an office's node write an entry, which is then confirmed and sent out.
+inline fn Cluster.write<E>(
+  edit self,
+  office: Office,
+  write_entry: fn(edit Node) -> SharedEntry fails E,
+) -> SharedEntry {
   :up(node) = edit @machines[office] else fail OfficeDown { office }
   spec before = node
-  entry = node.restate(title, name)
+  entry = write_entry(edit node)
   proof extends_history(@confirmed, before, entry)
+  proof stays_honest(@confirmed, before.ledger, entry)
   @confirmed.push(entry)
   @announce(entry)
   entry

@@ -96,7 +96,7 @@ test "offices that reword at the same time end with each other's latest wordings
   for office in 0..3 { cluster.set_factor(office) }
   for draft in ["first", "second", "last"] {
     for office in 0..3 {
-      expect cluster.reword(office, EntryId { office, number: 1 }, "{draft} {office}") is not none
+      expect cluster.reword(office, EntryId { office, number: 1 }, "{draft} {office}") succeeds
     }
   }
 

@@ -171,3 +171,11 @@ proof fn extends_history(confirmed: [SharedEntry], node: Node, entry: SharedEntr
   require entry.office == node.office and entry.seen == node.ledger.known
   claim is_history(confirmed + [entry])
 }
+
+// A new report follows from its own office's ledger, and the earlier ones still follow from theirs.
+proof fn stays_honest(confirmed: [SharedEntry], issuer: Ledger, entry: SharedEntry) {
+  require every earlier in confirmed { is_honest(earlier, confirmed) }
+  require entry.seen == issuer.known, every held in issuer.entries { confirmed.has(held) }
+  require if entry.body is :report(report) { follows_from(report, issuer.figures) }
+  claim every each in confirmed + [entry] { is_honest(each, confirmed + [entry]) }
+}

@@ -11,7 +11,7 @@ import ./explanation { explain }
 import ./knowledge { Office }
 import ./lineage { AlreadyReplaced }
 import ./listing { Percent, list_reports, report_warnings }
-import ./node { NameInUse, UnknownReport }
+import ./node { NameInUse, NotOwnRevision, UnknownReport }
 import ./reports { Issued, draft, holds, rerun, supports }
 import ./scenario { Action, NamedId, Request }
 import ./statement { disputes_settled_by, statement_as_of, statement_today }
@@ -21,8 +21,6 @@ pub type Driver {
   cluster: Cluster,
   pub readonly has_broken_rule: Bool = false,
 }
-
-data NotOwnRevision { office: Office, id: Text }
 
 pub fn Driver.new(take offices: List<Text>, seed: Int) -> Driver {
   Driver { cluster: Cluster(offices.size, seed), offices }
@@ -46,7 +44,8 @@ pub fn Driver.perform(edit self, action: Action) -> Text {
       UnknownReport(unknown) => "{@offices[unknown.office]} has no report {@title(unknown.report)}"
       AlreadyReplaced(replaced) => "{@title(replaced.report)} has been replaced by "
         + titles_text(@offices, replaced.replacements)
-      NotOwnRevision(named) => "{@offices[named.office]} has written no revision {named.id}"
+      NotOwnRevision(named) => "{@offices[named.office]} has written no revision "
+        + "{@offices[named.author]}#{named.digits}"
     }
 
     "refused: {reason}"
@@ -154,10 +153,10 @@ fn Driver.revise(edit self, office: Office, revision: Revision) -> Text {
 fn Driver.reword(edit self, office: Office, named: NamedId, reason: Reason) -> Text {
   claim stay_synced(old @cluster.machines, @cluster.machines)
 
-  id = "{@offices[named.office]}#{named.digits}"
-  revision = named.entry_id() else fail NotOwnRevision { office, id }
-  entry = @cluster.reword(office, revision, reason) else fail NotOwnRevision { office, id }
-  with_reason("{id_text(@offices, entry.id())} rewords {id}", reason)
+  revision = named.entry_id()
+    else fail NotOwnRevision { office, author: named.office, digits: named.digits }
+  entry = @cluster.reword(office, revision, reason)
+  with_reason("{id_text(@offices, entry.id())} rewords {id_text(@offices, revision)}", reason)
 }
 
 fn Driver.show(self, office: Office, period: Span) -> Text {

@@ -11,6 +11,7 @@ import ./knowledge { EntryId }
 import ./ledger { Ledger }
 import ./lineage { AlreadyReplaced }
 import ./network { Faults }
+import ./node { NotOwnRevision }
 import ./reports { draft, issued_in, rerun }
 import ./statement { disputes_of, stretches_of }
 import ./totals { Totals }
@@ -119,7 +120,8 @@ fn take_step(edit cluster: Cluster, edit model: Model, step: Step) {
     }
     // The model hears nothing of a rewording, so its figures match only if that changes none.
     :reword(office, author, number, _) => if cluster.machines[office] is :up(_) {
-      _ = cluster.reword(office, EntryId { office: author, number }, "reworded")
+      revision = EntryId { office: author, number }
+      _ = cluster.reword(office, revision, "reworded") catch NotOwnRevision(_) { return }
     }
     :issue(office, one_end, other_end) => {
       period = days_between(one_end, other_end)

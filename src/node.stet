@@ -45,6 +45,9 @@ pub spec fn Node.durable(self) -> [SharedEntry] { @ledger.entries.first_items(@s
 pub data NameInUse { office: Office, name: Text }
 pub data UnknownReport { office: Office, report: ReportName }
 
+// The number is in digits, since a scenario may name one that no EntryId can hold.
+pub data NotOwnRevision { office: Office, author: Office, digits: Text }
+
 // Starts a node from what its disk holds, which is nothing the first time.
 pub fn Node.start(office: Office, disk: [SharedEntry]) -> Node {
   proved require is_history(disk)
@@ -119,17 +122,21 @@ pub spec fn Node.wrote_revision(self, id: EntryId) -> Bool {
     and any entry in @ledger.entries { entry.id() == id and entry.body is :revision(_) }
 }
 
-pub fn Node.reword(edit self, revision: EntryId, reason: Reason) -> SharedEntry? {
-  claim (result is not none) == (old self).wrote_revision(revision)
-  claim match result {
-    some(entry) => entry.rewords_as(revision, reason)
-      and entry.seen == old @ledger.known
-      and @ledger.entries == old @ledger.entries + [entry]
+pub fn Node.reword(edit self, revision: EntryId, reason: Reason) -> SharedEntry {
+  claim succeeds == (old self).wrote_revision(revision)
+  claim if succeeds {
+    result.rewords_as(revision, reason)
+      and result.seen == old @ledger.known
+      and @ledger.entries == old @ledger.entries + [result]
       and @unsynced_count() == 0
-    none => identical(self, old self)
+  } else {
+    identical(self, old self)
   }
 
-  if revision.office != @office or not @ledger.reasons.has_revision(revision) { return none }
+  if revision.office != @office or not @ledger.reasons.has_revision(revision) {
+    fail NotOwnRevision { office: @office, author: revision.office, digits: "{revision.number}" }
+  }
+
   @write(:rewording(Rewording { number: revision.number, reason }))
 }
 

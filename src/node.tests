@@ -63,14 +63,14 @@ test "an office rewords only its own revisions, before or after a restart" {
   replaced = north.set_factor(2)
   north.set_factor(3)
   report = north.issue("Q1", first_days)
-  rewording = north.reword(replaced.id(), "invoice") else panic("north wrote it")
+  rewording = north.reword(replaced.id(), "invoice")
   if each(false, true) { north = Node.start(0, north.crash(north.unsynced_count())) }
 
   unused = north.ledger.known.next_id(0)
   for id in [theirs.id(), report.id(), rewording.id(), unused] {
-    expect north.reword(id, "guess") is none
+    expect north.reword(id, "guess") fails NotOwnRevision { .. }
   }
 
   expect north.ledger.reason(replaced.id(), north.ledger.known) == "invoice"
-  expect north.reword(replaced.id(), "invoice")?.id() == unused
+  expect north.reword(replaced.id(), "invoice").id() == unused
 }
