@@ -38,6 +38,7 @@ pub fn Machine.entries(self) -> [SharedEntry] {
   }
 }
 
+// The entries that are sure to survive a crash.
 spec fn Machine.durable(self) -> [SharedEntry] {
   match self {
     :up(node) => node.durable()
@@ -45,11 +46,17 @@ spec fn Machine.durable(self) -> [SharedEntry] {
   }
 }
 
-spec fn Machine.is_synced(self) -> Bool { @durable() == @entries() }
-
-// It has nothing left to sync, and didn't get there by dropping what it held.
+// No crash makes an office forget what it held at its last request. That takes two things, and the
+// first is that the request syncs it: all that it held before, and all that it holds, is durable.
 pub spec fn Machine.is_synced_since(self, before: Machine) -> Bool {
-  @is_synced() and before.entries().is_prefix_of(@durable())
+  before.entries().is_prefix_of(@durable()) and @durable() == @entries()
+}
+
+// The second is that, whatever happens next, each machine keeps all that was durable there.
+pub spec fn keep_what_was_durable(before: [Machine], after: [Machine]) -> Bool {
+  after.size == before.size and every office in 0..before.size {
+    before[office].durable().is_prefix_of(after[office].durable())
+  }
 }
 
 pub data OfficeDown { office: Office }
@@ -89,19 +96,6 @@ pub type Cluster {
 
   // Nor does an office ever lose an entry once it's durable there, whoever wrote it.
   claim every method { keep_what_was_durable(old @machines, @machines) }
-
-pub spec fn keep_what_was_durable(before: [Machine], after: [Machine]) -> Bool {
-  after.size == before.size and every office in 0..before.size {
-    before[office].durable().is_prefix_of(after[office].durable())
-  }
-}
-
-// They also have nothing to sync, if they hadn't before.
-pub spec fn stay_synced(before: [Machine], after: [Machine]) -> Bool {
-  keep_what_was_durable(before, after) and every office in 0..before.size {
-    if before[office].is_synced() { after[office].is_synced() }
-  }
-}
 
 // If the entry is a report, it follows from a ledger that knew just what the entry records.
 spec fn is_honest(entry: SharedEntry, confirmed: [SharedEntry]) -> Bool {
@@ -167,8 +161,6 @@ pub fn Cluster.split(edit self, groups: [List<Office>]) { @network.split(groups)
 pub fn Cluster.heal(edit self) { @network.heal() }
 
 pub fn Cluster.revise(edit self, office: Office, take revision: Revision) -> SharedEntry {
-  claim stay_synced(old @machines, @machines)
-
   // An office that's up never refuses, and the entry records exactly what that office knew.
   claim match (old @machines)[office] {
     :up(node) => succeeds and result.office == office and result.seen == node.ledger.known
@@ -185,7 +177,6 @@ pub fn Cluster.revise(edit self, office: Office, take revision: Revision) -> Sha
 }
 
 pub fn Cluster.reword(edit self, office: Office, revision: EntryId, reason: Reason) -> SharedEntry {
-  claim stay_synced(old @machines, @machines)
   claim succeeds
     == ((old @machines)[office] is :up(_) and any entry in old @confirmed {
       entry.office == office and entry.id() == revision and entry.body is :revision(_)
@@ -204,7 +195,6 @@ pub fn Cluster.reword(edit self, office: Office, revision: EntryId, reason: Reas
 }
 
 pub fn Cluster.issue(edit self, office: Office, name: Str, period: Span) -> SharedEntry {
-  claim stay_synced(old @machines, @machines)
   claim match (old @machines)[office] {
     :up(node) => if any entry in node.ledger.entries { entry.issues(office, name) } {
       fails
@@ -225,7 +215,6 @@ pub fn Cluster.issue(edit self, office: Office, name: Str, period: Span) -> Shar
 }
 
 pub fn Cluster.restate(edit self, office: Office, title: ReportName, name: Str) -> SharedEntry {
-  claim stay_synced(old @machines, @machines)
   claim match (old @machines)[office] {
     :up(node) => if node.can_restate(title, name) {
       succeeds and result.seen == node.ledger.known
@@ -250,6 +239,15 @@ inline fn Cluster.write<E>(
   office: Office,
   write_entry: fn(edit Node) -> SharedEntry fails E,
 ) -> SharedEntry {
+  // Writing syncs its own office and touches no other. A refusal changes no office at all.
+  claim every at, machine in old @machines {
+    if at == office and succeeds {
+      @machines[at].is_synced_since(machine)
+    } else {
+      identical(@machines[at], machine)
+    }
+  }
+
   :up(node) = edit @machines[office] else fail OfficeDown { office }
   spec before = node
   entry = write_entry(edit node)

@@ -1,7 +1,7 @@
 // Carries out a scenario's actions on a cluster, and says what happened.
 import ./audit { Finding, audit }
 import ./calendar { Span }
-import ./cluster { Cluster, OfficeDown, OfficeUp, keep_what_was_durable, stay_synced }
+import ./cluster { Cluster, OfficeDown, OfficeUp, keep_what_was_durable }
 import ./display {
   dispute_lines, explanation_text, id_text, knowledge_text, listing_text, note_text, statement_text,
   title_text, titles_text, with_reason,
@@ -14,7 +14,7 @@ import ./listing { Percent, list_reports, report_warnings }
 import ./node { NameInUse, NotOwnRevision, UnknownReport }
 import ./reports { Issued, draft, holds, rerun, supports }
 import ./scenario { Action, NamedId, Request }
-import ./statement { disputes_settled_by, statement_as_of, statement_today }
+import ./statement { Statement, disputes_settled_by, statement_as_of, statement_today }
 
 pub type Driver {
   offices: List<Text>,
@@ -126,15 +126,19 @@ fn Driver.describe(self, finding: Finding) -> Text {
 fn Driver.answer(edit self, office: Office, request: Request) -> Text {
   claim @cluster.machines[office].is_synced_since((old @cluster.machines)[office])
   claim keep_what_was_durable(old @cluster.machines, @cluster.machines)
+  claim every other, machine in old @cluster.machines {
+    other == office or identical(@cluster.machines[other], machine)
+  }
 
-  // Even a refusal tells of what the office holds, so a crash mustn't take any of that back.
+  // Even a refusal tells of what the office holds, so a crash mustn't take any of that back. This
+  // also refuses an office that's down, ahead of any other refusal.
   @cluster.sync(office)
   match request {
     :revise(revision) => @revise(office, revision)
     :reword(named, reason) => @reword(office, named, reason)
     :show(period) => @show(office, period)
     :issue(name, period) => @issued_text(@cluster.issue(office, name, period))
-    :restate(report, name) => @restate(office, report, name)
+    :restate(report, name) => @issued_text(@cluster.restate(office, report, name))
     :rerun(report) => @rerun(office, report)
     :explain(report) => @explain(office, report)
     :reports(percent) => @reports(office, percent)
@@ -151,7 +155,9 @@ fn Driver.revise(edit self, office: Office, revision: Revision) -> Text {
 }
 
 fn Driver.reword(edit self, office: Office, named: NamedId, reason: Reason) -> Text {
-  claim stay_synced(old @cluster.machines, @cluster.machines)
+  // A huge id never reaches the cluster, so this relies on the sync in `answer` to have refused an
+  // office that's down.
+  proved require office < @cluster.machines.size, @cluster.machines[office] is :up(_)
 
   revision = named.entry_id()
     else fail NotOwnRevision { office, author: named.office, digits: named.digits }
@@ -176,30 +182,25 @@ fn Driver.find(self, office: Office, report: ReportName) -> Issued {
   @cluster.report(office, report.issuer, report.name) else fail UnknownReport { office, report }
 }
 
-// Describes a report that its office has just issued.
+// Describes a report or a restatement that its office has just issued.
 fn Driver.issued_text(self, entry: SharedEntry) -> Text {
-  :report(report) = entry.body else panic("an issued entry holds a report")
-  ledger = @cluster.ledger(entry.office)
-  title = @title(ReportName { issuer: entry.office, name: report.name })
-  "{id_text(@offices, entry.id())} issues {title} "
-    + "for {report.period}, knowing {knowledge_text(@offices, entry.seen)}\n"
-    + statement_text(@offices, statement_today(ledger, report))
+  proved require @cluster.confirmed.has(entry)
+
+  issued = Issued.of(entry) else panic("an issued entry holds a report")
+  statement = statement_today(@cluster.ledger(issued.office), issued.report)
+  "{id_text(@offices, entry.id())} issues " + @report_text(issued.office, issued, statement)
 }
 
-// Returns the lines that follow a restatement's totals. Any other report has none.
-fn Driver.note(self, office: Office, issued: Issued) -> Text {
+// Returns what's printed both when a report is issued and when it's rerun.
+fn Driver.report_text(self, office: Office, issued: Issued, statement: Statement) -> Text {
   proved require office < @cluster.machines.size,
     @cluster.machines[office] is :up(node) and holds(node.ledger, issued)
 
-  note = @cluster.note(office, issued) else return ""
-  "\n" + note_text(@offices, note)
-}
-
-fn Driver.restate(edit self, office: Office, named: ReportName, name: Text) -> Text {
-  claim stay_synced(old @cluster.machines, @cluster.machines)
-
-  entry = @cluster.restate(office, named, name)
-  @issued_text(entry) + @note(office, @find(office, ReportName { issuer: office, name }))
+  text = "{@title(issued.title())} for {issued.report.period}, "
+    + "knowing {knowledge_text(@offices, issued.known)}\n"
+    + statement_text(@offices, statement)
+  note = @cluster.note(office, issued) else return text
+  text + "\n" + note_text(@offices, note)
 }
 
 fn Driver.rerun(edit self, office: Office, name: ReportName) -> Text {
@@ -213,9 +214,7 @@ fn Driver.rerun(edit self, office: Office, name: ReportName) -> Text {
   statement = statement_as_of(ledger, issued.known, Report { ..report, totals })
   is_same = totals == report.totals
   if not is_same { @has_broken_rule = true }
-  "{@offices[office]} reruns {@title(name)} for {report.period}, "
-    + "knowing {knowledge_text(@offices, issued.known)}\n"
-    + "{statement_text(@offices, statement)}{@note(office, issued)}\n"
+  "{@offices[office]} reruns {@report_text(office, issued, statement)}\n"
     + if is_same {
       "  same totals as issued"
     } else {

@@ -13,6 +13,12 @@ import ./warnings { incomplete_days, is_unused, missing_days, unused_sources }
 // A report with the knowledge that its entry recorded.
 pub data Issued { office: Office, known: Knowledge, report: Report }
 
+// Returns none unless the entry holds a report.
+pub fn Issued.of(entry: SharedEntry) -> Issued? {
+  :report(report) = entry.body else return none
+  Issued { office: entry.office, known: entry.seen, report }
+}
+
 pub fn Issued.title(self) -> ReportName { ReportName { issuer: @office, name: @report.name } }
 
 pub spec fn Issued.comes_from(self, entry: SharedEntry) -> Bool {
@@ -70,10 +76,7 @@ pub fn issued_in(ledger: Ledger) -> List<Issued> {
     ledger.report_entries[i].id() != ledger.report_entries[j].id()
   }
 
-  ledger.report_entries.filter_map(entry => {
-    :report(report) = entry.body else return none
-    Issued { office: entry.office, known: entry.seen, report }
-  })
+  ledger.report_entries.filter_map(entry => Issued.of(entry))
 }
 
 // Reports are listed by issuer, and then oldest first, which doesn't depend on how they arrived.
@@ -98,8 +101,7 @@ pub fn find_report(ledger: Ledger, issuer: Office, name: Str) -> Issued? {
   }
 
   entry = try ledger.report_entry(issuer, name)
-  :report(report) = entry.body else panic("only reports are filed by name")
-  Issued { office: issuer, known: entry.seen, report }
+  Issued.of(entry)
 }
 
 // Works out a report's totals from the revisions, without looking at the totals that it records.
