@@ -2,6 +2,7 @@
 part cluster_proofs
 
 import random
+import ./agreement { agree, match_up, order_is_ignored, same_reasons }
 import ./calendar { Span }
 import ./entries {
   Reason, ReportName, Revision, SharedEntry, is_history, keeps_named_period, replaces_only_held,
@@ -13,10 +14,7 @@ import ./listing { Percent, list_reports, same_lists }
 import ./network { Faults, Network, Packet }
 import ./node { Node }
 import ./note { Note, note_of, same_notes, supports_note }
-import ./reports {
-  Issued, agree, find_report, follows_from, holds, match_up, order_is_ignored, rerun_is_exact,
-  same_reasons, supports,
-}
+import ./reports { Issued, find_report, follows_from, holds, rerun_is_exact, supports }
 import ./totals { totals_of }
 
 const ticks_between_syncs = 20

@@ -1,11 +1,12 @@
 // Lists the reports that an office holds, and says which of them are out of date.
 import big
+import ./agreement { agree, same_totals_today }
 import ./calendar { Span }
 import ./entries { ReportName }
 import ./figures { Figures }
 import ./ledger { Ledger }
 import ./lineage { Lineage, has_replacement, has_rival, is_replaced }
-import ./reports { Issued, agree, same_reports, same_totals_today, sorted_reports }
+import ./reports { Issued, same_reports, sorted_reports }
 import ./totals { Totals, grand_total, totals_of }
 import ./warnings { Warning, warnings_of }
 

@@ -2,11 +2,12 @@
 part note_proofs
 
 import big
+import ./agreement { agree, past_is_shared }
 import ./calendar { Day, Span }
 import ./entries { Replaced, ReportName, Series }
 import ./figures { End, Figures, bounds_of }
 import ./ledger { Ledger }
-import ./reports { Issued, agree, find_report, past_is_shared, supports }
+import ./reports { Issued, find_report, supports }
 import ./timeline { Amount, Candidate }
 import ./totals {
   Stretch, Totals, day_total, factor_of, first_stretch, grand_total, run_adds_up, source_total,

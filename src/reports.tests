@@ -1,3 +1,4 @@
+import ./entries { Series }
 import ./helpers { gas, merge, revision_of, write }
 
 const first_days = Span { first: 1, last: 10 }
