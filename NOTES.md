@@ -42,8 +42,9 @@ README.md explains the terms that are used here.
 - What a restatement replaces is fixed when it's issued. A rival that arrives later stays a rival, and isn't added to the note.
 
 ### The simulation
+- Crashing an office that's down is refused, and so are restarting one that's up, naming a report that hasn't arrived, and issuing under a name that the office has used. The run goes on.
 - A refused revision is dropped. Like any refused action, it takes no number, and leaves the exit code at 0.
 - An entry that's held up, even a rewording, holds up its office's later ones.
-- `settle` and `audit` aren't requests, so they don't themselves make an office sync. If a crash makes an office forget a revision, its next one counts as not having seen that one.
+- If a crash makes an office forget a revision, its next one counts as not having seen that one.
 - `network` turns off any fault that it doesn't name. `split` replaces the previous split, keeps the offices that it doesn't name together, and stops messages that are already on their way.
 - A run has no limit on its size, so `generate --offices` with billions runs out of memory, and `wait` simulates every tick.

@@ -26,6 +26,16 @@ here=$(dirname "$0")
 expect_exit 0 "$PROGRAM" run "$here/../examples/first-quarter.txt"
 diff "$here/first-quarter.out" out
 
+# Prints README.md's indented block between two lines of its text, without any blank lines.
+readme_block() {
+  sed -n "/$1/,/$2/s/^    //p" "$here/../README.md"
+}
+
+grep . "$here/../examples/january.txt" > scenario
+readme_block '^## Run a scenario' '^Build the program' | diff - scenario
+expect_exit 0 "$PROGRAM" run "$here/../examples/january.txt"
+readme_block '^It prints:' '^[A-Z]' | diff - out
+
 expect_exit 2 "$PROGRAM" run missing
 expect_text err 'no such file or folder'
 
