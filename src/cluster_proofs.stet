@@ -27,8 +27,10 @@ pub proof fn Cluster.settling_delivers(self, entry: SharedEntry, node: Node) {
   require @machines[entry.office] is :up(_), @network.can_reach(node.office, entry.office)
   claim node.ledger.entries.has(entry)
 
-  // The author holds the entry, and so knows it, as this office then does too.
+  // The author holds the entry, and so knows it.
   if @machines[entry.office] is :up(author) { author.ledger.knows_what_it_holds(entry.id()) }
+
+  // This office knows the same, and so holds it too.
   node.ledger.knows_what_it_holds(entry.id())
 }
 

@@ -117,6 +117,7 @@ fn source_changes(then: Figures, today: Figures, source: Text, period: Span) -> 
       change.source == source and change.is_between(then, today) and change.now.span.last < next
     }
 
+    // Exactly the restated days before `next` have been listed.
     invariant every day: Day {
       lists_day(changes, source, day)
         == (period.first <= day < next and is_restated(then, today, source, day))

@@ -93,7 +93,7 @@ pub fn Reasons.apply(edit self, entry: SharedEntry, earlier: ProofOnly<List<Shar
 
   claim @reflects(earlier + [entry])
 
-  // So its number is that of the next place in its office's list.
+  // Its office's list has just the entries before it, so pushing it puts it at its number.
   prove @entry(entry.id()) is none
   prove @entry(EntryId { office: entry.office, number: @written_by(entry.office).size + 1 }) is none
   prove @written_by(entry.office).size == entry.seen.count(entry.office)
@@ -104,6 +104,5 @@ pub fn Reasons.apply(edit self, entry: SharedEntry, earlier: ProofOnly<List<Shar
     revision = EntryId { office: entry.office, number: rewording.number }
     prove every other in @rewordings_of(revision) { other.id().number < entry.id().number }
     @rewordings.get_or_insert(revision, []).push(entry)
-    prove are_rewordings(@rewordings_of(revision), earlier + [entry], revision)
   }
 }
